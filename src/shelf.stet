@@ -1,0 +1,84 @@
+// The stock of one item over time. Food is only ever eaten through `Shelf.eat`.
+import ./calendar { Day, Sitting }
+
+// A count of an item's whole units, such as grams or tins.
+pub type Units = Int where it >= 0
+
+// Food that arrives together and expires together.
+pub data Lot {
+  left: Units,
+  arrives: Sitting?,  // The first meal that it can be used for, or none for the opening stock.
+  expires: Day,       // The last day on which it can be eaten.
+}
+
+pub fn Lot.has_arrived(self, now: Sitting) -> Bool {
+  not (@arrives is some(first) and now.is_before(first))
+}
+
+// Returns how much of the lot can be eaten at this meal.
+fn Lot.usable(self, now: Sitting) -> Units {
+  if now.day <= @expires and @has_arrived(now) { @left } else { 0 }
+}
+
+pub type Shelf { pub readonly lots: List<Lot>, pub readonly eaten: Units }
+  claim every i in 0..@lots.size {
+    every j in 0..i { @lots[j].expires <= @lots[i].expires }
+  }
+
+pub fn Shelf.new(lots: [Lot]) -> Shelf {
+  claim is_permutation(result.lots, lots) and result.eaten == 0
+
+  Shelf { lots: lots.sorted_by(lot => lot.expires), eaten: 0 }
+}
+
+pub fn Shelf.on_hand(self, now: Sitting) -> Units { @lots.sum(lot => lot.usable(now)) }
+
+// Eats as much of `wanted` as there is, oldest expiry first, and returns how much that was.
+pub fn Shelf.eat(edit self, now: Sitting, wanted: Units) -> Units {
+  claim result == min(wanted, (old @lots).sum(lot => lot.usable(now)))
+
+  // What's eaten is exactly what leaves the lots, and no lot grows or changes its dates.
+  claim @eaten == old @eaten + result
+  claim @lots.sum(lot => lot.left) == (old @lots).sum(lot => lot.left) - result
+  claim @lots.size == old @lots.size
+  claim every i, lot in old @lots {
+    @lots[i].left <= lot.left
+      and @lots[i].arrives == lot.arrives
+      and @lots[i].expires == lot.expires
+  }
+
+  // Food that has expired, or is still on the road, isn't touched.
+  claim every i, lot in old @lots {
+    if lot.expires < now.day or (lot.arrives is some(first) and now.is_before(first)) {
+      @lots[i].left == lot.left
+    }
+  }
+
+  // A lot is only used once all that's fit to eat and expires sooner is gone.
+  claim every i, lot in old @lots {
+    if @lots[i].left < lot.left {
+      every other in @lots {
+        if other.expires < lot.expires { other.usable(now) == 0 }
+      }
+    }
+  }
+
+  var missing = wanted
+  for at, edit lot in @lots {
+    invariant every i in at..@lots.size { @lots[i] == (old @lots)[i] }
+    invariant missing == 0 or every i in 0..at { @lots[i].usable(now) == 0 }
+    invariant every i in 0..at {
+      if @lots[i].left < (old @lots)[i].left {
+        every j in 0..i { @lots[j].usable(now) == 0 }
+      }
+    }
+
+    if missing == 0 { break }
+    used = min(missing, lot.usable(now))
+    lot.left -= used
+    missing -= used
+  }
+
+  @eaten += wanted - missing
+  wanted - missing
+}

@@ -1,0 +1,24 @@
+fn lunch_on(day: Day) -> Sitting { Sitting { day, meal: :lunch } }
+fn stocked(left: Units, expires: Day) -> Lot { Lot { left, arrives: none, expires } }
+
+test "the oldest expiry is eaten first, whatever order the lots were given in" {
+  var shelf = Shelf.new([stocked(10, 9), stocked(4, 3), stocked(5, 6)])
+  expect shelf.eat(lunch_on(1), 6) == 6
+  expect shelf.lots == [stocked(0, 3), stocked(3, 6), stocked(10, 9)]
+  expect shelf.eat(lunch_on(1), 20) == 13
+  expect shelf.eaten == 19
+}
+
+test "food is good for dinner on its expiry day, and not for the next breakfast" {
+  var shelf = Shelf.new([stocked(10, 3)])
+  expect shelf.eat(Sitting { day: 3, meal: :dinner }, 4) == 4
+  expect shelf.eat(Sitting { day: 4, meal: :breakfast }, 4) == 0
+}
+
+test "a delivery can't be eaten before it arrives, even if it expires first" {
+  var shelf = Shelf.new([stocked(2, 9), Lot { left: 10, arrives: lunch_on(2), expires: 3 }])
+  expect shelf.eat(Sitting { day: 2, meal: :breakfast }, 5) == 2
+  expect shelf.on_hand(lunch_on(2)) == 10
+}
+
+expect Shelf.new([]).on_hand(lunch_on(1)) == 0
