@@ -20,15 +20,53 @@ fn Lot.usable(self, now: Sitting) -> Units {
   if now.day <= @expires and @has_arrived(now) { @left } else { 0 }
 }
 
-pub type Shelf { pub readonly lots: List<Lot>, pub readonly eaten: Units }
+// Where all of an item came from, and where it went.
+pub type Balance {
+  pub readonly opening: Units,
+  pub readonly delivered: Units,
+  pub readonly eaten: Units,
+  pub readonly spoiled: Units,
+  pub readonly left: Units,
+}
+  claim @opening + @delivered == @eaten + @spoiled + @left
+
+// An expired lot stays in `lots`, where what's left of it is the waste.
+pub type Shelf {
+  pub readonly lots: List<Lot>,
+  pub readonly opening: Units,
+  pub readonly delivered: Units,
+  pub readonly eaten: Units,
+}
+  claim @opening + @delivered == @eaten + @lots.sum(lot => lot.left)
   claim every i in 0..@lots.size {
     every j in 0..i { @lots[j].expires <= @lots[i].expires }
   }
 
 pub fn Shelf.new(lots: [Lot]) -> Shelf {
   claim is_permutation(result.lots, lots) and result.eaten == 0
+  claim result.opening == lots.sum(lot => if lot.arrives is none { lot.left } else { 0 })
+  claim result.delivered == lots.sum(lot => if lot.arrives is none { 0 } else { lot.left })
 
-  Shelf { lots: lots.sorted_by(lot => lot.expires), eaten: 0 }
+  Shelf {
+    lots: lots.sorted_by(lot => lot.expires),
+    opening: lots.sum(lot => if lot.arrives is none { lot.left } else { 0 }),
+    delivered: lots.sum(lot => if lot.arrives is none { 0 } else { lot.left }),
+    eaten: 0,
+  }
+}
+
+// Returns the balance after the last meal of `day`, by when food that expires that day is waste.
+pub fn Shelf.balance(self, day: Day) -> Balance {
+  claim result.opening == @opening and result.delivered == @delivered and result.eaten == @eaten
+  claim result.left == @lots.sum(lot => if lot.expires > day { lot.left } else { 0 })
+
+  Balance {
+    opening: @opening,
+    delivered: @delivered,
+    eaten: @eaten,
+    spoiled: @lots.sum(lot => if lot.expires > day { 0 } else { lot.left }),
+    left: @lots.sum(lot => if lot.expires > day { lot.left } else { 0 }),
+  }
 }
 
 pub fn Shelf.on_hand(self, now: Sitting) -> Units { @lots.sum(lot => lot.usable(now)) }
@@ -38,7 +76,7 @@ pub fn Shelf.eat(edit self, now: Sitting, wanted: Units) -> Units {
   claim result == min(wanted, (old @lots).sum(lot => lot.usable(now)))
 
   // What's eaten is exactly what leaves the lots, and no lot grows or changes its dates.
-  claim @eaten == old @eaten + result
+  claim @eaten == old @eaten + result and @opening == old @opening and @delivered == old @delivered
   claim @lots.sum(lot => lot.left) == (old @lots).sum(lot => lot.left) - result
   claim @lots.size == old @lots.size
   claim every i, lot in old @lots {

@@ -22,3 +22,10 @@ test "a delivery can't be eaten before it arrives, even if it expires first" {
 }
 
 expect Shelf.new([]).on_hand(lunch_on(1)) == 0
+
+test "the balance counts food as spoiled once its last day is over" {
+  var shelf = Shelf.new([stocked(10, 3), Lot { left: 7, arrives: lunch_on(2), expires: 9 }])
+  _ = shelf.eat(lunch_on(2), 4)
+  expect shelf.balance(2) == Balance { opening: 10, delivered: 7, eaten: 4, spoiled: 0, left: 13 }
+  expect shelf.balance(3) == Balance { opening: 10, delivered: 7, eaten: 4, spoiled: 6, left: 7 }
+}
