@@ -1,0 +1,39 @@
+// What the manager tells us about the camp.
+import ./calendar { Day, Meal, Sitting }
+
+// Numbers stop at a billion, so that their products and totals are exact.
+pub const max_count = 1_000_000_000
+pub type Count = Int where 0 <= it <= max_count
+
+// Positions in a Camp's lists.
+pub type ItemId = Size
+pub type DietId = Size
+
+pub data Camp {
+  items: List<Item> = [],
+  diets: List<Text> = [],
+  stock: List<Goods> = [],
+  deliveries: List<Delivery> = [],
+  bookings: List<Booking> = [],
+  menu: List<Portion> = [],
+}
+
+pub data Item { name: Text, unit: Text }
+
+pub data Goods { item: ItemId, units: Count, expires: Day }
+
+// `due` is the first meal that the goods can be used for.
+pub data Delivery { name: Text, due: Sitting, goods: List<Goods> }
+
+// Guests on one diet, who eat every meal from `first` to `last`.
+pub data Booking { first: Sitting, last: Sitting, diet: DietId, guests: Count }
+
+// How much of an item each guest on these diets is given.
+pub data Portion { days: MenuDays, meal: Meal, diets: List<DietId>, item: ItemId, units: Count }
+
+pub type MenuDays = daily | weekly(weekday: Int) | once(Day)
+
+// The days that are checked, both included. The stock was counted before breakfast on the first.
+pub data Period { first: Day, last: Day }
+
+pub fn Period.has(self, day: Day) -> Bool { @first <= day <= @last }
