@@ -71,6 +71,11 @@ pub fn Shelf.balance(self, day: Day) -> Balance {
 
 pub fn Shelf.on_hand(self, now: Sitting) -> Units { @lots.sum(lot => lot.usable(now)) }
 
+// Returns how much has arrived and expired uneaten by this meal.
+pub fn Shelf.expired(self, now: Sitting) -> Units {
+  @lots.sum(lot => if lot.expires < now.day and lot.has_arrived(now) { lot.left } else { 0 })
+}
+
 // Eats as much of `wanted` as there is, oldest expiry first, and returns how much that was.
 pub fn Shelf.eat(edit self, now: Sitting, wanted: Units) -> Units {
   claim result == min(wanted, (old @lots).sum(lot => lot.usable(now)))

@@ -1,0 +1,90 @@
+// Uses up the stock meal by meal, and records what goes wrong.
+import ./calendar { Day, Sitting }
+import ./camp { Camp, DietId, ItemId, Period }
+import ./demand { Need, Service }
+import ./shelf { Balance, Lot, Shelf, Units }
+
+// A camp's plan for a period, which can be run with any timetable of deliveries.
+pub data Plan { camp: Camp, period: Period, services: List<Service> }
+
+pub fn Plan.new(take camp: Camp, period: Period) -> Plan {
+  services = demand.services(camp, period)
+  Plan { camp, period, services }
+}
+
+pub data Forecast {
+  shortages: List<Shortage> = [],  // These are in order of meal and then item.
+  waste: List<Waste> = [],         // This is in order of day and then item.
+  balances: List<Balance> = [],    // There's one for each item.
+}
+
+pub data Shortage {
+  at: Sitting,
+  item: ItemId,
+  units: Units,
+  diets: List<DietId>,  // Who goes without.
+  spoiled: Units,       // How much of the item had expired uneaten by then.
+}
+
+pub data Waste { expires: Day, item: ItemId, units: Units }
+
+pub fn run(plan: Plan) -> Forecast {
+  var shelves = stock_shelves(plan), forecast = Forecast {}
+  for service in plan.services { serve(service, edit shelves, edit forecast) }
+
+  forecast.waste = find_waste(shelves, plan.period.last)
+  forecast.balances = shelves.map(shelf => shelf.balance(plan.period.last))
+  forecast
+}
+
+// Returns a shelf for each item, with its opening stock and all that arrives in the period.
+fn stock_shelves(plan: Plan) -> List<Shelf> {
+  var lots = List.filled(plan.camp.items.size, List<Lot>())
+  for goods in plan.camp.stock {
+    lots[goods.item].push(Lot { left: goods.units, arrives: none, expires: goods.expires })
+  }
+
+  for delivery in plan.camp.deliveries {
+    if not plan.period.has(delivery.due.day) { continue }
+    for goods in delivery.goods {
+      lots[goods.item].push(Lot {
+        left: goods.units,
+        arrives: delivery.due,
+        expires: goods.expires,
+      })
+    }
+  }
+
+  lots.map(item_lots => Shelf.new(item_lots))
+}
+
+fn serve(service: Service, edit shelves: List<Shelf>, edit forecast: Forecast) {
+  for needs in service.needs.chunks_by(need => need.item) {
+    item = needs[0].item
+    var units = 0, diets = List<DietId>()
+    for need in needs {
+      missing = need.units - shelves[item].eat(service.at, need.units)
+      units += missing
+      if missing > 0 { diets.push(need.diet) }
+    }
+
+    if units > 0 {
+      spoiled = shelves[item].expired(service.at)
+      forecast.shortages.push(Shortage { at: service.at, item, units, diets, spoiled })
+    }
+  }
+}
+
+fn find_waste(shelves: [Shelf], last_day: Day) -> List<Waste> {
+  var waste = List<Waste>()
+  for item, shelf in shelves {
+    for lots in shelf.lots.chunks_by(lot => lot.expires) {
+      expires = lots[0].expires
+      units = lots.sum(lot => lot.left)
+      if expires <= last_day and units > 0 { waste.push(Waste { expires, item, units }) }
+    }
+  }
+
+  waste.sort_by(each_waste => each_waste.expires)
+  waste
+}

@@ -1,0 +1,41 @@
+import ./fixtures { beans, beef, dinner, dish, goods, plan_of, standard, truck, vegan }
+
+test "a meal fails when the stock runs out before the truck comes" {
+  forecast = run(plan_of(Camp {
+    stock: [goods(beef, 15)],
+    deliveries: [truck(3, [goods(beef, 12)])],
+    menu: [dish(1, beef, 10), dish(2, beef, 10), dish(3, beef, 10)],
+  }))
+
+  expect forecast.shortages
+    == [Shortage { at: dinner(2), item: beef, units: 5, diets: [standard], spoiled: 0 }]
+  expect forecast.balances[beef].eaten == 25 and forecast.balances[beef].left == 2
+}
+
+test "a meal fails when its food has expired, which is then waste" {
+  forecast = run(plan_of(Camp {
+    stock: [goods(beans, 20, 2), goods(beans, 10, 2), goods(beef, 1, 9), goods(beef, 1, 10)],
+    menu: [dish(2, beans, 10, vegan), dish(3, beans, 10, vegan)],
+  }))
+
+  expect forecast.shortages
+    == [Shortage { at: dinner(3), item: beans, units: 10, diets: [vegan], spoiled: 20 }]
+  expect forecast.waste
+    == [Waste { expires: 2, item: beans, units: 20 }, Waste { expires: 9, item: beef, units: 1 }]
+}
+
+test "food that expires on the road is delivered and spoiled, once it has come" {
+  forecast = run(plan_of(Camp {
+    deliveries: [truck(5, [goods(beef, 10, 2)])],
+    menu: [dish(4, beef, 1), dish(5, beef, 1)],
+  }))
+
+  expect forecast.shortages.map(shortage => shortage.spoiled) == [0, 10]
+  expect forecast.balances[beef].delivered == 10 and forecast.balances[beef].spoiled == 10
+}
+
+test "deliveries outside the period aren't counted" {
+  forecast =
+    run(plan_of(Camp { deliveries: [truck(0, [goods(beef, 5)]), truck(10, [goods(beef, 5)])] }))
+  expect forecast.balances[beef].delivered == 0
+}
