@@ -1,0 +1,91 @@
+// Reads a CSV file that a person keeps, with mistakes reported by file, row and column.
+import csv
+import time
+import unicode
+import ./calendar { Day, Meal, Sitting }
+import ./camp { Count }
+
+// Something for the manager to correct. The message says where it is.
+pub data Mistake { message: Text }
+
+pub data Sheet { columns: List<Text>, rows: List<Row> }
+
+pub type Row { file: Text, number: Int, cells: Map<Text, Text> }
+
+// Headings are put in lower case, cells are trimmed, and blank rows are skipped.
+pub fn parse(file: Str, text: Str, required: [Str]) -> Sheet {
+  sheet = split(file, text) catch e { fail Mistake { message: "{file}: {e}" } }
+  for column in required {
+    if not sheet.columns.has(column) {
+      fail Mistake { message: "{file}: the first row has no column called \"{column}\"" }
+    }
+  }
+
+  sheet
+}
+
+fn split(file: Str, text: Str) -> Sheet {
+  var reader = csv.named_reader(text, csv.guess_separator(text)), rows = List<Row>()
+  reader.rename_columns(name => unicode.name_key(name))
+  while reader.next() {
+    if reader.row.all(cell => unicode.trim(cell).is_empty()) { continue }
+    var cells = Map<Text, Text>()
+    for at, name in reader.names {
+      // Several columns may have no heading, and what any of them holds has to be kept.
+      cells.get_or_insert(name, "").add(unicode.trim(reader.row[at]))
+    }
+
+    rows.push(Row { file, number: reader.row_number, cells })
+  }
+
+  Sheet { columns: reader.names, rows }
+}
+
+pub fn Row.mistake(self, problem: Str) -> Mistake {
+  Mistake { message: "{@file}, row {@number}: {problem}" }
+}
+
+// Returns the mistake of having the wrong kind of thing in a cell.
+pub fn Row.expected(self, column: Str, wanted: Str) -> Mistake {
+  found = if @cell(column).is_empty() { "but it's blank" } else { "not \"{@cell(column)}\"" }
+  @mistake("\"{column}\" should be {wanted}, {found}")
+}
+
+pub fn Row.cell(self, column: Str) -> Str {
+  @cells.get(column) else panic("parse was told to require the column")
+}
+
+// Returns a cell in lower case, to compare with a keyword or a name.
+pub fn Row.key(self, column: Str) -> Text { unicode.name_key(@cell(column)) }
+
+pub fn Row.name(self, column: Str) -> Text {
+  name = @cell(column)
+  if not is_name(name) { fail @expected(column, "a name on one line") }
+  name
+}
+
+// Names are printed in the report, so they can't hold anything that a terminal would act on.
+pub fn is_name(text: Str) -> Bool {
+  not text.is_empty() and not text.char_list().any(char => char.is_unsafe_to_print())
+}
+
+pub fn Row.count(self, column: Str, least: Count = 0) -> Count {
+  if @cell(column).parse_digits(10) is some(number)
+      and Count.of(number) is some(count)
+      and count >= least {
+    return count
+  }
+
+  fail @expected(column, "a whole number from {least} to {camp.max_count}")
+}
+
+pub fn parse_day(text: Str) -> Day? { (try time.Date.parse(text)).day_number() }
+
+pub fn Row.meal(self, column: Str) -> Meal {
+  Meal.from_name(@key(column)) else fail @expected(column, "breakfast, lunch or dinner")
+}
+
+pub fn Row.sitting(self, day_column: Str, meal_column: Str) -> Sitting {
+  day = parse_day(@cell(day_column)) else fail @expected(day_column, "a date such as 2027-03-01")
+  Sitting { day, meal: @meal(meal_column) }
+}
