@@ -1,0 +1,171 @@
+// Reads the manager's sheets into a Camp. README.md describes them.
+import unicode
+import ./calendar { Day }
+import ./camp { Booking, Camp, Count, Delivery, DietId, Goods, Item, ItemId, MenuDays, Portion }
+import ./sheet { Mistake, Row, Sheet }
+
+const booking_columns: List<Str> = ["arrives", "first meal", "leaves", "last meal"]
+const remark_columns: List<Str> = ["party", "notes"]
+
+const weekdays: List<Str> = [
+  "monday", "tuesday", "wednesday", "thursday", "friday", "saturday", "sunday",
+]
+
+// What the sheets call things, by `unicode.name_key`.
+type Names { items: Map<Text, ItemId> = Map(), diets: List<Text> = [] }
+
+// `text_of` returns the contents of the file with that name.
+pub fn read_camp(text_of: fn(Str) -> Text fails Mistake) -> Camp {
+  var camp = Camp {}, names = Names {}
+  for row in open(text_of, "items.csv", ["item", "unit"]).rows {
+    item = Item { name: row.name("item"), unit: row.name("unit") }
+    if names.items.has(row.key("item")) { fail row.mistake("\"{item.name}\" is listed twice") }
+    names.items[row.key("item")] = camp.items.size
+    camp.items.push(item)
+  }
+
+  bookings = open(text_of, "bookings.csv", booking_columns)
+  names.diets = diet_columns(bookings)
+  camp.diets = names.diets
+  for row in bookings.rows { camp.bookings.append(read_bookings(row, names)) }
+
+  for row in open(text_of, "stock.csv", ["item", "quantity", "expires"]).rows {
+    expires =
+      expiry_date(row) else fail row.expected("expires", "a date such as 2027-03-01, or never")
+    camp.stock.push(Goods { item: names.item(row, "item"), units: row.count("quantity"), expires })
+  }
+
+  orders =
+    open(text_of, "orders.csv", ["delivery", "due", "first meal", "item", "quantity", "expires"])
+  camp.deliveries = read_deliveries(orders, names)
+
+  for row in open(text_of, "menus.csv", ["day", "meal", "diets", "item", "per guest"]).rows {
+    camp.menu.push(Portion {
+      days: menu_days(row),
+      meal: row.meal("meal"),
+      diets: names.diets_in(row, "diets"),
+      item: names.item(row, "item"),
+      units: row.count("per guest"),
+    })
+  }
+
+  camp
+}
+
+fn open(text_of: fn(Str) -> Text fails Mistake, file: Str, columns: [Str]) -> Sheet {
+  sheet.parse(file, text_of(file), columns)
+}
+
+fn Names.item(self, row: Row, column: Str) -> ItemId {
+  @items.get(row.key(column)) else fail row.expected(column, "an item from items.csv")
+}
+
+// Reads "all", or a list such as "standard / vegan".
+fn Names.diets_in(self, row: Row, column: Str) -> List<DietId> {
+  if row.key(column) == "all" { return List.filled_by(@diets.size, diet => diet) }
+  var diets = List<DietId>()
+  for name in row.cell(column).split('/') {
+    diet = @diets.find(unicode.name_key(name))
+      else fail row.expected(column, "all, or some of {@diets.join(" / ")}")
+    diets.push_unique(diet)
+  }
+
+  diets
+}
+
+// Every column of bookings.csv that isn't known to be something else counts the guests on a diet.
+fn diet_columns(bookings: Sheet) -> List<Text> {
+  var diets = List<Text>()
+  for column in bookings.columns {
+    if booking_columns.has(column) or remark_columns.has(column) { continue }
+    if column.is_empty() {
+      if bookings.rows.first_where(row => not row.cell("").is_empty()) is some(row) {
+        fail row.mistake("\"{row.cell("")}\" is in a column that has no heading")
+      }
+    } else if column == "all" or column.has('/') or not sheet.is_name(column) {
+      fail Mistake { message: "bookings.csv: a diet can't be called \"{column}\"" }
+    } else {
+      diets.push(column)
+    }
+  }
+
+  if diets.is_empty() {
+    fail Mistake { message: "bookings.csv: add a column of guests for each diet" }
+  }
+
+  diets
+}
+
+fn read_bookings(row: Row, names: Names) -> List<Booking> {
+  first = row.sitting("arrives", "first meal")
+  last = row.sitting("leaves", "last meal")
+  if last.is_before(first) { fail row.mistake("the last meal is before the first") }
+  if names.diets.all(diet => row.cell(diet).is_empty()) {
+    fail row.mistake("no diet has a number of guests")
+  }
+
+  var bookings = List<Booking>()
+  for diet, column in names.diets {
+    if row.cell(column).is_empty() { continue }
+    guests = row.count(column)
+    if guests > 0 { bookings.push(Booking { first, last, diet, guests }) }
+  }
+
+  bookings
+}
+
+// Rows with the same name and date are one delivery. The result is in order of arrival.
+fn read_deliveries(orders: Sheet, names: Names) -> List<Delivery> {
+  var deliveries = Map<(Text, Day), Delivery>()
+  for row in orders.rows {
+    name = row.name("delivery")
+    due = row.sitting("due", "first meal")
+    edit delivery =
+      deliveries.get_or_insert((row.key("delivery"), due.day), Delivery { name, due, goods: [] })
+    if delivery.due != due {
+      fail row.expected("first meal", "{delivery.due.meal.name}, like the rest of this delivery")
+    }
+
+    expires = expiry_date(row)
+      else shelf_life(row).map(days => due.day + days)
+      else fail row.expected(
+        "expires",
+        "a date such as 2027-03-01, a time such as 5 days, or never",
+      )
+    delivery.goods.push(Goods {
+      item: names.item(row, "item"),
+      units: row.count("quantity"),
+      expires,
+    })
+  }
+
+  deliveries.values().sorted_by(delivery => (delivery.due.day, Int(delivery.due.meal)))
+}
+
+// A blank isn't taken for "never", since a forgotten date would make fresh food last for good.
+fn expiry_date(row: Row) -> Day? {
+  if row.key("expires") == "never" {
+    calendar.no_expiry
+  } else {
+    sheet.parse_day(row.cell("expires"))
+  }
+}
+
+fn shelf_life(row: Row) -> Count? {
+  text = row.key("expires")
+  (digits, some("day" | "days")) = text.cut(' ') else return none
+  Count.of(try digits.parse_digits(10))
+}
+
+fn menu_days(row: Row) -> MenuDays {
+  word = row.key("day")
+  if word == "daily" { return :daily }
+  if weekdays.find_where(name => word == name or word == name[..3]) is some(at) {
+    return :weekly(at + 1)
+  }
+
+  :once(
+    sheet.parse_day(word)
+      else fail row.expected("day", "daily, a weekday or a date such as 2027-03-01")
+  )
+}

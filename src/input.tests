@@ -1,0 +1,89 @@
+import ./calendar { Sitting }
+
+const valid: List<(Str, Str)> = [
+  ("items.csv", "item,unit\nBeef,g\nBeans,tin\n"),
+  ("stock.csv", "item,quantity,expires\nbeef,500,1970-01-04\nBEANS,3,never\n"),
+  (
+    "orders.csv",
+    "delivery,due,first meal,item,quantity,expires\nTruck,1970-01-09,lunch,beef,1,5 days\n",
+  ),
+  (
+    "bookings.csv",
+    "party,arrives,first meal,leaves,last meal,Standard,Vegan,\nLee,1970-01-02,dinner,1970-01-03,lunch,,2,\n",
+  ),
+  ("menus.csv", "day,meal,diets,item,per guest\ndaily,lunch,all,beans,1\n"),
+]
+
+// Reads the valid sheets, with more rows at the end of one.
+fn read_with(file: Str, rows: Str) -> Camp {
+  read_camp(name => {
+    (_, text) = valid.first_where(pair => pair.0 == name) else panic("every sheet is there")
+    if name == file { "{text}{rows}\n" } else { "{text}" }
+  })
+}
+
+fn mistake_in(file: Str, rows: Str) -> Text {
+  _ = read_with(file, rows) catch e { return e.message }
+  "none"
+}
+
+test "stock and bookings are read, with names in any case" {
+  camp = read_with("", "")
+  expect camp.diets == ["standard", "vegan"]
+  expect camp.stock == [
+    Goods { item: 0, units: 500, expires: 3 },
+    Goods { item: 1, units: 3, expires: calendar.no_expiry },
+  ]
+  expect camp.bookings == [
+    Booking {
+      first: Sitting { day: 1, meal: :dinner },
+      last: Sitting { day: 2, meal: :lunch },
+      diet: 1,
+      guests: 2,
+    },
+  ]
+}
+
+test "orders are grouped by name and date, in order of arrival" {
+  camp = read_with(
+    "orders.csv",
+    "Truck,1970-01-02,dinner,beef,1,1970-01-05\ntruck,1970-01-09,lunch,beef,1,1 day",
+  )
+  expect camp.deliveries.map(delivery => delivery.due.day) == [1, 8]
+  expect camp.deliveries[1].goods.map(goods => goods.expires) == [13, 9]
+}
+
+test "a menu row is for a weekday or a date, and counts each diet once" {
+  menu = read_with(
+    "menus.csv",
+    "Sun,dinner,Vegan / vegan,beans,1\nmonday,dinner,all,beef,1\n1970-01-03,dinner,vegan/standard,beef,1",
+  ).menu
+  expect menu.map(portion => portion.days) == [:daily, :weekly(7), :weekly(1), :once(2)]
+  expect menu.map(portion => portion.diets) == [[0, 1], [1], [0, 1], [1, 0]]
+}
+
+test "a slip is refused, and never guessed at" {
+  expect mistake_in("items.csv", "beef,kg") == `items.csv, row 4: "beef" is listed twice`
+  expect mistake_in("stock.csv", "bef,1,never")
+    == `stock.csv, row 4: "item" should be an item from items.csv, not "bef"`
+  expect mistake_in("stock.csv", "beef,1,").ends_with("or never, but it's blank")
+  expect mistake_in("orders.csv", "Truck,1970-01-09,dinner,beef,1,never")
+    .contains("lunch, like the rest")
+  expect mistake_in("orders.csv", "Truck,1970-01-09,lunch,beef,1,5 weeks")
+    .ends_with(`not "5 weeks"`)
+  expect mistake_in("menus.csv", "daily,lunch,vegn,beans,1")
+    .ends_with(`all, or some of standard / vegan, not "vegn"`)
+  expect mistake_in("menus.csv", "daily,lunch,,beans,1").ends_with("but it's blank")
+  expect mistake_in("menus.csv", "someday,lunch,all,beans,1").ends_with(`not "someday"`)
+  expect mistake_in("bookings.csv", ",1970-01-02,dinner,1970-01-02,lunch,1,,")
+    .ends_with("before the first")
+  expect mistake_in("bookings.csv", ",1970-01-02,lunch,1970-01-02,lunch,,,")
+    .ends_with("a number of guests")
+  expect mistake_in("bookings.csv", ",1970-01-02,lunch,1970-01-02,lunch,1,,4")
+    .ends_with("has no heading")
+}
+
+test "bookings need a diet, with a name that a menu can use" {
+  heading = "arrives,first meal,leaves,last meal{each("", ",all", ",a/b")}\n"
+  expect diet_columns(sheet.parse("bookings.csv", heading, [])) fails Mistake { .. }
+}
