@@ -12,10 +12,18 @@ pub fn Plan.new(take camp: Camp, period: Period) -> Plan {
   Plan { camp, period, services }
 }
 
+pub fn Plan.unplanned_meal_count(self) -> Int {
+  @services.count(service => not service.unplanned.is_empty())
+}
+
 pub data Forecast {
   shortages: List<Shortage> = [],  // These are in order of meal and then item.
   waste: List<Waste> = [],         // This is in order of day and then item.
   balances: List<Balance> = [],    // There's one for each item.
+}
+
+pub fn Forecast.failed_meal_count(self) -> Int {
+  Set.of(@shortages.map(shortage => shortage.at)).size
 }
 
 pub data Shortage {

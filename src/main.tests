@@ -1,0 +1,105 @@
+// These tests run the real main on a simulated machine.
+import server/scenarios { CommandResult, run_command, write_file }
+
+// Two guests have three dinners of 200 g of beef each, and the truck comes in time for the third.
+const sheets: List<(Str, Str)> = [
+  ("camp/items.csv", "item,unit\nbeef,g\nbeans,tin\n"),
+  ("camp/stock.csv", "item,quantity,expires\nbeef,800,2027-03-05\n"),
+  (
+    "camp/orders.csv",
+    "delivery,due,first meal,item,quantity,expires\nTruck,2027-03-03,dinner,beef,400,9 days\n",
+  ),
+  (
+    "camp/bookings.csv",
+    "arrives,first meal,leaves,last meal,standard\n2027-03-01,dinner,2027-03-03,dinner,2\n",
+  ),
+  (
+    "camp/menus.csv",
+    "day,meal,diets,item,per guest\ndaily,breakfast,all,beans,0\ndaily,lunch,all,beans,0\ndaily,dinner,all,beef,200\n",
+  ),
+]
+
+fn with_camp(scene: fn()) {
+  scenarios.run(main, autostart: false, files: sheets.map(x => (x.0, x.1.bytes)), scene)
+}
+
+test "a sound plan passes" with scenarios {
+  with_camp(() => {
+    expect run_command("camp") == CommandResult {
+      stdout: """
+        Checked 7 meals from Mon 1 Mar 2027 to Wed 3 Mar 2027.
+        Diets: standard.
+
+        Stock, with every delivery on time
+          Item   Unit  Opening  Delivered  Eaten  Spoiled  Left
+          beef   g         800        400  1,200        0     0
+          beans  tin         0          0      0        0     0
+
+        The stores will last.
+
+        """,
+    }
+  })
+}
+
+test "failed meals, first shortages and waste are named" with scenarios {
+  with_camp(() => {
+    write_file("camp/stock.csv", "item,quantity,expires\nbeef,800,2027-03-01\n")
+    result = run_command("camp")
+    expect result.exit_code == 1
+    expect result.stdout.ends_with("""
+      Meals that fail
+        Meal                   Item  Short by  For
+        Tue 2 Mar 2027 dinner  beef     400 g  standard
+
+      First shortage of each item
+        Item  Meal                   Short by  In all  Cause
+        beef  Tue 2 Mar 2027 dinner     400 g   400 g  spoilage: 400 g had expired
+
+      Likely waste
+        Item  Uneaten  Expires
+        beef    400 g  Mon 1 Mar 2027
+
+      The plan needs attention:
+        1 meal fails with every delivery on time.
+
+      """)
+  })
+}
+
+test "a forgotten menu doesn't pass as a meal that needs nothing" with scenarios {
+  with_camp(() => {
+    write_file("camp/menus.csv", "day,meal,diets,item,per guest\n")
+    result = run_command("camp")
+    expect result.exit_code == 1
+    expect result.stdout.contains("standard  lunch      Tue 2 Mar 2027     2\n")
+    expect result.stdout.ends_with("7 meals have guests with nothing on the menu.\n")
+  })
+}
+
+test "--from and --to choose the days, and the report says what that leaves out" with scenarios {
+  with_camp(() => {
+    expect run_command("camp --from 2027-03-02 --to 2027-03-02").stdout.starts_with("""
+      Checked 3 meals from Tue 2 Mar 2027 to Tue 2 Mar 2027.
+      Diets: standard.
+      Left out 1 delivery due on other days.
+      """)
+  })
+}
+
+test "input that can't be checked exits with 2, and prints no report" with scenarios {
+  with_camp(() => {
+    expect run_command("nowhere") == CommandResult {
+      exit_code: 2,
+      stderr: "stores: nowhere/items.csv: no such file or folder\n",
+    }
+
+    write_file("camp/menus.csv", "day,meal,diets,item,per guest\ndaily,lunch,all,beef,1000000000\n")
+    expect run_command("camp") == CommandResult {
+      exit_code: 2,
+      stderr: "stores: Tue 2 Mar 2027 lunch needs more than a billion g of beef\n",
+    }
+
+    expect run_command("camp --from soon").exit_code == 2
+  })
+}

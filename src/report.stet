@@ -1,0 +1,153 @@
+// Writes what was found, for the manager to read. The verdict comes last, where a terminal stops.
+import unicode
+import ./calendar { day_label }
+import ./camp { Camp, DietId, ItemId }
+import ./forecast { Forecast, Plan, Shortage }
+
+pub fn write(plan: Plan, on_time: Forecast) -> Text {
+  camp = plan.camp
+  sections = [
+    introduction(plan),
+    balances(camp, on_time),
+    unplanned_meals(plan),
+    failed_meals(camp, on_time),
+    first_shortages(camp, on_time),
+    waste(camp, on_time),
+    verdict(plan, on_time),
+  ]
+  sections.filter(text => not text.is_empty()).join("\n")
+}
+
+fn introduction(plan: Plan) -> Text {
+  var text = "Checked {plan.services.size.with_noun("meal", "meals")}"
+  text += " from {day_label(plan.period.first)} to {day_label(plan.period.last)}.\n"
+  text += "Diets: {plan.camp.diets.join(", ")}.\n"
+  skipped = plan.camp.deliveries.count(delivery => not plan.period.has(delivery.due.day))
+  if skipped > 0 {
+    text += "Left out {skipped.with_noun("delivery", "deliveries")} due on other days.\n"
+  }
+
+  text
+}
+
+fn balances(camp: Camp, on_time: Forecast) -> Text {
+  var rows = List<List<Text>>()
+  for item, balance in on_time.balances {
+    counts = [balance.opening, balance.delivered, balance.eaten, balance.spoiled, balance.left]
+    var row: List<Text> = [camp.items[item].name, camp.items[item].unit]
+    row.append(counts.map(count => count.with_commas()))
+    rows.push(row)
+  }
+
+  headings = ["Item", "Unit", "Opening", "Delivered", "Eaten", "Spoiled", "Left"]
+  section("Stock, with every delivery on time", headings, rows, numbers: [2, 3, 4, 5, 6])
+}
+
+fn unplanned_meals(plan: Plan) -> Text {
+  var rows = List<List<Text>>()
+  for diet, name in plan.camp.diets {
+    for meal in calendar.Meal.all {
+      days = plan.services.filter_map(service => {
+        if service.at.meal == meal and service.unplanned.has(diet) { service.at.day } else { none }
+      })
+
+      first = days.first() else continue
+      rows.push([name, meal.name, day_label(first), "{days.size}"])
+    }
+  }
+
+  section("Guests with nothing on the menu", ["Diet", "Meal", "First on", "Days"], rows, numbers: [
+    3,
+  ])
+}
+
+fn failed_meals(camp: Camp, on_time: Forecast) -> Text {
+  var rows = List<List<Text>>()
+  for shortages in on_time.shortages.chunks_by(shortage => shortage.at) {
+    for at, shortage in shortages {
+      rows.push([
+        if at == 0 { shortage.at.label() } else { "" },
+        camp.items[shortage.item].name,
+        amount(camp, shortage.item, shortage.units),
+        diet_names(camp, shortage.diets),
+      ])
+    }
+  }
+
+  section("Meals that fail", ["Meal", "Item", "Short by", "For"], rows, numbers: [2])
+}
+
+fn first_shortages(camp: Camp, on_time: Forecast) -> Text {
+  var rows = List<List<Text>>()
+  for item, shortages in on_time.shortages.group_by(shortage => shortage.item) {
+    first = shortages[0]
+    rows.push([
+      camp.items[item].name,
+      first.at.label(),
+      amount(camp, item, first.units),
+      amount(camp, item, shortages.sum(shortage => shortage.units)),
+      cause(camp, first),
+    ])
+  }
+
+  headings = ["Item", "Meal", "Short by", "In all", "Cause"]
+  section("First shortage of each item", headings, rows, numbers: [2, 3])
+}
+
+// Spoilage is only blamed if what expired would have been enough.
+fn cause(camp: Camp, shortage: Shortage) -> Text {
+  if shortage.spoiled < shortage.units { return "ran out" }
+  "spoilage: {amount(camp, shortage.item, shortage.spoiled)} had expired"
+}
+
+fn waste(camp: Camp, on_time: Forecast) -> Text {
+  var rows = List<List<Text>>()
+  for lost in on_time.waste {
+    rows.push([
+      camp.items[lost.item].name,
+      amount(camp, lost.item, lost.units),
+      day_label(lost.expires),
+    ])
+  }
+
+  section("Likely waste", ["Item", "Uneaten", "Expires"], rows, numbers: [1])
+}
+
+fn verdict(plan: Plan, on_time: Forecast) -> Text {
+  var problems = List<Text>()
+  failed = on_time.failed_meal_count()
+  if failed > 0 {
+    problems.push("{failed.with_noun("meal fails", "meals fail")} with every delivery on time")
+  }
+
+  unplanned = plan.unplanned_meal_count()
+  if unplanned > 0 {
+    problems.push("{unplanned.with_noun("meal has", "meals have")} guests with nothing on the menu")
+  }
+
+  if problems.is_empty() { return "The stores will last.\n" }
+  "The plan needs attention:\n" + problems.map(problem => "  {problem}.\n").join("")
+}
+
+fn amount(camp: Camp, item: ItemId, units: Int) -> Text {
+  "{units.with_commas()} {camp.items[item].unit}"
+}
+
+fn diet_names(camp: Camp, diets: [DietId]) -> Text {
+  diets.map(diet => camp.diets[diet]).join(", ")
+}
+
+// Returns a table under a title, or nothing if it has no rows. The columns in `numbers` are
+// aligned right.
+fn section(title: Str, headings: [Str], rows: [List<Text>], numbers: [Int]) -> Text {
+  if rows.is_empty() { return "" }
+  alignments = List.filled_by(headings.size, column => if numbers.has(column) {
+    unicode.Align.right
+  } else {
+    unicode.Align.left
+  })
+
+  var all: List<List<Text>> = [headings.map(heading => "{heading}")]
+  all.extend(rows)
+  "{title}\n" + unicode.format_table(all, alignments).lines().map(line => "  {line}\n").join("")
+}
