@@ -5,20 +5,32 @@ import ./calendar { Day, Meal, Sitting }
 pub const max_count = 1_000_000_000
 pub type Count = Int where 0 <= it <= max_count
 
+pub type Litres = Decimal(6)
+pub type UnitSize = Litres where 0 <= it <= 1_000_000_000
+
 // Positions in a Camp's lists.
 pub type ItemId = Size
 pub type DietId = Size
+pub type StoreId = Size
+pub type DeliveryId = Size
 
 pub data Camp {
   items: List<Item> = [],
   diets: List<Text> = [],
+  stores: List<Store> = [],
   stock: List<Goods> = [],
   deliveries: List<Delivery> = [],
   bookings: List<Booking> = [],
   menu: List<Portion> = [],
 }
 
-pub data Item { name: Text, unit: Text }
+// An item has no `space` if there's always room for it.
+pub data Item { name: Text, unit: Text, space: Space? = none }
+
+pub data Space { store: StoreId, each_unit: UnitSize }
+
+// A freezer, a fridge or any other place that can fill up.
+pub data Store { name: Text, litres: Count }
 
 pub data Goods { item: ItemId, units: Count, expires: Day }
 

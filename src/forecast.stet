@@ -1,8 +1,9 @@
 // Uses up the stock meal by meal, and records what goes wrong.
 import ./calendar { Day, Sitting }
-import ./camp { Camp, DietId, ItemId, Period }
+import ./camp { Camp, DeliveryId, DietId, ItemId, Period }
 import ./demand { Need, Service }
 import ./shelf { Balance, Lot, Shelf, Units }
+import ./storage { Overflow }
 
 // A camp's plan for a period, which can be run with any timetable of deliveries.
 pub data Plan { camp: Camp, period: Period, services: List<Service> }
@@ -12,18 +13,11 @@ pub fn Plan.new(take camp: Camp, period: Period) -> Plan {
   Plan { camp, period, services }
 }
 
-pub fn Plan.unplanned_meal_count(self) -> Int {
-  @services.count(service => not service.unplanned.is_empty())
-}
-
 pub data Forecast {
   shortages: List<Shortage> = [],  // These are in order of meal and then item.
   waste: List<Waste> = [],         // This is in order of day and then item.
+  overflows: List<Overflow> = [],  // These are in order of arrival.
   balances: List<Balance> = [],    // There's one for each item.
-}
-
-pub fn Forecast.failed_meal_count(self) -> Int {
-  Set.of(@shortages.map(shortage => shortage.at)).size
 }
 
 pub data Shortage {
@@ -36,30 +30,47 @@ pub data Shortage {
 
 pub data Waste { expires: Day, item: ItemId, units: Units }
 
+data Arrival { delivery: DeliveryId, at: Sitting }
+
 pub fn run(plan: Plan) -> Forecast {
-  var shelves = stock_shelves(plan), forecast = Forecast {}
-  for service in plan.services { serve(service, edit shelves, edit forecast) }
+  arrivals = timetable(plan)
+  var shelves = stock_shelves(plan.camp, arrivals), forecast = Forecast {}, served = 0
+  for arrival in arrivals {
+    earlier = plan.services.partition_point(service => service.at.is_before(arrival.at))
+    for service in plan.services[served..earlier] { serve(service, edit shelves, edit forecast) }
+    served = earlier
+    forecast.overflows.append(storage.overflows(plan.camp, shelves, arrival.delivery, arrival.at))
+  }
+
+  for service in plan.services[served..] { serve(service, edit shelves, edit forecast) }
 
   forecast.waste = find_waste(shelves, plan.period.last)
   forecast.balances = shelves.map(shelf => shelf.balance(plan.period.last))
   forecast
 }
 
-// Returns a shelf for each item, with its opening stock and all that arrives in the period.
-fn stock_shelves(plan: Plan) -> List<Shelf> {
-  var lots = List.filled(plan.camp.items.size, List<Lot>())
-  for goods in plan.camp.stock {
+// Returns the deliveries that arrive in the period, in order.
+fn timetable(plan: Plan) -> List<Arrival> {
+  var arrivals = List<Arrival>()
+  for id, delivery in plan.camp.deliveries {
+    if plan.period.has(delivery.due.day) {
+      arrivals.push(Arrival { delivery: id, at: delivery.due })
+    }
+  }
+
+  arrivals.sorted_by(arrival => (arrival.at.day, Int(arrival.at.meal)))
+}
+
+// Returns a shelf for each item, with its opening stock and all that will arrive.
+fn stock_shelves(camp: Camp, arrivals: [Arrival]) -> List<Shelf> {
+  var lots = List.filled(camp.items.size, List<Lot>())
+  for goods in camp.stock {
     lots[goods.item].push(Lot { left: goods.units, arrives: none, expires: goods.expires })
   }
 
-  for delivery in plan.camp.deliveries {
-    if not plan.period.has(delivery.due.day) { continue }
-    for goods in delivery.goods {
-      lots[goods.item].push(Lot {
-        left: goods.units,
-        arrives: delivery.due,
-        expires: goods.expires,
-      })
+  for arrival in arrivals {
+    for goods in camp.deliveries[arrival.delivery].goods {
+      lots[goods.item].push(Lot { left: goods.units, arrives: arrival.at, expires: goods.expires })
     }
   }
 

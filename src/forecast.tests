@@ -1,4 +1,4 @@
-import ./fixtures { beans, beef, dinner, dish, goods, plan_of, standard, truck, vegan }
+import ./fixtures { beans, beef, chicken, dinner, dish, goods, plan_of, standard, truck, vegan }
 
 test "a meal fails when the stock runs out before the truck comes" {
   forecast = run(plan_of(Camp {
@@ -38,4 +38,20 @@ test "deliveries outside the period aren't counted" {
   forecast =
     run(plan_of(Camp { deliveries: [truck(0, [goods(beef, 5)]), truck(10, [goods(beef, 5)])] }))
   expect forecast.balances[beef].delivered == 0
+}
+
+fn overflows_with(take stock: List<camp.Goods>, take load: List<camp.Goods>) -> List<Overflow> {
+  menu: List<camp.Portion> = [dish(2, beef, 10), dish(3, beef, 10)]
+  run(plan_of(Camp { stock, deliveries: [truck(3, load)], menu })).overflows
+}
+
+test "a delivery has to fit beside what's left before its first meal" {
+  expect overflows_with([goods(beef, 50)], [goods(chicken, 60)]) == []
+  expect overflows_with([goods(beef, 50)], [goods(chicken, 61)])
+    == [Overflow { delivery: 0, at: dinner(3), store: 0, litres: 51 }]
+}
+
+test "expired food takes no space, and a full store isn't blamed on a delivery for another" {
+  expect overflows_with([goods(beef, 500, 2)], [goods(chicken, 100)]) == []
+  expect overflows_with([goods(beef, 500)], [goods(beans, 100)]) == []
 }

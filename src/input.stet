@@ -1,7 +1,10 @@
 // Reads the manager's sheets into a Camp. README.md describes them.
 import unicode
 import ./calendar { Day }
-import ./camp { Booking, Camp, Count, Delivery, DietId, Goods, Item, ItemId, MenuDays, Portion }
+import ./camp {
+  Booking, Camp, Count, Delivery, DietId, Goods, Item, ItemId, Litres, MenuDays, Portion, Space,
+  Store, StoreId,
+}
 import ./sheet { Mistake, Row, Sheet }
 
 const booking_columns: List<Str> = ["arrives", "first meal", "leaves", "last meal"]
@@ -12,16 +15,24 @@ const weekdays: List<Str> = [
 ]
 
 // What the sheets call things, by `unicode.name_key`.
-type Names { items: Map<Text, ItemId> = Map(), diets: List<Text> = [] }
+type Names {
+  stores: Map<Text, StoreId> = Map(),
+  items: Map<Text, ItemId> = Map(),
+  diets: List<Text> = [],
+}
 
 // `text_of` returns the contents of the file with that name.
 pub fn read_camp(text_of: fn(Str) -> Text fails Mistake) -> Camp {
   var camp = Camp {}, names = Names {}
-  for row in open(text_of, "items.csv", ["item", "unit"]).rows {
-    item = Item { name: row.name("item"), unit: row.name("unit") }
-    if names.items.has(row.key("item")) { fail row.mistake("\"{item.name}\" is listed twice") }
-    names.items[row.key("item")] = camp.items.size
-    camp.items.push(item)
+  for row in open(text_of, "storage.csv", ["store", "litres"]).rows {
+    if row.key("store") == "none" { fail row.mistake("a store can't be called \"none\"") }
+    name = add_name(edit names.stores, row, "store")
+    camp.stores.push(Store { name, litres: row.count("litres") })
+  }
+
+  for row in open(text_of, "items.csv", ["item", "unit", "store", "litres each"]).rows {
+    name = add_name(edit names.items, row, "item")
+    camp.items.push(Item { name, unit: row.name("unit"), space: read_space(row, names) })
   }
 
   bookings = open(text_of, "bookings.csv", booking_columns)
@@ -55,6 +66,26 @@ pub fn read_camp(text_of: fn(Str) -> Text fails Mistake) -> Camp {
 fn open(text_of: fn(Str) -> Text fails Mistake, file: Str, columns: [Str]) -> Sheet {
   sheet.parse(file, text_of(file), columns)
 }
+
+// Gives the name in this cell the next id, and returns it as it was written.
+fn add_name(edit ids: Map<Text, Size>, row: Row, column: Str) -> Text {
+  name = row.name(column)
+  if ids.has(row.key(column)) { fail row.mistake("\"{name}\" is listed twice") }
+  id = ids.size
+  ids[row.key(column)] = id
+  name
+}
+
+fn read_space(row: Row, names: Names) -> Space? {
+  if row.key("store") == "none" { return none }
+  store = names.stores.get(row.key("store"))
+    else fail row.expected("store", "a store from storage.csv, or none")
+  each_unit = parse_size(row.cell("litres each"))
+    else fail row.expected("litres each", "a number such as 0.0015, with up to six decimal places")
+  Space { store, each_unit }
+}
+
+fn parse_size(text: Str) -> camp.UnitSize? { camp.UnitSize.of(try Litres.read(text)) }
 
 fn Names.item(self, row: Row, column: Str) -> ItemId {
   @items.get(row.key(column)) else fail row.expected(column, "an item from items.csv")

@@ -1,7 +1,8 @@
 import ./calendar { Sitting }
 
 const valid: List<(Str, Str)> = [
-  ("items.csv", "item,unit\nBeef,g\nBeans,tin\n"),
+  ("storage.csv", "store,litres\nFreezer,300\n"),
+  ("items.csv", "item,unit,store,litres each\nBeef,g,freezer,0.0015\nBeans,tin,none,\n"),
   ("stock.csv", "item,quantity,expires\nbeef,500,1970-01-04\nBEANS,3,never\n"),
   (
     "orders.csv",
@@ -63,7 +64,7 @@ test "a menu row is for a weekday or a date, and counts each diet once" {
 }
 
 test "a slip is refused, and never guessed at" {
-  expect mistake_in("items.csv", "beef,kg") == `items.csv, row 4: "beef" is listed twice`
+  expect mistake_in("items.csv", "beef,kg,none,") == `items.csv, row 4: "beef" is listed twice`
   expect mistake_in("stock.csv", "bef,1,never")
     == `stock.csv, row 4: "item" should be an item from items.csv, not "bef"`
   expect mistake_in("stock.csv", "beef,1,").ends_with("or never, but it's blank")
@@ -86,4 +87,17 @@ test "a slip is refused, and never guessed at" {
 test "bookings need a diet, with a name that a menu can use" {
   heading = "arrives,first meal,leaves,last meal{each("", ",all", ",a/b")}\n"
   expect diet_columns(sheet.parse("bookings.csv", heading, [])) fails Mistake { .. }
+}
+
+test "an item takes space in a listed store, or says that it takes none" {
+  camp = read_with("", "")
+  expect camp.stores == [Store { name: "Freezer", litres: 300 }]
+  expect camp.items[0].space == Space { store: 0, each_unit: 0.0015 }
+    and camp.items[1].space is none
+  expect mistake_in("items.csv", "ice,g,{each("", "fridge")},1")
+    .contains("a store from storage.csv")
+  expect mistake_in("items.csv", "ice,g,freezer,{each("", "-1", "0.0000001")}")
+    .contains("six decimal places")
+  expect mistake_in("storage.csv", "freezer,1").ends_with("is listed twice")
+  expect mistake_in("storage.csv", "None,1").ends_with(`can't be called "none"`)
 }

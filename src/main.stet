@@ -8,6 +8,7 @@ import ./input
 import ./period
 import ./report
 import ./sheet { Mistake }
+import ./verdict { Verdict }
 
 // Checks a camp's supply orders against its bookings. FOLDER holds the camp's CSV files. Exits with
 // 0 if the stores last, 1 if the plan needs attention, and 2 if it couldn't be checked.
@@ -40,9 +41,10 @@ fn main() -> u8 {
   }
 
   on_time = forecast.run(plan)
-  io.write_stdout(report.write(plan, on_time)) catch e {
+  verdict = Verdict.of(plan, on_time)
+  io.write_stdout(report.write(plan, on_time, verdict)) catch e {
     return io.report(2, "stores: the report was cut short: {e}")
   }
 
-  if on_time.shortages.is_empty() and plan.unplanned_meal_count() == 0 { 0 } else { 1 }
+  if verdict.is_safe() { 0 } else { 1 }
 }

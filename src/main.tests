@@ -3,7 +3,8 @@ import server/scenarios { CommandResult, run_command, write_file }
 
 // Two guests have three dinners of 200 g of beef each, and the truck comes in time for the third.
 const sheets: List<(Str, Str)> = [
-  ("camp/items.csv", "item,unit\nbeef,g\nbeans,tin\n"),
+  ("camp/storage.csv", "store,litres\nfreezer,2\n"),
+  ("camp/items.csv", "item,unit,store,litres each\nbeef,g,freezer,0.002\nbeans,tin,none,\n"),
   ("camp/stock.csv", "item,quantity,expires\nbeef,800,2027-03-05\n"),
   (
     "camp/orders.csv",
@@ -73,7 +74,11 @@ test "a forgotten menu doesn't pass as a meal that needs nothing" with scenarios
     result = run_command("camp")
     expect result.exit_code == 1
     expect result.stdout.contains("standard  lunch      Tue 2 Mar 2027     2\n")
-    expect result.stdout.ends_with("7 meals have guests with nothing on the menu.\n")
+
+    // With nothing eaten, the freezer is still full when the truck comes.
+    expect result.stdout.ends_with(
+      "7 meals have guests with nothing on the menu.\n  1 delivery won't fit.\n"
+    )
   })
 }
 
@@ -91,7 +96,7 @@ test "input that can't be checked exits with 2, and prints no report" with scena
   with_camp(() => {
     expect run_command("nowhere") == CommandResult {
       exit_code: 2,
-      stderr: "stores: nowhere/items.csv: no such file or folder\n",
+      stderr: "stores: nowhere/storage.csv: no such file or folder\n",
     }
 
     write_file("camp/menus.csv", "day,meal,diets,item,per guest\ndaily,lunch,all,beef,1000000000\n")
@@ -101,5 +106,19 @@ test "input that can't be checked exits with 2, and prints no report" with scena
     }
 
     expect run_command("camp --from soon").exit_code == 2
+  })
+}
+
+test "a delivery that won't fit is named" with scenarios {
+  with_camp(() => {
+    write_file("camp/stock.csv", "item,quantity,expires\nbeef,1401,never\n")
+    result = run_command("camp")
+    expect result.exit_code == 1
+    expect result.stdout.contains("""
+      Deliveries that won't fit
+        Delivery  Due             Store    Litres needed  Litres it holds
+        Truck     Wed 3 Mar 2027  freezer              3                2
+      """)
+    expect result.stdout.ends_with("The plan needs attention:\n  1 delivery won't fit.\n")
   })
 }

@@ -3,8 +3,9 @@ import unicode
 import ./calendar { day_label }
 import ./camp { Camp, DietId, ItemId }
 import ./forecast { Forecast, Plan, Shortage }
+import ./verdict { Verdict }
 
-pub fn write(plan: Plan, on_time: Forecast) -> Text {
+pub fn write(plan: Plan, on_time: Forecast, verdict: Verdict) -> Text {
   camp = plan.camp
   sections = [
     introduction(plan),
@@ -13,7 +14,8 @@ pub fn write(plan: Plan, on_time: Forecast) -> Text {
     failed_meals(camp, on_time),
     first_shortages(camp, on_time),
     waste(camp, on_time),
-    verdict(plan, on_time),
+    overflows(camp, on_time),
+    conclusion(verdict),
   ]
   sections.filter(text => not text.is_empty()).join("\n")
 }
@@ -113,20 +115,33 @@ fn waste(camp: Camp, on_time: Forecast) -> Text {
   section("Likely waste", ["Item", "Uneaten", "Expires"], rows, numbers: [1])
 }
 
-fn verdict(plan: Plan, on_time: Forecast) -> Text {
-  var problems = List<Text>()
-  failed = on_time.failed_meal_count()
-  if failed > 0 {
-    problems.push("{failed.with_noun("meal fails", "meals fail")} with every delivery on time")
+fn overflows(camp: Camp, on_time: Forecast) -> Text {
+  var rows = List<List<Text>>()
+  for overflow in on_time.overflows {
+    store = camp.stores[overflow.store]
+    rows.push([
+      camp.deliveries[overflow.delivery].name,
+      day_label(overflow.at.day),
+      store.name,
+      "{overflow.litres}",
+      "{store.litres}",
+    ])
   }
 
-  unplanned = plan.unplanned_meal_count()
-  if unplanned > 0 {
-    problems.push("{unplanned.with_noun("meal has", "meals have")} guests with nothing on the menu")
-  }
+  headings = ["Delivery", "Due", "Store", "Litres needed", "Litres it holds"]
+  section("Deliveries that won't fit", headings, rows, numbers: [3, 4])
+}
 
-  if problems.is_empty() { return "The stores will last.\n" }
-  "The plan needs attention:\n" + problems.map(problem => "  {problem}.\n").join("")
+fn conclusion(verdict: Verdict) -> Text {
+  if verdict.is_safe() { return "The stores will last.\n" }
+  "The plan needs attention:\n"
+    + tally(verdict.failed_meals, "meal fails", "meals fail", "with every delivery on time")
+    + tally(verdict.unplanned_meals, "meal has", "meals have", "guests with nothing on the menu")
+    + tally(verdict.oversized_deliveries, "delivery", "deliveries", "won't fit")
+}
+
+fn tally(count: Int, one: Str, several: Str, rest: Str) -> Text {
+  if count == 0 { "" } else { "  {count.with_noun(one, several)} {rest}.\n" }
 }
 
 fn amount(camp: Camp, item: ItemId, units: Int) -> Text {
