@@ -125,3 +125,22 @@ pub fn Shelf.eat(edit self, now: Sitting, wanted: Units) -> Units {
   @eaten += wanted - missing
   wanted - missing
 }
+
+// How much of an item is on the menu for one meal.
+pub data Use { at: Sitting, units: Units }
+
+// Returns the most that can be eaten now without any of the later meals getting less. That's what
+// is on hand, less what those meals would lose if all of it were gone. So it counts food that would
+// spoil before they come, and food that a delivery will replace in time.
+pub fn Shelf.spare(self, now: Sitting, later: [Use]) -> Units {
+  on_hand = @on_hand(now)
+  if on_hand == 0 { return 0 }
+
+  var kept = copy self, emptied = copy self, lost = 0
+  _ = emptied.eat(now, on_hand)
+  for use in later {
+    lost += kept.eat(use.at, use.units) - emptied.eat(use.at, use.units)
+  }
+
+  on_hand - lost
+}

@@ -29,3 +29,41 @@ test "the balance counts food as spoiled once its last day is over" {
   expect shelf.balance(2) == Balance { opening: 10, delivered: 7, eaten: 4, spoiled: 0, left: 13 }
   expect shelf.balance(3) == Balance { opening: 10, delivered: 7, eaten: 4, spoiled: 6, left: 7 }
 }
+
+test "food is spare unless a later meal would go without it" {
+  friday = [Use { at: lunch_on(5), units: 7 }]
+  expect Shelf.new([stocked(10, 9)]).spare(lunch_on(1), friday) == 3
+  expect Shelf.new([stocked(10, 4)]).spare(lunch_on(1), friday) == 10
+
+  delivery = Lot { left: 5, arrives: lunch_on(5), expires: 20 }
+  expect Shelf.new([stocked(10, 9), delivery]).spare(lunch_on(1), friday) == 8
+}
+
+type Few = Int where 0 <= it <= 6
+data SmallLot { left: Few, arrives: Few, expires: Few }
+
+fn eaten_after(take shelf: Shelf, eaten_now: Units, later: [Use]) -> List<Units> {
+  _ = shelf.eat(lunch_on(1), eaten_now)
+  var eaten = List<Units>()
+  for use in later { eaten.push(shelf.eat(use.at, use.units)) }
+  eaten
+}
+
+test "eating what's spare changes no later meal, and one unit more does" (
+  lots: List<SmallLot>,
+  wanted: [Few; 5],
+) {
+  shelf = Shelf.new(lots.map(lot => Lot {
+    left: lot.left,
+    arrives: lunch_on(lot.arrives),
+    expires: lot.expires,
+  }))
+
+  later = List.filled_by(5, at => Use { at: lunch_on(at + 2), units: wanted[at] })
+  spare = shelf.spare(lunch_on(1), later)
+  expect spare <= shelf.on_hand(lunch_on(1))
+  expect eaten_after(shelf, spare, later) == eaten_after(shelf, 0, later)
+  if spare < shelf.on_hand(lunch_on(1)) {
+    expect eaten_after(shelf, spare + 1, later) != eaten_after(shelf, 0, later)
+  }
+}
