@@ -4,6 +4,7 @@ import ./calendar { Day, Meal, Sitting }
 // Numbers stop at a billion, so that their products and totals are exact.
 pub const max_count = 1_000_000_000
 pub type Count = Int where 0 <= it <= max_count
+pub type PositiveCount = Count where it >= 1
 
 pub type Litres = Decimal(6)
 pub type UnitSize = Litres where 0 <= it <= 1_000_000_000
@@ -49,3 +50,22 @@ pub type MenuDays = daily | weekly(weekday: Int) | once(Day)
 pub data Period { first: Day, last: Day }
 
 pub fn Period.has(self, day: Day) -> Bool { @first <= day <= @last }
+
+// `takes` units of a substitute stand in for `replaces` units of an item.
+pub data Rate { replaces: PositiveCount = 1, takes: PositiveCount = 1 }
+
+// Returns the fewest whole units of the substitute that stand in for this much of the item.
+pub fn Rate.cost(self, covered: Count) -> Int {
+  claim result * @replaces >= covered * @takes and (result - 1) * @replaces < covered * @takes
+
+  (covered * @takes).ceil_div(@replaces)
+}
+
+// Returns how much of the item these units of the substitute stand in for, up to `most`.
+pub fn Rate.covers(self, units: Int, most: Count) -> Count {
+  require units >= 0
+  claim result <= most and result * @takes <= units * @replaces
+  claim result == most or (result + 1) * @takes > units * @replaces
+
+  if units >= @cost(most) { most } else { units * @replaces / @takes }
+}

@@ -1,0 +1,72 @@
+fn link(need: Size, pool: Size, rate: Rate = Rate {}) -> Choice { Choice { need, pool, rate } }
+
+test "a need takes its first choice first" {
+  expect share([10], [4, 20], [link(0, 0), link(0, 1)]) == [4, 6]
+}
+
+test "two needs can't both have the same food" {
+  expect share([10, 10], [15], [link(0, 0), link(1, 0)]) == [10, 5]
+}
+
+test "a need makes way for one that has no other choice" {
+  choices = [link(0, 0), link(0, 1), link(1, 1), link(1, 2), link(2, 0)]
+  expect share([10, 10, 10], [10, 10, 10], choices) == [0, 10, 0, 10, 10]
+}
+
+test "a tin that's opened is used up, and one that isn't enough covers what it can" {
+  tin = Rate { replaces: 400, takes: 1 }
+  expect share([100, 900], [3], [link(0, 0, tin), link(1, 0, tin)]) == [100, 800]
+}
+
+test "the largest numbers don't overflow" {
+  most = camp.max_count
+  rate = Rate { replaces: each(1, most), takes: each(1, most) }
+  expect share([most], [most * most], [link(0, 0, rate)]) == [most]
+}
+
+type Few = Int where 0 <= it <= 12
+type Place = Int where 0 <= it < 4
+type Factor = Int where 1 <= it <= 4
+
+// By the max-flow min-cut theorem, the most that can be covered is the least, over every group of
+// needs, of the pools that the group can reach plus the needs outside it.
+test "one for one, it covers as much as any way could" (
+  needs: [Few; 4],
+  pools: [Few; 4],
+  links: List<(Place, Place)>,
+) {
+  var most = needs.sum()
+  for group in 0..16 {
+    var bound = 0
+    for at in 0..4 {
+      if (group >> at) % 2 == 0 { bound += needs[at] }
+      if links.any(((need, pool)) => pool == at and (group >> need) % 2 == 1) { bound += pools[at] }
+    }
+
+    most = min(most, bound)
+  }
+
+  choices = links.map(((need, pool)) => link(need, pool))
+  expect share(needs.map(units => Count(units)), pools.map(units => Units(units)), choices).sum()
+    == most
+}
+
+test "at any rates, no pool is overdrawn and no need is covered twice" (
+  needs: [Few; 4],
+  pools: [Few; 4],
+  links: List<(Place, Place, Factor, Factor)>,
+) {
+  choices = links.map(((need, pool, replaces, takes)) => link(need, pool, Rate { replaces, takes }))
+  var missing = needs.map(units => Int(units)), free = pools.map(units => Int(units))
+  for at, covered in share(
+    needs.map(units => Count(units)),
+    pools.map(units => Units(units)),
+    choices,
+  ) {
+    (need, pool, replaces, takes) = links[at]
+    missing[need] -= covered
+    free[pool] -= (covered * takes + replaces - 1) / replaces
+  }
+
+  expect missing.all(units => units >= 0) and free.all(units => units >= 0)
+}
