@@ -23,6 +23,7 @@ pub data Camp {
   deliveries: List<Delivery> = [],
   bookings: List<Booking> = [],
   menu: List<Portion> = [],
+  substitutes: List<Substitute> = [],  // An item's earlier substitutes are preferred.
 }
 
 // An item has no `space` if there's always room for it.
@@ -50,6 +51,8 @@ pub type MenuDays = daily | weekly(weekday: Int) | once(Day)
 pub data Period { first: Day, last: Day }
 
 pub fn Period.has(self, day: Day) -> Bool { @first <= day <= @last }
+
+pub data Substitute { item: ItemId, substitute: ItemId, rate: Rate, suits: List<DietId> }
 
 // `takes` units of a substitute stand in for `replaces` units of an item.
 pub data Rate { replaces: PositiveCount = 1, takes: PositiveCount = 1 }

@@ -1,6 +1,7 @@
 // Works out what each meal needs, from the bookings and the menus.
 import ./calendar { Meal, Sitting }
 import ./camp { Camp, Count, DietId, ItemId, Period, Portion }
+import ./shelf { Use }
 
 // How much of an item all the guests on one diet need at a meal.
 pub data Need { item: ItemId, diet: DietId, units: Count }
@@ -26,6 +27,18 @@ pub fn services(camp: Camp, period: Period) -> List<Service> {
   }
 
   all
+}
+
+// Returns, for each item, the meals that have it on the menu, in order.
+pub fn uses_by_item(all: [Service], item_count: Size) -> List<List<Use>> {
+  var uses = List.filled(item_count, List<Use>())
+  for each_meal in all {
+    for needs in each_meal.needs.chunks_by(need => need.item) {
+      uses[needs[0].item].push(Use { at: each_meal.at, units: needs.sum(need => need.units) })
+    }
+  }
+
+  uses
 }
 
 fn guests_by_diet(camp: Camp, at: Sitting) -> List<Int> {

@@ -1,31 +1,26 @@
 // Uses up the stock meal by meal, and records what goes wrong.
 import ./calendar { Day, Sitting }
-import ./camp { Camp, DeliveryId, DietId, ItemId, Period }
-import ./demand { Need, Service }
-import ./shelf { Balance, Lot, Shelf, Units }
+import ./camp { Camp, DeliveryId, ItemId, Period }
+import ./demand { Service }
+import ./kitchen { Kitchen, Shortage, Swap }
+import ./shelf { Balance, Lot, Shelf, Units, Use }
 import ./storage { Overflow }
 
 // A camp's plan for a period, which can be run with any timetable of deliveries.
-pub data Plan { camp: Camp, period: Period, services: List<Service> }
+pub data Plan { camp: Camp, period: Period, services: List<Service>, uses: List<List<Use>> }
 
 pub fn Plan.new(take camp: Camp, period: Period) -> Plan {
   services = demand.services(camp, period)
-  Plan { camp, period, services }
+  uses = demand.uses_by_item(services, camp.items.size)
+  Plan { camp, period, services, uses }
 }
 
 pub data Forecast {
-  shortages: List<Shortage> = [],  // These are in order of meal and then item.
-  waste: List<Waste> = [],         // This is in order of day and then item.
-  overflows: List<Overflow> = [],  // These are in order of arrival.
-  balances: List<Balance> = [],    // There's one for each item.
-}
-
-pub data Shortage {
-  at: Sitting,
-  item: ItemId,
-  units: Units,
-  diets: List<DietId>,  // Who goes without.
-  spoiled: Units,       // How much of the item had expired uneaten by then.
+  shortages: List<Shortage>,  // These are in order of meal and then item.
+  swaps: List<Swap>,          // So are these.
+  waste: List<Waste>,         // This is in order of day and then item.
+  overflows: List<Overflow>,  // These are in order of arrival.
+  balances: List<Balance>,    // There's one for each item.
 }
 
 pub data Waste { expires: Day, item: ItemId, units: Units }
@@ -34,19 +29,25 @@ data Arrival { delivery: DeliveryId, at: Sitting }
 
 pub fn run(plan: Plan) -> Forecast {
   arrivals = timetable(plan)
-  var shelves = stock_shelves(plan.camp, arrivals), forecast = Forecast {}, served = 0
+  shelves = stock_shelves(plan.camp, arrivals)
+  var kitchen = Kitchen { rules: plan.camp.substitutes, uses: plan.uses, shelves }
+  var overflows = List<Overflow>(), served = 0
   for arrival in arrivals {
     earlier = plan.services.partition_point(service => service.at.is_before(arrival.at))
-    for service in plan.services[served..earlier] { serve(service, edit shelves, edit forecast) }
+    for service in plan.services[served..earlier] { kitchen.serve(service) }
     served = earlier
-    forecast.overflows.append(storage.overflows(plan.camp, shelves, arrival.delivery, arrival.at))
+    overflows.append(storage.overflows(plan.camp, kitchen.shelves, arrival.delivery, arrival.at))
   }
 
-  for service in plan.services[served..] { serve(service, edit shelves, edit forecast) }
+  for service in plan.services[served..] { kitchen.serve(service) }
 
-  forecast.waste = find_waste(shelves, plan.period.last)
-  forecast.balances = shelves.map(shelf => shelf.balance(plan.period.last))
-  forecast
+  Forecast {
+    shortages: kitchen.shortages,
+    swaps: kitchen.swaps,
+    waste: find_waste(kitchen.shelves, plan.period.last),
+    overflows,
+    balances: kitchen.shelves.map(shelf => shelf.balance(plan.period.last)),
+  }
 }
 
 // Returns the deliveries that arrive in the period, in order.
@@ -75,23 +76,6 @@ fn stock_shelves(camp: Camp, arrivals: [Arrival]) -> List<Shelf> {
   }
 
   lots.map(item_lots => Shelf.new(item_lots))
-}
-
-fn serve(service: Service, edit shelves: List<Shelf>, edit forecast: Forecast) {
-  for needs in service.needs.chunks_by(need => need.item) {
-    item = needs[0].item
-    var units = 0, diets = List<DietId>()
-    for need in needs {
-      missing = need.units - shelves[item].eat(service.at, need.units)
-      units += missing
-      if missing > 0 { diets.push(need.diet) }
-    }
-
-    if units > 0 {
-      spoiled = shelves[item].expired(service.at)
-      forecast.shortages.push(Shortage { at: service.at, item, units, diets, spoiled })
-    }
-  }
 }
 
 fn find_waste(shelves: [Shelf], last_day: Day) -> List<Waste> {

@@ -2,7 +2,8 @@
 import unicode
 import ./calendar { day_label }
 import ./camp { Camp, DietId, ItemId }
-import ./forecast { Forecast, Plan, Shortage }
+import ./forecast { Forecast, Plan }
+import ./kitchen { Shortage }
 import ./verdict { Verdict }
 
 pub fn write(plan: Plan, on_time: Forecast, verdict: Verdict) -> Text {
