@@ -2,8 +2,8 @@
 import unicode
 import ./calendar { Day }
 import ./camp {
-  Booking, Camp, Count, Delivery, DietId, Goods, Item, ItemId, Litres, MenuDays, Portion, Space,
-  Store, StoreId,
+  Booking, Camp, Count, Delivery, DietId, Goods, Item, ItemId, Litres, MenuDays, Portion, Rate,
+  Space, Store, StoreId, Substitute,
 }
 import ./sheet { Mistake, Row, Sheet }
 
@@ -58,6 +58,11 @@ pub fn read_camp(text_of: fn(Str) -> Text fails Mistake) -> Camp {
       item: names.item(row, "item"),
       units: row.count("per guest"),
     })
+  }
+
+  columns = ["item", "quantity", "substitute", "substitute quantity", "suits"]
+  for row in open(text_of, "substitutes.csv", columns).rows {
+    camp.substitutes.push(read_substitute(row, names))
   }
 
   camp
@@ -199,4 +204,16 @@ fn menu_days(row: Row) -> MenuDays {
     sheet.parse_day(word)
       else fail row.expected("day", "daily, a weekday or a date such as 2027-03-01")
   )
+}
+
+fn read_substitute(row: Row, names: Names) -> Substitute {
+  item = names.item(row, "item")
+  substitute = names.item(row, "substitute")
+  if substitute == item { fail row.mistake("an item can't be its own substitute") }
+  rate = Rate {
+    replaces: row.count("quantity", least: 1),
+    takes: row.count("substitute quantity", least: 1),
+  }
+
+  Substitute { item, substitute, rate, suits: names.diets_in(row, "suits") }
 }

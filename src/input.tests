@@ -13,6 +13,10 @@ const valid: List<(Str, Str)> = [
     "party,arrives,first meal,leaves,last meal,Standard,Vegan,\nLee,1970-01-02,dinner,1970-01-03,lunch,,2,\n",
   ),
   ("menus.csv", "day,meal,diets,item,per guest\ndaily,lunch,all,beans,1\n"),
+  (
+    "substitutes.csv",
+    "item,quantity,substitute,substitute quantity,suits\nbeef,400,beans,1,vegan\n",
+  ),
 ]
 
 // Reads the valid sheets, with more rows at the end of one.
@@ -100,4 +104,13 @@ test "an item takes space in a listed store, or says that it takes none" {
     .contains("six decimal places")
   expect mistake_in("storage.csv", "freezer,1").ends_with("is listed twice")
   expect mistake_in("storage.csv", "None,1").ends_with(`can't be called "none"`)
+}
+
+test "a substitute has a rate, and has to say whom it suits" {
+  expect read_with("", "").substitutes
+    == [Substitute { item: 0, substitute: 1, rate: Rate { replaces: 400, takes: 1 }, suits: [1] }]
+  expect mistake_in("substitutes.csv", "beans,1,beef,400,").ends_with("but it's blank")
+  expect mistake_in("substitutes.csv", "beans,{each("0,beef,1", "1,beef,0")},all")
+    .ends_with(`not "0"`)
+  expect mistake_in("substitutes.csv", "beef,1,beef,1,all").ends_with("its own substitute")
 }

@@ -3,6 +3,10 @@ import server/scenarios { CommandResult, run_command, write_file }
 
 // Two guests have three dinners of 200 g of beef each, and the truck comes in time for the third.
 const sheets: List<(Str, Str)> = [
+  (
+    "camp/substitutes.csv",
+    "item,quantity,substitute,substitute quantity,suits\nbeef,300,beans,1,all\n",
+  ),
   ("camp/storage.csv", "store,litres\nfreezer,2\n"),
   ("camp/items.csv", "item,unit,store,litres each\nbeef,g,freezer,0.002\nbeans,tin,none,\n"),
   ("camp/stock.csv", "item,quantity,expires\nbeef,800,2027-03-05\n"),
@@ -120,5 +124,18 @@ test "a delivery that won't fit is named" with scenarios {
         Truck     Wed 3 Mar 2027  freezer              3                2
       """)
     expect result.stdout.ends_with("The plan needs attention:\n  1 delivery won't fit.\n")
+  })
+}
+
+test "a substitute saves a meal, and the report says so" with scenarios {
+  with_camp(() => {
+    write_file("camp/stock.csv", "item,quantity,expires\nbeef,400,never\nbeans,9,never\n")
+    result = run_command("camp")
+    expect result.exit_code == 0
+    expect result.stdout.contains("""
+      Shortfalls that substitutes cover
+        Item  First needed           In all  Replaced by  For
+        beef  Tue 2 Mar 2027 dinner   400 g  2 tin beans  standard
+      """)
   })
 }

@@ -14,6 +14,7 @@ pub fn write(plan: Plan, on_time: Forecast, verdict: Verdict) -> Text {
     unplanned_meals(plan),
     failed_meals(camp, on_time),
     first_shortages(camp, on_time),
+    substitutes(camp, on_time),
     waste(camp, on_time),
     overflows(camp, on_time),
     conclusion(verdict),
@@ -101,6 +102,24 @@ fn first_shortages(camp: Camp, on_time: Forecast) -> Text {
 fn cause(camp: Camp, shortage: Shortage) -> Text {
   if shortage.spoiled < shortage.units { return "ran out" }
   "spoilage: {amount(camp, shortage.item, shortage.spoiled)} had expired"
+}
+
+fn substitutes(camp: Camp, on_time: Forecast) -> Text {
+  var rows = List<List<Text>>()
+  for (item, substitute), swaps in on_time.swaps.group_by(
+    swap => (swap.need.item, swap.rule.substitute)
+  ) {
+    rows.push([
+      camp.items[item].name,
+      swaps[0].at.label(),
+      amount(camp, item, swaps.sum(swap => swap.covered)),
+      "{amount(camp, substitute, swaps.sum(swap => swap.units()))} {camp.items[substitute].name}",
+      diet_names(camp, Set.of(swaps.map(swap => swap.need.diet)).keys().sorted()),
+    ])
+  }
+
+  headings = ["Item", "First needed", "In all", "Replaced by", "For"]
+  section("Shortfalls that substitutes cover", headings, rows, numbers: [2])
 }
 
 fn waste(camp: Camp, on_time: Forecast) -> Text {
