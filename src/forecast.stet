@@ -25,10 +25,13 @@ pub data Forecast {
 
 pub data Waste { expires: Day, item: ItemId, units: Units }
 
+// A late delivery comes at the same time of day, and its food keeps its expiry dates.
+pub data Delay { delivery: DeliveryId, days: Int }
+
 data Arrival { delivery: DeliveryId, at: Sitting }
 
-pub fn run(plan: Plan) -> Forecast {
-  arrivals = timetable(plan)
+pub fn run(plan: Plan, delay: Delay? = none) -> Forecast {
+  arrivals = timetable(plan, delay)
   shelves = stock_shelves(plan.camp, arrivals)
   var kitchen = Kitchen { rules: plan.camp.substitutes, uses: plan.uses, shelves }
   var overflows = List<Overflow>(), served = 0
@@ -51,12 +54,12 @@ pub fn run(plan: Plan) -> Forecast {
 }
 
 // Returns the deliveries that arrive in the period, in order.
-fn timetable(plan: Plan) -> List<Arrival> {
+fn timetable(plan: Plan, delay: Delay?) -> List<Arrival> {
   var arrivals = List<Arrival>()
   for id, delivery in plan.camp.deliveries {
-    if plan.period.has(delivery.due.day) {
-      arrivals.push(Arrival { delivery: id, at: delivery.due })
-    }
+    var at = delivery.due
+    if delay is some(late) and late.delivery == id { at.day += late.days }
+    if plan.period.has(at.day) { arrivals.push(Arrival { delivery: id, at }) }
   }
 
   arrivals.sorted_by(arrival => (arrival.at.day, Int(arrival.at.meal)))
