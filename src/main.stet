@@ -3,6 +3,8 @@ import cli
 import io
 import system
 import time
+import ./camp { Count }
+import ./delays
 import ./forecast { Plan }
 import ./input
 import ./period
@@ -16,10 +18,13 @@ data Options {
   folder: cli.File,
   // the morning that the stock was counted (default: the first booking or delivery)
   from: time.Date?,
-  to: time.Date?,  // the last day to check (default: the last booking or delivery)
+  to: time.Date?,    // the last day to check (default: the last booking or delivery)
+  delay: Count = 3,  // try each delivery up to this many days late
 }
 
-Options is cli.Cli { folder as "FOLDER", from as "--from DATE", to as "--to DATE" }
+Options is cli.Cli {
+  folder as "FOLDER", from as "--from DATE", to as "--to DATE", delay as "--delay DAYS"
+}
 
 fn read_plan(options: Options) -> Plan {
   folder = options.folder.path()
@@ -41,8 +46,9 @@ fn main() -> u8 {
   }
 
   on_time = forecast.run(plan)
-  verdict = Verdict.of(plan, on_time)
-  io.write_stdout(report.write(plan, on_time, verdict)) catch e {
+  trials = delays.try_each(plan, on_time, options.delay)
+  verdict = Verdict.of(plan, on_time, trials)
+  io.write_stdout(report.write(plan, on_time, trials, options.delay, verdict)) catch e {
     return io.report(2, "stores: the report was cut short: {e}")
   }
 

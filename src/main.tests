@@ -30,7 +30,7 @@ fn with_camp(scene: fn()) {
 
 test "a sound plan passes" with scenarios {
   with_camp(() => {
-    expect run_command("camp") == CommandResult {
+    expect run_command("camp --delay 0") == CommandResult {
       stdout: """
         Checked 7 meals from Mon 1 Mar 2027 to Wed 3 Mar 2027.
         Diets: standard.
@@ -40,7 +40,7 @@ test "a sound plan passes" with scenarios {
           beef   g         800        400  1,200        0     0
           beans  tin         0          0      0        0     0
 
-        The stores will last.
+        The stores will last if every delivery is on time.
 
         """,
     }
@@ -50,7 +50,7 @@ test "a sound plan passes" with scenarios {
 test "failed meals, first shortages and waste are named" with scenarios {
   with_camp(() => {
     write_file("camp/stock.csv", "item,quantity,expires\nbeef,800,2027-03-01\n")
-    result = run_command("camp")
+    result = run_command("camp --delay 0")
     expect result.exit_code == 1
     expect result.stdout.ends_with("""
       Meals that fail
@@ -75,7 +75,7 @@ test "failed meals, first shortages and waste are named" with scenarios {
 test "a forgotten menu doesn't pass as a meal that needs nothing" with scenarios {
   with_camp(() => {
     write_file("camp/menus.csv", "day,meal,diets,item,per guest\n")
-    result = run_command("camp")
+    result = run_command("camp --delay 0")
     expect result.exit_code == 1
     expect result.stdout.contains("standard  lunch      Tue 2 Mar 2027     2\n")
 
@@ -104,7 +104,7 @@ test "input that can't be checked exits with 2, and prints no report" with scena
     }
 
     write_file("camp/menus.csv", "day,meal,diets,item,per guest\ndaily,lunch,all,beef,1000000000\n")
-    expect run_command("camp") == CommandResult {
+    expect run_command("camp --delay 0") == CommandResult {
       exit_code: 2,
       stderr: "stores: Tue 2 Mar 2027 lunch needs more than a billion g of beef\n",
     }
@@ -116,7 +116,7 @@ test "input that can't be checked exits with 2, and prints no report" with scena
 test "a delivery that won't fit is named" with scenarios {
   with_camp(() => {
     write_file("camp/stock.csv", "item,quantity,expires\nbeef,1401,never\n")
-    result = run_command("camp")
+    result = run_command("camp --delay 0")
     expect result.exit_code == 1
     expect result.stdout.contains("""
       Deliveries that won't fit
@@ -130,12 +130,43 @@ test "a delivery that won't fit is named" with scenarios {
 test "a substitute saves a meal, and the report says so" with scenarios {
   with_camp(() => {
     write_file("camp/stock.csv", "item,quantity,expires\nbeef,400,never\nbeans,9,never\n")
-    result = run_command("camp")
+    result = run_command("camp --delay 0")
     expect result.exit_code == 0
     expect result.stdout.contains("""
       Shortfalls that substitutes cover
         Item  First needed           In all  Replaced by  For
         beef  Tue 2 Mar 2027 dinner   400 g  2 tin beans  standard
+      """)
+  })
+}
+
+test "a plan that only works if the truck is on time needs attention" with scenarios {
+  with_camp(() => {
+    result = run_command("camp")
+    expect result.exit_code == 1
+    expect result.stdout.ends_with("""
+      If Truck, due Wed 3 Mar 2027, is late
+        Late by  What's new or worse
+        1 day    Wed 3 Mar 2027 dinner fails: beef is short by 400 g for standard (its first shortage)
+
+      The plan needs attention:
+        1 delivery would fail a meal or overfill a store if up to 3 days late.
+
+      """)
+    expect run_command("camp --delay -1").exit_code == 2
+  })
+}
+
+test "a plan with something in reserve survives a late truck" with scenarios {
+  with_camp(() => {
+    write_file("camp/stock.csv", "item,quantity,expires\nbeef,1200,never\n")
+    result = run_command("camp --delay 5")
+    expect result.exit_code == 0
+    expect result.stdout.ends_with("""
+        Up to 5 days late, nothing gets worse.
+
+      The stores will last, even with any one delivery 5 days late.
+
       """)
   })
 }

@@ -2,11 +2,18 @@
 import unicode
 import ./calendar { day_label }
 import ./camp { Camp, DietId, ItemId }
+import ./delays { Problem, Trial }
 import ./forecast { Forecast, Plan }
 import ./kitchen { Shortage }
 import ./verdict { Verdict }
 
-pub fn write(plan: Plan, on_time: Forecast, verdict: Verdict) -> Text {
+pub fn write(
+  plan: Plan,
+  on_time: Forecast,
+  trials: [Trial],
+  longest_delay: Int,
+  verdict: Verdict,
+) -> Text {
   camp = plan.camp
   sections = [
     introduction(plan),
@@ -17,7 +24,8 @@ pub fn write(plan: Plan, on_time: Forecast, verdict: Verdict) -> Text {
     substitutes(camp, on_time),
     waste(camp, on_time),
     overflows(camp, on_time),
-    conclusion(verdict),
+    trials.map(trial => late_delivery(camp, trial, longest_delay)).join("\n"),
+    conclusion(verdict, longest_delay),
   ]
   sections.filter(text => not text.is_empty()).join("\n")
 }
@@ -152,17 +160,70 @@ fn overflows(camp: Camp, on_time: Forecast) -> Text {
   section("Deliveries that won't fit", headings, rows, numbers: [3, 4])
 }
 
-fn conclusion(verdict: Verdict) -> Text {
-  if verdict.is_safe() { return "The stores will last.\n" }
+fn late_delivery(camp: Camp, trial: Trial, longest_delay: Int) -> Text {
+  delivery = camp.deliveries[trial.delivery]
+  title = "If {delivery.name}, due {day_label(delivery.due.day)}, is late"
+  if trial.setbacks.is_empty() {
+    return "{title}\n  Up to {in_days(longest_delay)} late, nothing gets worse.\n"
+  }
+
+  var rows = List<List<Text>>()
+  for setbacks in trial.setbacks.chunks_by(setback => setback.days_late) {
+    for at, setback in setbacks {
+      rows.push([
+        if at == 0 { in_days(setback.days_late) } else { "" },
+        describe(camp, setback.problem),
+      ])
+    }
+  }
+
+  section(title, ["Late by", "What's new or worse"], rows, numbers: [])
+}
+
+fn describe(camp: Camp, problem: Problem) -> Text {
+  match problem {
+    :short(shortage, is_first) => {
+      var text = "{shortage.at.label()} fails: {camp.items[shortage.item].name} is short"
+      text += " by {amount(camp, shortage.item, shortage.units)} for {diet_names(camp, shortage.diets)}"
+      if is_first { "{text} (its first shortage)" } else { text }
+    }
+    :overflow(overflow) => {
+      store = camp.stores[overflow.store]
+      "{camp.deliveries[overflow.delivery].name} won't fit on {day_label(overflow.at.day)}:"
+        + " {store.name} needs {overflow.litres} litres and holds {store.litres}"
+    }
+    :substituted(item, in_all) =>
+      "Substitutes cover {amount(camp, item, in_all)} of {camp.items[item].name} in all"
+    :waste(item, in_all) => "Waste rises to {amount(camp, item, in_all)} of {camp.items[item].name}"
+  }
+}
+
+fn conclusion(verdict: Verdict, longest_delay: Int) -> Text {
+  if verdict.is_safe() {
+    if longest_delay == 0 {
+      return "The stores will last if every delivery is on time.\n"
+    }
+
+    return "The stores will last, even with any one delivery {in_days(longest_delay)} late.\n"
+  }
+
   "The plan needs attention:\n"
     + tally(verdict.failed_meals, "meal fails", "meals fail", "with every delivery on time")
     + tally(verdict.unplanned_meals, "meal has", "meals have", "guests with nothing on the menu")
     + tally(verdict.oversized_deliveries, "delivery", "deliveries", "won't fit")
+    + tally(
+      verdict.risky_deliveries,
+      "delivery",
+      "deliveries",
+      "would fail a meal or overfill a store if up to {in_days(longest_delay)} late",
+    )
 }
 
 fn tally(count: Int, one: Str, several: Str, rest: Str) -> Text {
   if count == 0 { "" } else { "  {count.with_noun(one, several)} {rest}.\n" }
 }
+
+fn in_days(count: Int) -> Text { count.with_noun("day", "days") }
 
 fn amount(camp: Camp, item: ItemId, units: Int) -> Text {
   "{units.with_commas()} {camp.items[item].unit}"
