@@ -1,0 +1,246 @@
+// Compares the checker with a slow model, written from the spec, in which every unit of food is a
+// separate thing. The model doesn't choose substitutes. It replays the checker's, and audits them.
+import ./calendar { Meal, Sitting }
+import ./camp {
+  Booking, Camp, Delivery, Goods, Item, Period, Portion, Rate, Space, Store, Substitute,
+}
+import ./delays
+import ./forecast { Delay, Forecast, Plan }
+import ./kitchen
+
+// The worlds are small, so that things collide: 3 items, 2 diets, and 12 meals over days 0 to 3.
+type ItemNumber = Int where 0 <= it < 3
+type DietNumber = Int where 0 <= it < 2
+type Slot = Int where 0 <= it < 12
+type Few = Int where 0 <= it <= 12
+type Small = Int where 1 <= it <= 3
+type Expiry = Int where -1 <= it <= 5
+
+data Crate { item: ItemNumber, units: Few, expires: Expiry }
+data Truck { due: Slot, crates: [Crate; 3] }
+data Stay { ends: [Slot; 2], diet: DietNumber, guests: Small }
+data Dish { slot: Slot, is_daily: Bool, diet: DietNumber, item: ItemNumber, units: Small }
+data Rule { item: ItemNumber, step: Bool, diet: DietNumber, replaces: Small, takes: Small }
+
+data World {
+  stock: [Crate; 5],
+  trucks: [Truck; 2],
+  stays: [Stay; 3],
+  dishes: List<Dish>,
+  rules: List<Rule>,
+  freezer: Few,  // Items 0 and 1 are kept here, at a quarter of a litre each.
+}
+
+fn sitting(slot: Int) -> Sitting { Sitting { day: slot / 3, meal: Meal.all[slot % 3] } }
+
+fn Rule.substitute(self) -> Int {
+  (@item + if @step { 1 } else { 2 }) % 3
+}
+
+fn Crate.goods(self) -> Goods { Goods { item: @item, units: @units, expires: @expires } }
+
+fn World.plan(self) -> Plan {
+  frozen = Item { name: "", unit: "", space: Space { store: 0, each_unit: 0.25 } }
+  camp = Camp {
+    items: [frozen, frozen, Item { name: "", unit: "" }],
+    diets: ["a", "b"],
+    stores: [Store { name: "", litres: @freezer }],
+    stock: @stock.map(crate => crate.goods()),
+    deliveries: @trucks.map(truck => Delivery {
+      name: "",
+      due: sitting(truck.due),
+      goods: truck.crates.map(crate => crate.goods()),
+    }),
+    bookings: @stays.map(stay => Booking {
+      first: sitting(min(stay.ends[0], stay.ends[1])),
+      last: sitting(max(stay.ends[0], stay.ends[1])),
+      diet: stay.diet,
+      guests: stay.guests,
+    }),
+    menu: @dishes.map(dish => Portion {
+      days: if dish.is_daily { :daily } else { :once(dish.slot / 3) },
+      meal: sitting(dish.slot).meal,
+      diets: [dish.diet],
+      item: dish.item,
+      units: dish.units,
+    }),
+    substitutes: @rules.map(rule => Substitute {
+      item: rule.item,
+      substitute: rule.substitute(),
+      rate: Rate { replaces: rule.replaces, takes: rule.takes },
+      suits: [rule.diet],
+    }),
+  }
+
+  Plan.new(camp, Period { first: 0, last: 3 }) catch _ { panic("the world is small") }
+}
+
+fn World.need(self, slot: Int, item: Int, diet: Int) -> Int {
+  var total = 0
+  for stay in @stays {
+    is_absent = stay.ends.all(end => end < slot) or stay.ends.all(end => end > slot)
+    if stay.diet != diet or is_absent { continue }
+    for dish in @dishes {
+      is_on = dish.slot == slot or (dish.is_daily and dish.slot % 3 == slot % 3)
+      if is_on and dish.item == item and dish.diet == diet { total += stay.guests * dish.units }
+    }
+  }
+
+  total
+}
+
+// `arrived` is a slot, or -1 for the opening stock.
+data Unit { item: Int, arrived: Int, expires: Int, is_eaten: Bool = false }
+
+fn Unit.is_edible(self, slot: Int) -> Bool {
+  not @is_eaten and @arrived <= slot and slot / 3 <= @expires
+}
+
+fn unload(edit food: List<Unit>, crates: [Crate], arrived: Int) {
+  for crate in crates {
+    food.grow_by(crate.units, Unit { item: crate.item, arrived, expires: crate.expires })
+  }
+}
+
+// Returns how many there were to eat.
+fn eat(edit food: List<Unit>, item: Int, slot: Int, wanted: Int) -> Int {
+  for count in 0..wanted {
+    var oldest: Int? = none
+    for at, unit in food {
+      if unit.item != item or not unit.is_edible(slot) { continue }
+      if not (oldest is some(best) and food[best].expires <= unit.expires) { oldest = at }
+    }
+
+    food[oldest else return count].is_eaten = true
+  }
+
+  wanted
+}
+
+data Outcome {
+  food: List<Unit> = [],
+  from_menu: List<Int> = [],  // What each meal got of each item, before any substitutes.
+  shortages: List<(Sitting, Int, Int)> = [],  // The meal, the item and how much.
+  overflows: Set<(Int, Int)> = Set(),  // The truck and the litres.
+}
+
+fn replay(world: World, delay: Delay?, swaps: [kitchen.Swap]) -> Outcome {
+  var outcome = Outcome {}
+  unload(edit outcome.food, world.stock, -1)
+  for slot in 0..12 {
+    var unloaded = List<Int>()
+    for id, truck in world.trucks {
+      days_late = if delay is some(late) and late.delivery == id { late.days } else { 0 }
+      if truck.due + 3 * days_late != slot { continue }
+      unload(edit outcome.food, truck.crates, slot)
+      if truck.crates.any(
+        crate => crate.item < 2 and crate.units > 0 and crate.expires >= slot / 3
+      ) {
+        unloaded.push(id)
+      }
+    }
+
+    frozen = outcome.food.count(unit => unit.item < 2 and unit.is_edible(slot))
+    for id in unloaded {
+      if frozen > 4 * world.freezer { _ = outcome.overflows.add((id, (frozen + 3) / 4)) }
+    }
+
+    var missing = List<Int>()
+    for item in 0..3 {
+      wanted = world.need(slot, item, 0) + world.need(slot, item, 1)
+      eaten = eat(edit outcome.food, item, slot, wanted)
+      outcome.from_menu.push(eaten)
+      missing.push(wanted - eaten)
+    }
+
+    now = swaps.filter(swap => swap.at == sitting(slot))
+    for swap in now {
+      (item, diet) = (swap.need.item, swap.need.diet)
+      expect world.rules.any(rule => {
+        rule.item == item
+          and rule.diet == diet
+          and rule.substitute() == swap.rule.substitute
+          and swap.units() * rule.replaces >= swap.covered * rule.takes
+      })
+
+      expect now.filter(other => other.need == swap.need).sum(other => other.covered)
+        <= world.need(slot, item, diet)
+      expect eat(edit outcome.food, swap.rule.substitute, slot, swap.units()) == swap.units()
+      missing[item] -= swap.covered
+    }
+
+    for item, units in missing {
+      if units != 0 { outcome.shortages.push((sitting(slot), item, units)) }
+    }
+  }
+
+  outcome
+}
+
+fn expect_agreement(world: World, delay: Delay?, actual: Forecast) {
+  model = replay(world, delay, actual.swaps)
+  expect actual.shortages.map(short => (short.at, Int(short.item), Int(short.units)))
+    == model.shortages
+  expect Set.of(actual.overflows.map(over => (Int(over.delivery), Int(over.litres))))
+    == model.overflows
+
+  for item, balance in actual.balances {
+    food = model.food.filter(unit => unit.item == item)
+    expect balance.opening == food.count(unit => unit.arrived < 0)
+    expect balance.delivered == food.count(unit => unit.arrived >= 0)
+    expect balance.eaten == food.count(unit => unit.is_eaten)
+    expect balance.left == food.count(unit => not unit.is_eaten and unit.expires > 3)
+    for day in -1..=3 {
+      expect actual.waste
+          .filter(lost => lost.item == item and lost.expires == day)
+          .sum(lost => lost.units)
+        == food.count(unit => not unit.is_eaten and unit.expires == day)
+    }
+  }
+
+  // No meal gets less of its own menu than it would with no substitutes at all.
+  expect model.from_menu == replay(world, delay, []).from_menu
+
+  // Nobody goes without while enough of a suitable substitute sits there, never to be eaten.
+  for short in actual.shortages {
+    slot = short.at.day * 3 + Int(short.at.meal)
+    for rule in world.rules {
+      if rule.item == short.item and short.diets.has(rule.diet) {
+        expect model.food.count(unit => unit.item == rule.substitute() and unit.is_edible(slot))
+          < rule.takes
+      }
+    }
+  }
+}
+
+test "a forecast agrees with the model, on time or late" (world: World, days_late: Small) {
+  delay: Delay? = if each(false, true) { Delay { delivery: 0, days: days_late } } else { none }
+  expect_agreement(world, delay, forecast.run(world.plan(), delay))
+}
+
+test "a delivery's breaking point is the first delay at which the model is worse off" (
+  world: World,
+) {
+  plan = world.plan()
+  on_time = forecast.run(plan)
+  before = replay(world, none, on_time.swaps)
+  trials = delays.try_each(plan, on_time, 5)
+  expect trials.map(trial => trial.delivery) == [0, 1]
+
+  for trial in trials {
+    worse = [1, 2, 3, 4, 5].first_where(days => {
+      delay = Delay { delivery: trial.delivery, days }
+      after = replay(world, delay, forecast.run(plan, delay).swaps)
+      after.shortages.any(
+        late => not before.shortages.any(
+          due => due.0 == late.0 and due.1 == late.1 and due.2 >= late.2
+        )
+      )
+        or after.overflows.any(
+          late => not before.overflows.any(due => due.0 == late.0 and due.1 >= late.1)
+        )
+    })
+
+    expect trial.breaking_point() == worse
+  }
+}
