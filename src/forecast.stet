@@ -1,18 +1,27 @@
 // Uses up the stock meal by meal, and records what goes wrong.
 import ./calendar { Day, Sitting }
-import ./camp { Camp, DeliveryId, ItemId, Period }
+import ./camp { Camp, DeliveryId, ItemId, Period, Substitute }
 import ./demand { Service }
 import ./kitchen { Kitchen, Shortage, Swap }
 import ./shelf { Balance, Lot, Shelf, Units, Use }
 import ./storage { Overflow }
 
-// A camp's plan for a period, which can be run with any timetable of deliveries.
-pub data Plan { camp: Camp, period: Period, services: List<Service>, uses: List<List<Use>> }
+// A camp's plan for a period, which can be run with any timetable of deliveries. `uses` and `rules`
+// are by item, and are worked out here so that the runs can share them.
+pub data Plan {
+  camp: Camp,
+  period: Period,
+  services: List<Service>,
+  uses: List<List<Use>>,
+  rules: List<List<Substitute>>,
+}
 
 pub fn Plan.new(take camp: Camp, period: Period) -> Plan {
   services = demand.services(camp, period)
   uses = demand.uses_by_item(services, camp.items.size)
-  Plan { camp, period, services, uses }
+  var rules = List.filled(camp.items.size, List<Substitute>())
+  for rule in camp.substitutes { rules[rule.item].push(rule) }
+  Plan { camp, period, services, uses, rules }
 }
 
 pub data Forecast {
@@ -33,7 +42,7 @@ data Arrival { delivery: DeliveryId, at: Sitting }
 pub fn run(plan: Plan, delay: Delay? = none) -> Forecast {
   arrivals = timetable(plan, delay)
   shelves = stock_shelves(plan.camp, arrivals)
-  var kitchen = Kitchen { rules: plan.camp.substitutes, uses: plan.uses, shelves }
+  var kitchen = Kitchen { rules: plan.rules, uses: plan.uses, shelves }
   var overflows = List<Overflow>(), served = 0
   for arrival in arrivals {
     earlier = plan.services.partition_point(service => service.at.is_before(arrival.at))

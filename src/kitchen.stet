@@ -26,8 +26,8 @@ pub type Swap {
 pub fn Swap.units(self) -> Units { @rule.rate.cost(@covered) }
 
 pub data Kitchen {
-  rules: [Substitute],
-  uses: [List<Use>],  // For each item, every meal that has it on the menu.
+  rules: [List<Substitute>],  // For each item, what may replace it.
+  uses: [List<Use>],          // For each item, every meal that has it on the menu.
   shelves: List<Shelf>,
   shortages: List<Shortage> = [],
   swaps: List<Swap> = [],
@@ -79,10 +79,11 @@ fn Kitchen.substitute(
 
   var offers = List<Swap>(), offered = Set<ItemId>()
   for at, need in needs {
-    for offer in take allowed_swaps(@rules, now, need) {
+    for offer in take allowed_swaps(@rules[need.item], now, need) {
       pool = offer.rule.substitute
       if served.has(pool) { continue }  // There isn't enough of it for its own part of the menu.
       if offered.add(pool) { pools[pool] = @spare(pool, now) }
+      if pools[pool] == 0 { continue }
       choices.push(Choice { need: at, pool, rate: offer.rule.rate })
       offers.push(offer)
     }

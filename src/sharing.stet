@@ -13,6 +13,8 @@ pub data Choice { need: Size, pool: Size, rate: Rate }
 
 type Sharing {
   choices: [Choice],
+  by_need: [List<Size>],  // Positions in `choices`.
+  by_pool: [List<Size>],
   covered: List<Count>,         // How much of its need each choice covers.
   free: List<Units>,            // What's left in each pool.
   searched: Set<Size> = Set(),  // The pools that the current search has tried to make room in.
@@ -20,7 +22,21 @@ type Sharing {
 
 // Returns how much of its need each choice covers. A need prefers its earlier choices.
 pub fn share(needs: [Count], pools: [Units], choices: [Choice]) -> List<Count> {
-  var sharing = Sharing { choices, covered: List.filled(choices.size, 0), free: copy pools }
+  var by_need = List.filled(needs.size, List<Size>())
+  var by_pool = List.filled(pools.size, List<Size>())
+  for at, choice in choices {
+    by_need[choice.need].push(at)
+    by_pool[choice.pool].push(at)
+  }
+
+  var sharing = Sharing {
+    choices,
+    by_need,
+    by_pool,
+    covered: List.filled(choices.size, 0),
+    free: copy pools,
+  }
+
   for need, units in needs {
     var missing = units
     while missing > 0 {
@@ -37,13 +53,14 @@ pub fn share(needs: [Count], pools: [Units], choices: [Choice]) -> List<Count> {
 // Covers up to `wanted` more of a need, and returns how much that was.
 fn Sharing.cover(edit self, need: Size, wanted: Units) -> Units {
   var missing = wanted
-  for at, choice in @choices {
-    if choice.need == need and not @searched.has(choice.pool) { missing -= @draw(at, missing) }
+  for at in @by_need[need] {
+    if not @searched.has(@choices[at].pool) { missing -= @draw(at, missing) }
   }
 
-  for at, choice in @choices {
+  for at in @by_need[need] {
     if missing == 0 { break }
-    if choice.need != need or not @searched.add(choice.pool) { continue }
+    choice = @choices[at]
+    if not @searched.add(choice.pool) { continue }
     @make_room(choice, choice.rate.cost(@covered[at] + missing) - @used(at))
     missing -= @draw(at, missing)
   }
@@ -53,8 +70,9 @@ fn Sharing.cover(edit self, need: Size, wanted: Units) -> Units {
 
 // Moves other needs out of this choice's pool, until it has `units` free or none of them can move.
 fn Sharing.make_room(edit self, asker: Choice, units: Units) {
-  for at, choice in @choices {
-    if choice.pool != asker.pool or choice.need == asker.need { continue }
+  for at in @by_pool[asker.pool] {
+    choice = @choices[at]
+    if choice.need == asker.need or @covered[at] == 0 { continue }
     lacking = units - @free[asker.pool]
     if lacking <= 0 { return }
     staying = choice.rate.covers(max(@used(at) - lacking, 0), @covered[at])

@@ -139,6 +139,9 @@ pub fn Shelf.spare(self, now: Sitting, later: [Use]) -> Units {
   var kept = copy self, emptied = copy self, lost = 0
   _ = emptied.eat(now, on_hand)
   for use in later {
+    // No lot of `emptied` ever has more than that of `kept`, so equal totals mean equal shelves,
+    // which will serve the remaining meals alike.
+    if kept.on_hand(use.at) == emptied.on_hand(use.at) { break }
     lost += kept.eat(use.at, use.units) - emptied.eat(use.at, use.units)
   }
 
