@@ -1,3 +1,5 @@
+import random
+
 fn link(need: Size, pool: Size, rate: Rate = Rate {}) -> Choice { Choice { need, pool, rate } }
 
 test "a need takes its first choice first" {
@@ -69,4 +71,17 @@ test "at any rates, no pool is overdrawn and no need is covered twice" (
   }
 
   expect missing.all(units => units >= 0) and free.all(units => units >= 0)
+}
+
+// A search that gained a unit or two at a time would run into the test's time limit.
+test "large amounts are shared in few steps" (seed: u64) {
+  var rng = random.new(seed), choices = List<Choice>()
+  needs = List.filled_by(6, _ => Count(rng.below(10.pow(1 + rng.below(9)))))
+  pools = List.filled_by(6, _ => Units(rng.below(10.pow(1 + rng.below(9)))))
+  for _ in 0..16 {
+    rate = Rate { replaces: 1 + rng.below(3), takes: 1 + rng.below(3) }
+    choices.push(link(rng.below(6), rng.below(6), rate))
+  }
+
+  expect share(needs, pools, choices).sum() <= needs.sum()
 }
