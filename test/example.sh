@@ -1,0 +1,30 @@
+#!/bin/sh
+# Runs the built program on the example camp, as README.md does.
+set -e
+example=$(dirname "$0")/../example
+
+expect_exit() {
+  expected=$1
+  shift
+  code=0
+  "$PROGRAM" "$@" > out 2> err || code=$?
+  [ "$code" = "$expected" ] || { echo "$*: exited with $code, not $expected: $(cat err)"; exit 1; }
+}
+
+expect_line() {
+  grep -qF -- "$2" "$1" || { echo "expected '$2' in: $(cat "$1")"; exit 1; }
+}
+
+expect_exit 1 "$example"
+expect_line out 'Lettuce  Thu 4 Mar 2027 lunch      500 g  1,100 g  spoilage: 3,500 g had expired'
+expect_line out 'Maun truck  Fri 5 Mar 2027  Freezer             44               40'
+expect_line out '2 days   Sat 6 Mar 2027 dinner fails: Beef is short by 3,000 g for standard'
+expect_line out '3 meals fail with every delivery on time.'
+
+expect_exit 0 "$example" --to 2027-03-03 --delay 5
+expect_line out 'The stores will last'
+
+cp -R "$example" camp
+echo 'Impala,4000,never' >> camp/stock.csv
+expect_exit 2 camp
+expect_line err 'stock.csv, row 14: "item" should be an item from items.csv, not "Impala"'

@@ -1,0 +1,60 @@
+#!/usr/bin/env python3
+"""Runs the built program on a year of weekly trucks and 300 items, and checks its stock table."""
+import csv
+import datetime
+import os
+import random
+import re
+import subprocess
+
+ITEMS, DAYS, GUESTS, PORTION, DISHES = 300, 364, [20, 4, 2, 2, 2], 50, 25
+rng = random.Random(1)
+
+
+def day(number):
+    return datetime.date(2027, 1, 4) + datetime.timedelta(number)
+
+
+def write(name, headings, rows):
+    with open(f"{name}.csv", "w", newline="") as file:
+        csv.writer(file).writerows([headings.split(","), *rows])
+
+
+meals = [(day(n).strftime("%a"), meal) for n in range(7) for meal in ("breakfast", "lunch", "dinner")]
+weekly = 4000
+orders = [
+    ("truck", day(n), "dinner", item, rng.randint(weekly // 2, weekly * 3 // 2),
+     rng.choice(["5 days", "20 days", "never"]))
+    for n in range(3, DAYS, 7) for item in range(ITEMS)
+]
+write("storage", "store,litres", [("freezer", 5000)])
+write("items", "item,unit,store,litres each", [(item, "g", "freezer", 0.001) for item in range(ITEMS)])
+write("stock", "item,quantity,expires", [(item, weekly, "never") for item in range(ITEMS)])
+write("orders", "delivery,due,first meal,item,quantity,expires", orders)
+write("bookings", "arrives,first meal,leaves,last meal,a,b,c,d,e",
+      [(day(n), "breakfast", day(n + 3), "dinner", *GUESTS) for n in range(0, DAYS, 4)])
+write("menus", "day,meal,diets,item,per guest",
+      [(*meal, "all", (at * DISHES + dish) % ITEMS, PORTION)
+       for at, meal in enumerate(meals) for dish in range(DISHES)])
+write("substitutes", "item,quantity,substitute,substitute quantity,suits",
+      [(item, 1, (item + step) % ITEMS, 1, rng.choice(["all", "a/b", "c"]))
+       for item in range(ITEMS) for step in (37, 74)])
+
+run = subprocess.run([os.environ["PROGRAM"], "."], capture_output=True, text=True, timeout=300)
+assert run.returncode == 1, (run.returncode, run.stderr)
+sections = {part.split("\n")[0]: part.splitlines()[2:] for part in run.stdout.split("\n\n")}
+assert sum(title.startswith("If truck") for title in sections) == 52
+
+stock = sections["Stock, with every delivery on time"]
+assert len(stock) == ITEMS
+all_eaten = 0
+for item, line in enumerate(stock):
+    opening, delivered, eaten, spoiled, left = map(int, line.replace(",", "").split()[2:])
+    assert opening == weekly and delivered == sum(order[4] for order in orders[item::ITEMS]), line
+    assert opening + delivered == eaten + spoiled + left, line
+    all_eaten += eaten
+
+# Every substitute here is one for one, so each gram on the menus is either eaten or reported short.
+all_short = sum(int(re.search(r"([\d,]+) g", line)[1].replace(",", ""))
+                for line in sections["Meals that fail"])
+assert all_eaten + all_short == DAYS * 3 * DISHES * PORTION * sum(GUESTS)
