@@ -14,6 +14,8 @@ pub type Meal = breakfast | lunch | dinner
 pub data Sitting { day: Day, meal: Meal }
 
 pub fn Sitting.is_before(self, other: Sitting) -> Bool {
+  claim result == (3 * @day + Int(@meal) < 3 * other.day + Int(other.meal))
+
   @day < other.day or (@day == other.day and Int(@meal) < Int(other.meal))
 }
 

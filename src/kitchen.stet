@@ -23,7 +23,12 @@ pub type Swap {
   claim @rule.item == @need.item and @rule.suits.has(@need.diet)
 
 // Returns how many of the substitute's units it takes.
-pub fn Swap.units(self) -> Units { @rule.rate.cost(@covered) }
+pub fn Swap.units(self) -> Units {
+  spec rate = @rule.rate
+  claim (result - 1) * rate.replaces < @covered * rate.takes <= result * rate.replaces
+
+  @rule.rate.cost(@covered)
+}
 
 pub data Kitchen {
   rules: [List<Substitute>],  // For each item, what may replace it.

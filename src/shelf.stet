@@ -17,6 +17,9 @@ pub fn Lot.has_arrived(self, now: Sitting) -> Bool {
 
 // Returns how much of the lot can be eaten at this meal.
 fn Lot.usable(self, now: Sitting) -> Units {
+  spec is_on_the_road = @arrives is some(first) and now.is_before(first)
+  claim result == if @expires < now.day or is_on_the_road { 0 } else { @left }
+
   if now.day <= @expires and @has_arrived(now) { @left } else { 0 }
 }
 
