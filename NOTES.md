@@ -19,3 +19,30 @@
 5. A substitute is never counted twice, and never taken from a meal that has it on the menu.
 6. I'm never told that the stores last when a meal would fail or a delivery wouldn't fit, whether the
    trucks are on time or one of them is late.
+
+## Other rules
+- Every booked diet needs a menu row at each of its meals, or the plan needs attention. A row with 0
+  `per guest` says that nothing is served on purpose.
+- Waste alone, or a shortfall that substitutes cover, doesn't make the plan need attention.
+- Food that expires on the last day checked, and isn't eaten, counts as spoiled.
+- A first shortage is put down to spoilage if as much as is missing had expired uneaten by then.
+- When there isn't enough for everyone, the diets in later columns of bookings.csv are the ones named.
+- Substitutes are tried in the order listed. They go to the earliest meal that needs them, and aren't
+  saved for a later shortfall. A substitute has no substitutes of its own.
+- Within a meal, food is shared so that as much as possible is covered. That's exact for one-for-one
+  substitutes. At other rates, a meal may be reported short that a cleverer sharing would save.
+- A substitute is rounded up to whole units for each diet, and the rest of an opened tin counts as eaten.
+- Orders with the same `delivery` and `due` date are one delivery. One that's due outside the days
+  checked is left out, and the report says how many were.
+- A late delivery comes at the same time of day, and its food keeps its expiry dates. If it would come
+  after the last day checked, it never arrives, and isn't checked for space.
+- The cook is taken to know of a delay from the start. So a substitute may be held back for its own
+  meal, and a meal before the truck was due may be the one that's named.
+- A late delivery's table has only what's new or worse than on time, or with a shorter delay.
+- A delivery has to fit before its first meal is eaten, once expired food is thrown out. It's only
+  checked against the stores that it brings something for. The opening stock is taken to fit.
+- Names and headings ignore case and outer spaces. Extra columns are ignored, except in bookings.csv,
+  where they're diets. A blank there is no guests, and any other blank that matters is refused.
+- A number in a sheet, or one diet's need for an item at one meal, can't be over a billion.
+- It refuses to check days that have no guests at all, or more than five years unless both `--from` and
+  `--to` are given, since either is likely to be a slip.
