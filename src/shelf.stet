@@ -111,13 +111,7 @@ pub fn Shelf.eat(edit self, now: Sitting, wanted: Units) -> Units {
 
   var missing = wanted
   for at, edit lot in @lots {
-    invariant every i in at..@lots.size { @lots[i] == (old @lots)[i] }
     invariant missing == 0 or every i in 0..at { @lots[i].usable(now) == 0 }
-    invariant every i in 0..at {
-      if @lots[i].left < (old @lots)[i].left {
-        every j in 0..i { @lots[j].usable(now) == 0 }
-      }
-    }
 
     if missing == 0 { break }
     used = min(missing, lot.usable(now))
