@@ -19,6 +19,7 @@ expect_exit 1 "$example"
 expect_line out 'Lettuce  Thu 4 Mar 2027 lunch      500 g  1,100 g  spoilage: 3,500 g had expired'
 expect_line out 'Maun truck  Fri 5 Mar 2027  Freezer             44               40'
 expect_line out '2 days   Sat 6 Mar 2027 dinner fails: Beef is short by 3,000 g for standard'
+expect_line out '3 days   Sun 7 Mar 2027 dinner fails: Chicken is short by 1,500 g for standard'
 expect_line out '3 meals fail with every delivery on time.'
 
 expect_exit 0 "$example" --to 2027-03-03 --delay 5
