@@ -177,6 +177,20 @@ fn replay(world: World, delay: Delay?, swaps: [kitchen.Swap]) -> Outcome {
   outcome
 }
 
+// Returns the swaps that were made before a late truck was missed, when the cook still expected it.
+fn swaps_until_missed(world: World, delay: Delay?) -> List<kitchen.Swap> {
+  late = delay else return []
+  due = sitting(world.trucks[late.delivery].due)
+  forecast.run(world.plan()).swaps.filter(swap => swap.at.is_before(due))
+}
+
+// Replays a cook who follows the on-time plan until the truck is missed, and the late one after.
+fn replay_surprised(world: World, delay: Delay) -> Outcome {
+  due = sitting(world.trucks[delay.delivery].due)
+  afterwards = forecast.run(world.plan(), delay).swaps.filter(swap => not swap.at.is_before(due))
+  replay(world, delay, swaps_until_missed(world, delay) + afterwards)
+}
+
 fn expect_agreement(world: World, delay: Delay?, actual: Forecast) {
   model = replay(world, delay, actual.swaps)
   expect actual.shortages.map(short => (short.at, Int(short.item), Int(short.units)))
@@ -198,8 +212,8 @@ fn expect_agreement(world: World, delay: Delay?, actual: Forecast) {
     }
   }
 
-  // No meal gets less of its own menu than it would with no substitutes at all.
-  expect model.from_menu == replay(world, delay, []).from_menu
+  // No substitute costs a meal any of its own menu, by the dates that the cook knew at the time.
+  expect model.from_menu == replay(world, delay, swaps_until_missed(world, delay)).from_menu
 
   // Nobody goes without while enough of a suitable substitute sits there, never to be eaten.
   for short in actual.shortages {
@@ -229,8 +243,7 @@ test "a delivery's breaking point is the first delay at which the model is worse
 
   for trial in trials {
     worse = [1, 2, 3, 4, 5].first_where(days => {
-      delay = Delay { delivery: trial.delivery, days }
-      after = replay(world, delay, forecast.run(plan, delay).swaps)
+      after = replay_surprised(world, Delay { delivery: trial.delivery, days })
       after.shortages.any(
         late => not before.shortages.any(
           due => due.0 == late.0 and due.1 == late.1 and due.2 >= late.2
@@ -243,4 +256,15 @@ test "a delivery's breaking point is the first delay at which the model is worse
 
     expect trial.breaking_point() == worse
   }
+}
+
+test "a late delivery never changes a meal that comes before it was due" (world: World) {
+  delay = Delay { delivery: each(0, 1), days: each(1, 2, 4) }
+  due = sitting(world.trucks[delay.delivery].due)
+  on_time = forecast.run(world.plan())
+  late = forecast.run(world.plan(), delay)
+  expect late.swaps.filter(swap => swap.at.is_before(due))
+    == on_time.swaps.filter(swap => swap.at.is_before(due))
+  expect late.shortages.filter(short => short.at.is_before(due))
+    == on_time.shortages.filter(short => short.at.is_before(due))
 }
