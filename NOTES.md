@@ -1,13 +1,7 @@
 # Notes
 
 ## Open questions
-- **What does "used elsewhere" cover?** It's read strictly: a substitute isn't taken if this meal, or
-  any later one, needs it for its own menu. The looser reading would let a cook save Monday's dinner
-  at the cost of Thursday's.
-- **What becomes of food that doesn't fit a freezer?** The delivery is named and the check fails, but
-  the food still counts towards meals, since only the manager knows what would be left out.
-- **How late is a late truck?** The spec doesn't say. Each delivery is tried 1, 2 and 3 days late, one
-  delivery at a time, and the manager can choose another number of days.
+None.
 
 ## Rules that must always hold
 1. No food appears or vanishes. For every item, opening stock plus deliveries equals what is eaten,
@@ -16,9 +10,12 @@
 3. The food that expires first is eaten first, and nobody goes short of an item while there's some
    that's fit to eat.
 4. Guests are never given a substitute that doesn't suit their diet.
-5. A substitute is never counted twice, and never taken from a meal that has it on the menu.
+5. A substitute is never counted twice, and never taken from a meal that has it on the menu, whether
+   that's this meal or a later one. This goes by the delivery dates that the cook knows at the time.
 6. I'm never told that the stores last when a meal would fail or a delivery wouldn't fit, whether the
-   trucks are on time or one of them is late.
+   trucks are on time or one of them is late. That's for a cook who follows the on-time plan until a
+   delivery is missed.
+7. A late delivery never changes a meal that comes before it was due.
 
 ## Other rules
 - Every booked diet needs a menu row at each of its meals, or the plan needs attention. A row with 0
@@ -36,11 +33,12 @@
   checked is left out, and the report says how many were.
 - A late delivery comes at the same time of day, and its food keeps its expiry dates. If it would come
   after the last day checked, it never arrives, and isn't checked for space.
-- The cook is taken to know of a delay from the start. So a substitute may be held back for its own
-  meal, and a meal before the truck was due may be the one that's named.
+- What was eaten before a delivery was missed stays eaten. A later meal that's left short may use its
+  own substitutes, and otherwise it's the one that fails.
 - A late delivery's table has only what's new or worse than on time, or with a shorter delay.
 - A delivery has to fit before its first meal is eaten, once expired food is thrown out. It's only
   checked against the stores that it brings something for. The opening stock is taken to fit.
+- Food that won't fit fails the check, and still counts towards meals.
 - Names and headings ignore case and outer spaces. Extra columns are ignored, except in bookings.csv,
   where they're diets. A blank there is no guests, and any other blank that matters is refused.
 - A number in a sheet, or one diet's need for an item at one meal, can't be over a billion.

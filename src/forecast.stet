@@ -1,6 +1,6 @@
 // Uses up the stock meal by meal, and records what goes wrong.
 import ./calendar { Day, Sitting }
-import ./camp { Camp, DeliveryId, ItemId, Period, Substitute }
+import ./camp { Camp, DeliveryId, Goods, ItemId, Period, Substitute }
 import ./demand { Service }
 import ./kitchen { Kitchen, Shortage, Swap }
 import ./shelf { Balance, Lot, Shelf, Units, Use }
@@ -37,18 +37,28 @@ pub data Waste { expires: Day, item: ItemId, units: Units }
 // A late delivery comes at the same time of day, and its food keeps its expiry dates.
 pub data Delay { delivery: DeliveryId, days: Int }
 
-data Arrival { delivery: DeliveryId, at: Sitting }
+// What happens to a delivery, just before the meal `at`.
+data Event { delivery: DeliveryId, at: Sitting, news: News }
 
+// When a delivery is missed, the cook learns when it will come, if that's within the period.
+type News = arrives | missed(until: Sitting?)
+
+// The cook chooses substitutes by the dates on the shelves, so a delay mustn't reach those until
+// the delivery is missed.
 pub fn run(plan: Plan, delay: Delay? = none) -> Forecast {
-  arrivals = timetable(plan, delay)
-  shelves = stock_shelves(plan.camp, arrivals)
-  var kitchen = Kitchen { rules: plan.rules, uses: plan.uses, shelves }
+  var kitchen = Kitchen { rules: plan.rules, uses: plan.uses, shelves: stock_shelves(plan) }
   var overflows = List<Overflow>(), served = 0
-  for arrival in arrivals {
-    earlier = plan.services.partition_point(service => service.at.is_before(arrival.at))
+  for event in timetable(plan, delay) {
+    earlier = plan.services.partition_point(service => service.at.is_before(event.at))
     for service in plan.services[served..earlier] { kitchen.serve(service) }
     served = earlier
-    overflows.append(storage.overflows(plan.camp, kitchen.shelves, arrival.delivery, arrival.at))
+    match event.news {
+      :arrives =>
+        overflows.append(storage.overflows(plan.camp, kitchen.shelves, event.delivery, event.at))
+      :missed(until) => for goods in plan.camp.deliveries[event.delivery].goods {
+        kitchen.shelves[goods.item].postpone(lot_of(goods, event.at), until)
+      }
+    }
   }
 
   for service in plan.services[served..] { kitchen.serve(service) }
@@ -62,32 +72,40 @@ pub fn run(plan: Plan, delay: Delay? = none) -> Forecast {
   }
 }
 
-// Returns the deliveries that arrive in the period, in order.
-fn timetable(plan: Plan, delay: Delay?) -> List<Arrival> {
-  var arrivals = List<Arrival>()
+// Returns what happens to the deliveries that are due in the period, in order.
+fn timetable(plan: Plan, delay: Delay?) -> List<Event> {
+  var events = List<Event>()
   for id, delivery in plan.camp.deliveries {
     var at = delivery.due
-    if delay is some(late) and late.delivery == id { at.day += late.days }
-    if plan.period.has(at.day) { arrivals.push(Arrival { delivery: id, at }) }
+    if not plan.period.has(at.day) { continue }
+    if delay is some(late) and late.delivery == id {
+      at.day += late.days
+      until: Sitting? = if plan.period.has(at.day) { at } else { none }
+      events.push(Event { delivery: id, at: delivery.due, news: :missed(until) })
+      if until is none { continue }
+    }
+
+    events.push(Event { delivery: id, at, news: :arrives })
   }
 
-  arrivals.sorted_by(arrival => (arrival.at.day, Int(arrival.at.meal)))
+  // A delivery that's missed takes no space from another that comes for the same meal.
+  events.sorted_by(event => (event.at.day, Int(event.at.meal), event.news is :arrives))
 }
 
-// Returns a shelf for each item, with its opening stock and all that will arrive.
-fn stock_shelves(camp: Camp, arrivals: [Arrival]) -> List<Shelf> {
-  var lots = List.filled(camp.items.size, List<Lot>())
-  for goods in camp.stock {
-    lots[goods.item].push(Lot { left: goods.units, arrives: none, expires: goods.expires })
-  }
-
-  for arrival in arrivals {
-    for goods in camp.deliveries[arrival.delivery].goods {
-      lots[goods.item].push(Lot { left: goods.units, arrives: arrival.at, expires: goods.expires })
-    }
+// Returns a shelf for each item, with its opening stock and all that's due in the period.
+fn stock_shelves(plan: Plan) -> List<Shelf> {
+  var lots = List.filled(plan.camp.items.size, List<Lot>())
+  for goods in plan.camp.stock { lots[goods.item].push(lot_of(goods, none)) }
+  for delivery in plan.camp.deliveries {
+    if not plan.period.has(delivery.due.day) { continue }
+    for goods in delivery.goods { lots[goods.item].push(lot_of(goods, delivery.due)) }
   }
 
   lots.map(item_lots => Shelf.new(item_lots))
+}
+
+fn lot_of(goods: Goods, arrives: Sitting?) -> Lot {
+  Lot { left: goods.units, arrives, expires: goods.expires }
 }
 
 fn find_waste(shelves: [Shelf], last_day: Day) -> List<Waste> {

@@ -55,3 +55,15 @@ test "expired food takes no space, and a full store isn't blamed on a delivery f
   expect overflows_with([goods(beef, 500, 2)], [goods(chicken, 100)]) == []
   expect overflows_with([goods(beef, 500)], [goods(beans, 100)]) == []
 }
+
+test "a late truck takes no space or food from an identical one that's on time" {
+  plan = plan_of(Camp {
+    deliveries: [truck(3, [goods(beef, 60)]), truck(3, [goods(beef, 60)])],
+    menu: [dish(3, beef, 60)],
+  })
+
+  days = each(1, 7)
+  forecast = run(plan, Delay { delivery: each(0, 1), days })
+  expect forecast.overflows == [] and forecast.shortages == []
+  expect forecast.balances[beef].delivered == if days == 1 { 120 } else { 60 }
+}

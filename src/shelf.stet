@@ -123,6 +123,20 @@ pub fn Shelf.eat(edit self, now: Sitting, wanted: Units) -> Units {
   wanted - missing
 }
 
+// Puts off a lot that hasn't arrived, until a later meal, or for good if that's none.
+pub fn Shelf.postpone(edit self, expected: Lot, until: Sitting?) {
+  claim @opening == old @opening and @eaten == old @eaten
+  claim @delivered == old @delivered - if until is none { expected.left } else { 0 }
+
+  at = @lots.find(expected) else panic("a lot is on the shelf, untouched, until it arrives")
+  if until is none {
+    @lots.remove(at)
+    @delivered -= expected.left
+  } else {
+    @lots[at].arrives = until
+  }
+}
+
 // How much of an item is on the menu for one meal.
 pub data Use { at: Sitting, units: Units }
 
