@@ -279,3 +279,99 @@ test "the cook learns of a delay at the delivery's first meal, and no sooner" wi
     )
   })
 }
+
+// Three guests, on three diets, have tomatoes for lunch from 1 March. A tin stands in for 400 g.
+fn check_tomatoes(leaves: Str, per_guest: Int, fresh: Int, tins: Int, suits: Str) -> CommandResult {
+  write_file(
+    "camp/items.csv",
+    "item,unit,store,litres each\nTomatoes,g,none,\nTinned tomatoes,tin,none,\n",
+  )
+  write_file(
+    "camp/stock.csv",
+    "item,quantity,expires\nTomatoes,{fresh},never\nTinned tomatoes,{tins},never\n",
+  )
+  write_file("camp/orders.csv", "delivery,due,first meal,item,quantity,expires\n")
+  write_file(
+    "camp/bookings.csv",
+    """
+      arrives,first meal,leaves,last meal,standard,vegetarian,vegan
+      2027-03-01,lunch,{leaves},lunch,1,1,1
+      """,
+  )
+  write_file(
+    "camp/menus.csv",
+    """
+      day,meal,diets,item,per guest
+      daily,breakfast,all,Tomatoes,0
+      daily,lunch,all,Tomatoes,{per_guest}
+      daily,dinner,all,Tomatoes,0
+      """,
+  )
+  write_file(
+    "camp/substitutes.csv",
+    "item,quantity,substitute,substitute quantity,suits\nTomatoes,400,Tinned tomatoes,1,{suits}\n",
+  )
+  run_command("camp")
+}
+
+test "one tin feeds three diets" with scenarios {
+  with_camp(() => {
+    expect check_tomatoes("2027-03-01", per_guest: 100, fresh: 0, tins: 1, suits: "all")
+      == CommandResult {
+        stdout: """
+          Checked 1 meal from Mon 1 Mar 2027 to Mon 1 Mar 2027.
+          Diets: standard, vegetarian, vegan.
+
+          Stock, with every delivery on time
+            Item             Unit  Opening  Delivered  Eaten  Spoiled  Left
+            Tomatoes         g           0          0      0        0     0
+            Tinned tomatoes  tin         1          0      1        0     0
+
+          Shortfalls that substitutes cover
+            Item      First needed          In all  Replaced by            For
+            Tomatoes  Mon 1 Mar 2027 lunch   300 g  1 tin Tinned tomatoes  standard, vegetarian, vegan
+
+          The stores will last, even with any one delivery 3 days late.
+
+          """,
+      }
+  })
+}
+
+test "an opened tin isn't kept for the next meal, and the last diet goes short" with scenarios {
+  with_camp(() => {
+    result = check_tomatoes("2027-03-02", per_guest: 150, fresh: 0, tins: 3, suits: "all")
+    expect result.exit_code == 1
+    expect result.stdout.ends_with("""
+        Tinned tomatoes  tin         3          0      3        0     0
+
+      Meals that fail
+        Meal                  Item      Short by  For
+        Tue 2 Mar 2027 lunch  Tomatoes      50 g  vegan
+
+      First shortage of each item
+        Item      Meal                  Short by  In all  Cause
+        Tomatoes  Tue 2 Mar 2027 lunch      50 g    50 g  ran out
+
+      Shortfalls that substitutes cover
+        Item      First needed          In all  Replaced by            For
+        Tomatoes  Mon 1 Mar 2027 lunch   850 g  3 tin Tinned tomatoes  standard, vegetarian, vegan
+
+      The plan needs attention:
+        1 meal fails with every delivery on time.
+
+      """)
+  })
+}
+
+test "two diets share a tin, so that the fresh food goes to the one it doesn't suit"
+    with scenarios {
+  with_camp(() => {
+    suits = "standard / vegetarian"
+    result = check_tomatoes("2027-03-01", per_guest: 100, fresh: 100, tins: 1, suits: suits)
+    expect result.exit_code == 0
+    expect result.stdout.contains(
+      "Tomatoes  Mon 1 Mar 2027 lunch   200 g  1 tin Tinned tomatoes  standard, vegetarian\n"
+    )
+  })
+}

@@ -25,6 +25,13 @@ expect_line out '3 meals fail with every delivery on time.'
 expect_exit 0 "$example" --to 2027-03-03 --delay 5
 expect_line out 'The stores will last'
 
+cp -R "$example" tinned
+grep -v 'Tomatoes' "$example/orders.csv" > tinned/orders.csv
+grep -v 'Tomatoes' "$example/stock.csv" > tinned/stock.csv
+echo 'Tinned tomatoes,100,never' >> tinned/stock.csv
+expect_exit 1 tinned
+expect_line out ' 46 tin Tinned tomatoes'
+
 cp -R "$example" camp
 echo 'Impala,4000,never' >> camp/stock.csv
 expect_exit 2 camp
