@@ -76,3 +76,70 @@ test "one substitute can't cover two shortages, or stand in through another" {
     substitutes: [rule(beef, chicken, [standard]), rule(chicken, beans, [standard])],
   }) == [(1, beef, 10)]
 }
+
+type Few = Int where 0 <= it <= 6
+type Helping = Int where 1 <= it <= 6
+data Tins { in_stock: Few, rate: (Helping, Helping), suits: [Bool; 3] }
+
+// Returns the most of these needs that any cook could meet. By the max-flow min-cut theorem, that's
+// the least, over every group of diets, of the food that suits the group plus the needs outside it.
+fn most_fed(needs: [Helping], fresh: Int, rows: [Tins]) -> Int {
+  var most = needs.sum()
+  for group in 1..(1 << needs.size) {
+    var bound = fresh
+    for diet, units in needs {
+      if (group >> diet) % 2 == 0 { bound += units }
+    }
+
+    for tins in rows {
+      if [0, 1, 2].any(diet => tins.suits[diet] and (group >> diet) % 2 == 1) {
+        bound += tins.in_stock * tins.rate.0 / tins.rate.1
+      }
+    }
+
+    most = min(most, bound)
+  }
+
+  most
+}
+
+// Item 0 is on the menu, and items 1 and 2 may replace it.
+test "a dish feeds the earlier diets as well as any cook could, and opens no spare tin" (
+  needs: [Helping; 3],
+  fresh: Few,
+  rows: [Tins; 2],
+) {
+  rules = List.filled_by(
+    2,
+    row => rule(
+      0,
+      row + 1,
+      [0, 1, 2].map(diet => Size(diet)).filter(diet => rows[row].suits[diet]),
+      Rate { replaces: rows[row].rate.0, takes: rows[row].rate.1 },
+    ),
+  )
+  by_item: List<List<Substitute>> = [rules, [], []]
+  uses = List.filled(3, List<Use>())
+  shelves = [fresh, rows[0].in_stock, rows[1].in_stock].map(left => Shelf.new([
+    shelf.Lot { left, arrives: none, expires: 1 },
+  ]))
+  var kitchen = Kitchen { rules: by_item, uses, shelves }
+  kitchen.serve(Service {
+    at: fixtures.dinner(1),
+    needs: List.filled_by(3, diet => Need { item: 0, diet, units: needs[diet] }),
+    unplanned: [],
+  })
+
+  fed = List.filled_by(4, count => most_fed(needs[..count], fresh, rows))
+  expect kitchen.shortages.sum(short => short.units) == needs.sum() - fed[3]
+  for diet, units in needs {
+    expect kitchen.shortages.any(short => short.diets.has(diet))
+      == (fed[diet + 1] - fed[diet] < units)
+  }
+
+  for row, tins in rows {
+    covered = kitchen.swaps.filter(swap => swap.rule == rules[row]).sum(swap => swap.covered)
+    opened = kitchen.shelves[row + 1].eaten
+    expect (opened - 1) * tins.rate.0 < covered * tins.rate.1 <= opened * tins.rate.0
+  }
+}

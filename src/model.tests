@@ -11,6 +11,7 @@ import ./kitchen
 // The worlds are small, so that things collide: 3 items, 2 diets, and 12 meals over days 0 to 3.
 type ItemNumber = Int where 0 <= it < 3
 type DietNumber = Int where 0 <= it < 2
+type Diets = first | second | both
 type Slot = Int where 0 <= it < 12
 type Few = Int where 0 <= it <= 12
 type Small = Int where 1 <= it <= 3
@@ -19,8 +20,8 @@ type Expiry = Int where -1 <= it <= 5
 data Crate { item: ItemNumber, units: Few, expires: Expiry }
 data Truck { due: Slot, crates: [Crate; 3] }
 data Stay { ends: [Slot; 2], diet: DietNumber, guests: Small }
-data Dish { slot: Slot, is_daily: Bool, diet: DietNumber, item: ItemNumber, units: Small }
-data Rule { item: ItemNumber, step: Bool, diet: DietNumber, replaces: Small, takes: Small }
+data Dish { slot: Slot, is_daily: Bool, diets: Diets, item: ItemNumber, units: Small }
+data Rule { item: ItemNumber, step: Bool, suits: Diets, replaces: Small, takes: Small }
 
 data World {
   stock: [Crate; 5],
@@ -35,6 +36,14 @@ fn sitting(slot: Int) -> Sitting { Sitting { day: slot / 3, meal: Meal.all[slot 
 
 fn Rule.substitute(self) -> Int {
   (@item + if @step { 1 } else { 2 }) % 3
+}
+
+fn Diets.ids(self) -> List<Size> {
+  match self {
+    :first => [0]
+    :second => [1]
+    :both => [0, 1]
+  }
 }
 
 fn Crate.goods(self) -> Goods { Goods { item: @item, units: @units, expires: @expires } }
@@ -60,7 +69,7 @@ fn World.plan(self) -> Plan {
     menu: @dishes.map(dish => Portion {
       days: if dish.is_daily { :daily } else { :once(dish.slot / 3) },
       meal: sitting(dish.slot).meal,
-      diets: [dish.diet],
+      diets: dish.diets.ids(),
       item: dish.item,
       units: dish.units,
     }),
@@ -68,7 +77,7 @@ fn World.plan(self) -> Plan {
       item: rule.item,
       substitute: rule.substitute(),
       rate: Rate { replaces: rule.replaces, takes: rule.takes },
-      suits: [rule.diet],
+      suits: rule.suits.ids(),
     }),
   }
 
@@ -82,7 +91,9 @@ fn World.need(self, slot: Int, item: Int, diet: Int) -> Int {
     if stay.diet != diet or is_absent { continue }
     for dish in @dishes {
       is_on = dish.slot == slot or (dish.is_daily and dish.slot % 3 == slot % 3)
-      if is_on and dish.item == item and dish.diet == diet { total += stay.guests * dish.units }
+      if is_on and dish.item == item and dish.diets.ids().has(diet) {
+        total += stay.guests * dish.units
+      }
     }
   }
 
@@ -158,15 +169,23 @@ fn replay(world: World, delay: Delay?, swaps: [kitchen.Swap]) -> Outcome {
       (item, diet) = (swap.need.item, swap.need.diet)
       expect world.rules.any(rule => {
         rule.item == item
-          and rule.diet == diet
+          and rule.suits.ids().has(diet)
           and rule.substitute() == swap.rule.substitute
-          and swap.units() * rule.replaces >= swap.covered * rule.takes
+          and Rate { replaces: rule.replaces, takes: rule.takes } == swap.rule.rate
       })
 
       expect now.filter(other => other.need == swap.need).sum(other => other.covered)
         <= world.need(slot, item, diet)
-      expect eat(edit outcome.food, swap.rule.substitute, slot, swap.units()) == swap.units()
       missing[item] -= swap.covered
+    }
+
+    // A row opens whole units until there's enough for all of the guests that it feeds.
+    for rule, by_row in now.group_by(swap => swap.rule) {
+      covered = by_row.sum(swap => swap.covered)
+      var opened = 0
+      while opened * rule.rate.replaces < covered * rule.rate.takes { opened += 1 }
+      expect by_row.sum(swap => swap.units()) == opened
+      expect eat(edit outcome.food, rule.substitute, slot, opened) == opened
     }
 
     for item, units in missing {
@@ -219,7 +238,7 @@ fn expect_agreement(world: World, delay: Delay?, actual: Forecast) {
   for short in actual.shortages {
     slot = short.at.day * 3 + Int(short.at.meal)
     for rule in world.rules {
-      if rule.item == short.item and short.diets.has(rule.diet) {
+      if rule.item == short.item and rule.suits.ids().any(diet => short.diets.has(diet)) {
         expect model.food.count(unit => unit.item == rule.substitute() and unit.is_edible(slot))
           < rule.takes
       }
