@@ -16,6 +16,8 @@ None.
    trucks are on time or one of them is late. That's for a cook who follows the on-time plan until a
    delivery is missed.
 7. A late delivery never changes a meal that comes before it was due.
+8. One row of substitutes never opens more whole units at a meal than the guests it feeds need between
+   them.
 
 ## Other rules
 - Every booked diet needs a menu row at each of its meals, or the plan needs attention. A row with 0
@@ -28,7 +30,9 @@ None.
   saved for a later shortfall. A substitute has no substitutes of its own.
 - Within a meal, food is shared so that as much as possible is covered. That's exact for one-for-one
   substitutes. At other rates, a meal may be reported short that a cleverer sharing would save.
-- A substitute is rounded up to whole units for each diet, and the rest of an opened tin counts as eaten.
+- Different rows of substitutes.csv, and different meals, are rounded up to whole units separately. The
+  rest of an opened tin counts as eaten.
+- The real thing goes to the guests whom no substitute suits.
 - Orders with the same `delivery` and `due` date are one delivery. One that's due outside the days
   checked is left out, and the report says how many were.
 - A late delivery comes at the same time of day, and its food keeps its expiry dates. If it would come

@@ -1,5 +1,6 @@
 // What the manager tells us about the camp.
 import ./calendar { Day, Meal, Sitting }
+import ./shelf { Units }
 
 // Numbers stop at a billion, so that their products and totals are exact.
 pub const max_count = 1_000_000_000
@@ -58,17 +59,16 @@ pub data Substitute { item: ItemId, substitute: ItemId, rate: Rate, suits: List<
 pub data Rate { replaces: PositiveCount = 1, takes: PositiveCount = 1 }
 
 // Returns the fewest whole units of the substitute that stand in for this much of the item.
-pub fn Rate.cost(self, covered: Count) -> Int {
+pub fn Rate.cost(self, covered: Units) -> i128 {
   claim result * @replaces >= covered * @takes and (result - 1) * @replaces < covered * @takes
 
-  (covered * @takes).ceil_div(@replaces)
+  (i128(covered) * @takes + @replaces - 1) / @replaces
 }
 
 // Returns how much of the item these units of the substitute stand in for, up to `most`.
-pub fn Rate.covers(self, units: Int, most: Count) -> Count {
-  require units >= 0
+pub fn Rate.covers(self, units: Units, most: Units) -> Units {
   claim result <= most and result * @takes <= units * @replaces
   claim result == most or (result + 1) * @takes > units * @replaces
 
-  if units >= @cost(most) { most } else { units * @replaces / @takes }
+  if units >= @cost(most) { most } else { Int(i128(units) * @replaces / @takes) }
 }

@@ -71,7 +71,7 @@ fn Worst.update(edit self, outcome: Forecast) -> List<Problem> {
   }
 
   var covered = List.filled(outcome.balances.size, Units(0))
-  for swap in outcome.swaps { covered[swap.need.item] += swap.covered }
+  for swap in outcome.swaps { covered[swap.rule.item] += swap.covered() }
   for item, units in covered {
     if raise(edit @substituted, item, units) { problems.push(:substituted(item, units)) }
   }

@@ -1,8 +1,8 @@
 // Serves one meal: first with what's on the menu, and then with substitutes for what's missing.
 import ./calendar { Sitting }
-import ./camp { Count, DietId, ItemId, Rate, Substitute }
+import ./camp { DietId, ItemId, Substitute }
 import ./demand { Need, Service }
-import ./sharing { Choice }
+import ./sharing { Choice, Source }
 import ./shelf { Shelf, Units, Use }
 
 pub data Shortage {
@@ -13,21 +13,24 @@ pub data Shortage {
   spoiled: Units,       // How much of the item had expired uneaten by then.
 }
 
-// A substitute standing in for `covered` units of a need.
+// All that one row of the substitutes sheet stands in for at one meal.
 pub type Swap {
   pub readonly at: Sitting,
-  pub readonly need: Need,
   pub readonly rule: Substitute,
-  pub readonly covered: Count = 0,
+  pub readonly fed: List<Need> = [],  // How much of each diet's need it covers.
 }
-  claim @rule.item == @need.item and @rule.suits.has(@need.diet)
+  claim every need in @fed { need.item == @rule.item and @rule.suits.has(need.diet) }
+
+// Returns how much of the item it covers.
+pub fn Swap.covered(self) -> Units { @fed.sum(need => need.units) }
 
 // Returns how many of the substitute's units it takes.
 pub fn Swap.units(self) -> Units {
   spec rate = @rule.rate
-  claim (result - 1) * rate.replaces < @covered * rate.takes <= result * rate.replaces
+  spec between_them = @fed.sum(need => need.units)
+  claim (result - 1) * rate.replaces < between_them * rate.takes <= result * rate.replaces
 
-  @rule.rate.cost(@covered)
+  Int(@rule.rate.cost(@covered()))
 }
 
 pub data Kitchen {
@@ -76,28 +79,41 @@ fn Kitchen.substitute(
   needs: [Need],
   served: Map<ItemId, Units>,
 ) -> List<Units> {
-  var pools = List.filled(@shelves.size, Units(0)), choices = List<Choice>()
+  var pools = List.filled(@shelves.size, Units(0))
   for item, units in served { pools[item] = units }
-  for at, need in needs {
-    choices.push(Choice { need: at, pool: need.item, rate: Rate {} })
-  }
 
-  var offers = List<Swap>(), offered = Set<ItemId>()
-  for at, need in needs {
-    for offer in take allowed_swaps(@rules[need.item], now, need) {
-      pool = offer.rule.substitute
+  var offers = List<Substitute>(), offered = Set<ItemId>()
+  for item_needs in needs.chunks_by(need => need.item) {
+    for rule in @rules[item_needs[0].item] {
+      if not item_needs.any(need => can_feed(rule, need)) { continue }
+      pool = rule.substitute
       if served.has(pool) { continue }  // There isn't enough of it for its own part of the menu.
       if offered.add(pool) { pools[pool] = @spare(pool, now) }
-      if pools[pool] == 0 { continue }
-      choices.push(Choice { need: at, pool, rate: offer.rule.rate })
-      offers.push(offer)
+      if pools[pool] > 0 { offers.push(rule) }
     }
   }
 
-  covered = sharing.share(needs.map(need => need.units), pools, choices)
-  for at, offer in offers {
-    swap = Swap { ..offer, covered: covered[needs.size + at] }
-    if swap.covered == 0 { continue }
+  // The first sources are the offers, and the rest are the real thing, which each need prefers.
+  var sources = offers.map(rule => Source { pool: rule.substitute, rate: rule.rate })
+  var choices = List<Choice>()
+  for at, need in needs {
+    choices.push(Choice { need: at, source: sources.size })
+    sources.push(Source { pool: need.item })
+    for source, rule in offers {
+      if can_feed(rule, need) { choices.push(Choice { need: at, source }) }
+    }
+  }
+
+  covered = sharing.share(needs.map(need => need.units), pools, sources, choices)
+  var missing = needs.map(need => Units(need.units)), swaps = Map<Size, Swap>()
+  for at, choice in choices {
+    missing[choice.need] -= covered[at]
+    if choice.source >= offers.size or covered[at] == 0 { continue }
+    edit swap = swaps.get_or_insert(choice.source, Swap { at: now, rule: offers[choice.source] })
+    swap.fed.push(Need { ..needs[choice.need], units: covered[at] })
+  }
+
+  for _, swap in swaps {
     eaten = @shelves[swap.rule.substitute].eat(now, swap.units())
     if eaten != swap.units() {
       panic("no more of a substitute is shared out than is on hand")
@@ -106,19 +122,11 @@ fn Kitchen.substitute(
     @swaps.push(swap)
   }
 
-  var missing = needs.map(need => Units(need.units))
-  for at, choice in choices { missing[choice.need] -= covered[at] }
   missing
 }
 
-// Returns a swap that covers nothing yet for each rule that suits the need, in the manager's order.
-fn allowed_swaps(rules: [Substitute], at: Sitting, need: Need) -> List<Swap> {
-  var swaps = List<Swap>()
-  for rule in rules {
-    if rule.item == need.item and rule.suits.has(need.diet) { swaps.push(Swap { at, need, rule }) }
-  }
-
-  swaps
+fn can_feed(rule: Substitute, need: Need) -> Bool {
+  rule.item == need.item and rule.suits.has(need.diet)
 }
 
 fn Kitchen.spare(self, item: ItemId, now: Sitting) -> Units {

@@ -1,4 +1,4 @@
-import ./camp { Camp, Goods, Portion }
+import ./camp { Camp, Goods, Portion, Rate }
 import ./fixtures { beans, beef, chicken, dish, goods, plan_of, standard, truck, vegan }
 import ./forecast
 
@@ -25,7 +25,7 @@ test "a substitute covers only what's missing, at its rate" {
   }))
 
   expect result.shortages == []
-  expect result.swaps.map(swap => (swap.covered, swap.units())) == [(500, 2)]
+  expect result.swaps.map(swap => (swap.covered(), swap.units())) == [(500, 2)]
   expect result.balances.map(balance => balance.eaten) == [100, 0, 2]
 }
 
@@ -138,8 +138,19 @@ test "a dish feeds the earlier diets as well as any cook could, and opens no spa
   }
 
   for row, tins in rows {
-    covered = kitchen.swaps.filter(swap => swap.rule == rules[row]).sum(swap => swap.covered)
+    covered = kitchen.swaps.filter(swap => swap.rule == rules[row]).sum(swap => swap.covered())
     opened = kitchen.shelves[row + 1].eaten
     expect (opened - 1) * tins.rate.0 < covered * tins.rate.1 <= opened * tins.rate.0
   }
+}
+
+test "two rows for the same tin each open their own" {
+  tin = Rate { replaces: 400, takes: 1 }
+  result = forecast.run(plan_of(Camp {
+    stock: [goods(beans, 9)],
+    menu: [dish(1, beef, 100), dish(1, beef, 100, vegan)],
+    substitutes: [rule(beef, beans, [standard], tin), rule(beef, beans, [standard, vegan], tin)],
+  }))
+
+  expect result.shortages == [] and result.balances[beans].eaten == 2
 }

@@ -166,22 +166,26 @@ fn replay(world: World, delay: Delay?, swaps: [kitchen.Swap]) -> Outcome {
 
     now = swaps.filter(swap => swap.at == sitting(slot))
     for swap in now {
-      (item, diet) = (swap.need.item, swap.need.diet)
-      expect world.rules.any(rule => {
-        rule.item == item
-          and rule.suits.ids().has(diet)
-          and rule.substitute() == swap.rule.substitute
-          and Rate { replaces: rule.replaces, takes: rule.takes } == swap.rule.rate
-      })
+      for fed in swap.fed {
+        expect world.rules.any(rule => {
+          rule.item == fed.item
+            and rule.suits.ids().has(fed.diet)
+            and rule.substitute() == swap.rule.substitute
+            and Rate { replaces: rule.replaces, takes: rule.takes } == swap.rule.rate
+        })
 
-      expect now.filter(other => other.need == swap.need).sum(other => other.covered)
-        <= world.need(slot, item, diet)
-      missing[item] -= swap.covered
+        expect now
+            .flat_map(other => other.fed)
+            .filter(other => other.item == fed.item and other.diet == fed.diet)
+            .sum(other => other.units)
+          <= world.need(slot, fed.item, fed.diet)
+        missing[fed.item] -= fed.units
+      }
     }
 
     // A row opens whole units until there's enough for all of the guests that it feeds.
     for rule, by_row in now.group_by(swap => swap.rule) {
-      covered = by_row.sum(swap => swap.covered)
+      covered = by_row.flat_map(swap => swap.fed).sum(fed => fed.units)
       var opened = 0
       while opened * rule.rate.replaces < covered * rule.rate.takes { opened += 1 }
       expect by_row.sum(swap => swap.units()) == opened

@@ -115,14 +115,17 @@ fn cause(camp: Camp, shortage: Shortage) -> Text {
 fn substitutes(camp: Camp, on_time: Forecast) -> Text {
   var rows = List<List<Text>>()
   for (item, substitute), swaps in on_time.swaps.group_by(
-    swap => (swap.need.item, swap.rule.substitute)
+    swap => (swap.rule.item, swap.rule.substitute)
   ) {
     rows.push([
       camp.items[item].name,
       swaps[0].at.label(),
-      amount(camp, item, swaps.sum(swap => swap.covered)),
+      amount(camp, item, swaps.sum(swap => swap.covered())),
       "{amount(camp, substitute, swaps.sum(swap => swap.units()))} {camp.items[substitute].name}",
-      diet_names(camp, Set.of(swaps.map(swap => swap.need.diet)).keys().sorted()),
+      diet_names(
+        camp,
+        Set.of(swaps.flat_map(swap => swap.fed.map(need => need.diet))).keys().sorted(),
+      ),
     ])
   }
 

@@ -8,32 +8,40 @@
 import ./camp { Count, Rate }
 import ./shelf { Units }
 
-// One way to cover a need. `need` and `pool` are positions in the lists given to `share`.
-pub data Choice { need: Size, pool: Size, rate: Rate }
+// A pool's food, at a rate. All that a source covers is added up, and rounded up to the pool's
+// whole units once. `pool` is a position in the list given to `share`.
+pub data Source { pool: Size, rate: Rate = Rate {} }
+
+// One way to cover a need. `need` and `source` are positions in the lists given to `share`.
+pub data Choice { need: Size, source: Size }
 
 type Sharing {
+  sources: [Source],
   choices: [Choice],
   by_need: [List<Size>],  // Positions in `choices`.
   by_pool: [List<Size>],
   covered: List<Count>,         // How much of its need each choice covers.
+  totals: List<Units>,          // How much each source covers.
   free: List<Units>,            // What's left in each pool.
   searched: Set<Size> = Set(),  // The pools that the current search has tried to make room in.
 }
 
 // Returns how much of its need each choice covers. A need prefers its earlier choices.
-pub fn share(needs: [Count], pools: [Units], choices: [Choice]) -> List<Count> {
+pub fn share(needs: [Count], pools: [Units], sources: [Source], choices: [Choice]) -> List<Count> {
   var by_need = List.filled(needs.size, List<Size>())
   var by_pool = List.filled(pools.size, List<Size>())
   for at, choice in choices {
     by_need[choice.need].push(at)
-    by_pool[choice.pool].push(at)
+    by_pool[sources[choice.source].pool].push(at)
   }
 
   var sharing = Sharing {
+    sources,
     choices,
     by_need,
     by_pool,
     covered: List.filled(choices.size, 0),
+    totals: List.filled(sources.size, 0),
     free: copy pools,
   }
 
@@ -54,45 +62,67 @@ pub fn share(needs: [Count], pools: [Units], choices: [Choice]) -> List<Count> {
 fn Sharing.cover(edit self, need: Size, wanted: Units) -> Units {
   var missing = wanted
   for at in @by_need[need] {
-    if not @searched.has(@choices[at].pool) { missing -= @draw(at, missing) }
+    if not @searched.has(@pool_of(at)) { missing -= @draw(at, missing) }
   }
 
   for at in @by_need[need] {
     if missing == 0 { break }
-    choice = @choices[at]
-    if not @searched.add(choice.pool) { continue }
-    @make_room(choice, choice.rate.cost(@covered[at] + missing) - @used(at))
+    if not @searched.add(@pool_of(at)) { continue }
+    @make_room(@choices[at], missing)
     missing -= @draw(at, missing)
   }
 
   wanted - missing
 }
 
-// Moves other needs out of this choice's pool, until it has `units` free or none of them can move.
-fn Sharing.make_room(edit self, asker: Choice, units: Units) {
-  for at in @by_pool[asker.pool] {
+// Moves other needs out of this choice's pool, until it can cover `wanted` more or none can move.
+fn Sharing.make_room(edit self, asker: Choice, wanted: Units) {
+  for at in @by_pool[@sources[asker.source].pool] {
     choice = @choices[at]
     if choice.need == asker.need or @covered[at] == 0 { continue }
-    lacking = units - @free[asker.pool]
-    if lacking <= 0 { return }
-    staying = choice.rate.covers(max(@used(at) - lacking, 0), @covered[at])
-    moved = @cover(choice.need, @covered[at] - staying)
-    @set(at, @covered[at] - moved)
+    excess = @excess(choice.source, asker.source, wanted)
+    if excess == 0 { return }
+    moved = @cover(choice.need, min(excess, @covered[at]))
+    @add(at, -moved)
   }
 }
 
-// Covers up to `wanted` more from what's free in a choice's pool, and returns how much that was.
-fn Sharing.draw(edit self, at: Size, wanted: Units) -> Units {
-  choice = @choices[at]
-  before = @covered[at]
-  @set(at, choice.rate.covers(@used(at) + @free[choice.pool], before + wanted))
-  @covered[at] - before
+// Returns how much less a source has to cover, for one in the same pool to cover `wanted` more. It
+// can hand part of a tin to its own needs, but only whole tins to another source's.
+fn Sharing.excess(self, source: Size, asker: Size, wanted: Units) -> Units {
+  if source == asker { return wanted - @room(asker, wanted) }
+  lacking = @sources[asker].rate.cost(@totals[asker] + wanted) - @within_reach(asker)
+  if lacking <= 0 { return 0 }
+  kept = Int(max(@used(source) - lacking, 0))
+  @totals[source] - @sources[source].rate.covers(kept, @totals[source])
 }
 
-fn Sharing.used(self, at: Size) -> Units { @choices[at].rate.cost(@covered[at]) }
+// Covers up to `wanted` more without moving any other need, and returns how much that was.
+fn Sharing.draw(edit self, at: Size, wanted: Units) -> Units {
+  units = @room(@choices[at].source, wanted)
+  @add(at, units)
+  units
+}
 
-fn Sharing.set(edit self, at: Size, covered: Count) {
-  choice = @choices[at]
-  @free[choice.pool] += @used(at) - choice.rate.cost(covered)
-  @covered[at] = covered
+// Returns how much more a source can cover, up to `wanted`.
+fn Sharing.room(self, source: Size, wanted: Units) -> Units {
+  @sources[source].rate.covers(@within_reach(source), @totals[source] + wanted) - @totals[source]
+}
+
+// Returns the units that a source has taken from its pool, and those that are still free.
+fn Sharing.within_reach(self, source: Size) -> Units {
+  @used(source) + @free[@sources[source].pool]
+}
+
+fn Sharing.used(self, source: Size) -> Units { Int(@sources[source].rate.cost(@totals[source])) }
+
+fn Sharing.pool_of(self, at: Size) -> Size { @sources[@choices[at].source].pool }
+
+// Changes how much a choice covers, up or down.
+fn Sharing.add(edit self, at: Size, change: Int) {
+  source = @choices[at].source
+  within_reach = @within_reach(source)
+  @covered[at] += change
+  @totals[source] += change
+  @free[@pool_of(at)] = within_reach - @used(source)
 }

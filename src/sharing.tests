@@ -1,29 +1,48 @@
 import random
 
-fn link(need: Size, pool: Size, rate: Rate = Rate {}) -> Choice { Choice { need, pool, rate } }
+data Link { need: Size, source: Source }
+
+fn link(need: Size, pool: Size, rate: Rate = Rate {}) -> Link {
+  Link { need, source: Source { pool, rate } }
+}
+
+// Gives each choice a source of its own.
+fn share_apart(needs: [Count], pools: [Units], links: [Link]) -> List<Count> {
+  choices = List.filled_by(links.size, at => Choice { need: links[at].need, source: at })
+  share(needs, pools, links.map(each_link => each_link.source), choices)
+}
 
 test "a need takes its first choice first" {
-  expect share([10], [4, 20], [link(0, 0), link(0, 1)]) == [4, 6]
+  expect share_apart([10], [4, 20], [link(0, 0), link(0, 1)]) == [4, 6]
 }
 
 test "two needs can't both have the same food" {
-  expect share([10, 10], [15], [link(0, 0), link(1, 0)]) == [10, 5]
+  expect share_apart([10, 10], [15], [link(0, 0), link(1, 0)]) == [10, 5]
 }
 
 test "a need makes way for one that has no other choice" {
   choices = [link(0, 0), link(0, 1), link(1, 1), link(1, 2), link(2, 0)]
-  expect share([10, 10, 10], [10, 10, 10], choices) == [0, 10, 0, 10, 10]
+  expect share_apart([10, 10, 10], [10, 10, 10], choices) == [0, 10, 0, 10, 10]
 }
 
 test "a tin that's opened is used up, and one that isn't enough covers what it can" {
   tin = Rate { replaces: 400, takes: 1 }
-  expect share([100, 900], [3], [link(0, 0, tin), link(1, 0, tin)]) == [100, 800]
+  expect share_apart([100, 900], [3], [link(0, 0, tin), link(1, 0, tin)]) == [100, 800]
 }
 
 test "the largest numbers don't overflow" {
   most = camp.max_count
   rate = Rate { replaces: each(1, most), takes: each(1, most) }
-  expect share([most], [most * most], [link(0, 0, rate)]) == [most]
+  expect share_apart([most], [most * most], [link(0, 0, rate)]) == [most]
+}
+
+test "the needs of one source can add up to more than the largest number" {
+  most = camp.max_count
+  needs = List.filled(20, Count(most))
+  sources = [Source { pool: 0, rate: Rate { replaces: most, takes: most } }]
+  choices = List.filled_by(20, need => Choice { need, source: 0 })
+  expect share(needs, [20 * most], sources, choices) == needs
+  expect share(needs, [19 * most], sources, choices) == needs[..19] + [0]
 }
 
 type Few = Int where 0 <= it <= 12
@@ -49,7 +68,8 @@ test "one for one, it covers as much as any way could" (
   }
 
   choices = links.map(((need, pool)) => link(need, pool))
-  expect share(needs.map(units => Count(units)), pools.map(units => Units(units)), choices).sum()
+  expect share_apart(needs.map(units => Count(units)), pools.map(units => Units(units)), choices)
+      .sum()
     == most
 }
 
@@ -60,7 +80,7 @@ test "at any rates, no pool is overdrawn and no need is covered twice" (
 ) {
   choices = links.map(((need, pool, replaces, takes)) => link(need, pool, Rate { replaces, takes }))
   var missing = needs.map(units => Int(units)), free = pools.map(units => Int(units))
-  for at, covered in share(
+  for at, covered in share_apart(
     needs.map(units => Count(units)),
     pools.map(units => Units(units)),
     choices,
@@ -75,7 +95,7 @@ test "at any rates, no pool is overdrawn and no need is covered twice" (
 
 // A search that gained a unit or two at a time would run into the test's time limit.
 test "large amounts are shared in few steps" (seed: u64) {
-  var rng = random.new(seed), choices = List<Choice>()
+  var rng = random.new(seed), choices = List<Link>()
   needs = List.filled_by(6, _ => Count(rng.below(10.pow(1 + rng.below(9)))))
   pools = List.filled_by(6, _ => Units(rng.below(10.pow(1 + rng.below(9)))))
   for _ in 0..16 {
@@ -83,5 +103,5 @@ test "large amounts are shared in few steps" (seed: u64) {
     choices.push(link(rng.below(6), rng.below(6), rate))
   }
 
-  expect share(needs, pools, choices).sum() <= needs.sum()
+  expect share_apart(needs, pools, choices).sum() <= needs.sum()
 }
