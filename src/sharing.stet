@@ -82,8 +82,12 @@ fn Sharing.make_room(edit self, asker: Choice, wanted: Units) {
     if choice.need == asker.need or @covered[at] == 0 { continue }
     excess = @excess(choice.source, asker.source, wanted)
     if excess == 0 { return }
+    (searched, used) = (copy @searched, @used(choice.source))
     moved = @cover(choice.need, min(excess, @covered[at]))
     @add(at, -moved)
+
+    // If the need has left a tin that others are still in, they may follow it the same way.
+    if @covered[at] == 0 and @used(choice.source) == used { @searched = searched }
   }
 }
 

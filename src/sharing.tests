@@ -30,6 +30,24 @@ test "a tin that's opened is used up, and one that isn't enough covers what it c
   expect share_apart([100, 900], [3], [link(0, 0, tin), link(1, 0, tin)]) == [100, 800]
 }
 
+// Needs 1 and 2 share the only tin, in pool 0, and it's the only thing that suits need 3.
+const tin_sources: List<Source> = [
+  Source { pool: 0, rate: Rate { replaces: 400, takes: 1 } },
+  Source { pool: 0, rate: Rate { replaces: 400, takes: 1 } },
+  Source { pool: 1 },
+  Source { pool: 2 },
+]
+
+fn choices_of(pairs: [(Size, Size)]) -> List<Choice> {
+  pairs.map(((need, source)) => Choice { need, source })
+}
+
+test "needs that share a tin can all give it up, even if another has to make way for each" {
+  choices = choices_of([(0, 2), (0, 3), (1, 0), (1, 2), (2, 0), (2, 2), (3, 1)])
+  expect share([200, 100, 100, 400], [1, 200, 200], tin_sources, choices)
+    == [0, 200, 0, 100, 0, 100, 400]
+}
+
 test "the largest numbers don't overflow" {
   most = camp.max_count
   rate = Rate { replaces: each(1, most), takes: each(1, most) }
