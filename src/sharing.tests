@@ -48,6 +48,16 @@ test "needs that share a tin can all give it up, even if another has to make way
     == [0, 200, 0, 100, 0, 100, 400]
 }
 
+test "a need stays in a tin that another can't give up" {
+  choices = choices_of([(1, 0), (1, 2), (2, 0), (3, 1)])
+  expect share([0, 100, 100, 400], [1, 200, 0], tin_sources, choices) == [100, 0, 100, 0]
+}
+
+test "a need stays in a tin that it can only partly leave" {
+  choices = choices_of([(1, 0), (1, 2), (3, 1)])
+  expect share([0, 300, 0, 400], [1, 200, 0], tin_sources, choices) == [300, 0, 0]
+}
+
 test "the largest numbers don't overflow" {
   most = camp.max_count
   rate = Rate { replaces: each(1, most), takes: each(1, most) }
