@@ -133,3 +133,38 @@ test "large amounts are shared in few steps" (seed: u64) {
 
   expect share_apart(needs, pools, choices).sum() <= needs.sum()
 }
+
+// Needs 0 to 2 may share any of the first three sources, and need 3 has the last to itself.
+test "a need that gets nothing changes nothing for the others, and no pool is overdrawn" (
+  needs: [Few; 4],
+  pools: [Place; 2],
+  rates: [(Factor, Factor); 4],
+  suits: [[Bool; 3]; 3],
+) {
+  sources = List.filled_by(4, at => Source {
+    pool: at % 2,
+    rate: Rate { replaces: 3 * rates[at].0, takes: rates[at].1 },
+  })
+
+  var choices = List<Choice>()
+  for need in 0..3 {
+    for source in reverse 0..3 {
+      if suits[need][source] { choices.push(Choice { need, source }) }
+    }
+  }
+
+  wanted = needs.map(units => Count(units))
+  stock = pools.map(units => Units(units))
+  without = share(wanted, stock, sources, choices)
+  choices.push(Choice { need: 3, source: 3 })
+  covered = share(wanted, stock, sources, choices)
+  if covered.last() == 0 { expect covered == without + [0] }
+
+  var totals = [0; 4], free = pools.map(units => Int(units))
+  for at, choice in choices { totals[choice.source] += covered[at] }
+  for at, source in sources {
+    free[source.pool] -= (totals[at] * source.rate.takes).ceil_div(source.rate.replaces)
+  }
+
+  expect free.all(units => units >= 0)
+}
