@@ -29,7 +29,8 @@ None.
 - Substitutes are tried in the order listed. They go to the earliest meal that needs them, and aren't
   saved for a later shortfall. A substitute has no substitutes of its own.
 - Within a meal, food is shared so that as much as possible is covered. That's exact for one-for-one
-  substitutes. At other rates, a meal may be reported short that a cleverer sharing would save.
+  substitutes. At other rates, where several rows compete for one substitute, a cleverer sharing might
+  save a meal or use less.
 - Different rows of substitutes.csv, and different meals, are rounded up to whole units separately. The
   rest of an opened tin counts as eaten.
 - The real thing goes to the guests whom no substitute suits.

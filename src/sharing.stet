@@ -24,6 +24,8 @@ type Sharing {
   totals: List<Units>,          // How much each source covers.
   free: List<Units>,            // What's left in each pool.
   searched: Set<Size> = Set(),  // The pools that the current search has tried to make room in.
+  // Each choice that the current search has changed, and by how much.
+  moves: List<(Size, Int)> = [],
 }
 
 // Returns how much of its need each choice covers. A need prefers its earlier choices.
@@ -49,6 +51,7 @@ pub fn share(needs: [Count], pools: [Units], sources: [Source], choices: [Choice
     var missing = units
     while missing > 0 {
       sharing.searched = Set()
+      sharing.moves.clear()
       found = sharing.cover(need, missing)
       if found == 0 { break }
       missing -= found
@@ -68,8 +71,13 @@ fn Sharing.cover(edit self, need: Size, wanted: Units) -> Units {
   for at in @by_need[need] {
     if missing == 0 { break }
     if not @searched.add(@pool_of(at)) { continue }
+    moves_before = @moves.size
     @make_room(@choices[at], missing)
-    missing -= @draw(at, missing)
+    found = @draw(at, missing)
+    missing -= found
+
+    // Moves that free no whole tin would only use up other food.
+    if found == 0 { @undo(moves_before) }
   }
 
   wanted - missing
@@ -124,6 +132,18 @@ fn Sharing.pool_of(self, at: Size) -> Size { @sources[@choices[at].source].pool 
 
 // Changes how much a choice covers, up or down.
 fn Sharing.add(edit self, at: Size, change: Int) {
+  if change == 0 { return }
+  @moves.push((at, change))
+  @apply(at, change)
+}
+
+// Takes back all but the first `kept` moves.
+fn Sharing.undo(edit self, kept: Size) {
+  moves = @moves.split_off(kept)
+  for (at, change) in reverse moves { @apply(at, -change) }
+}
+
+fn Sharing.apply(edit self, at: Size, change: Int) {
   source = @choices[at].source
   within_reach = @within_reach(source)
   @covered[at] += change

@@ -134,6 +134,19 @@ test "large amounts are shared in few steps" (seed: u64) {
   expect share_apart(needs, pools, choices).sum() <= needs.sum()
 }
 
+test "large amounts are shared in few steps, when needs share sources" (seed: u64) {
+  var rng = random.new(seed)
+  needs = List.filled_by(12, _ => Count(rng.below(10.pow(1 + rng.below(9)))))
+  pools = List.filled_by(6, _ => Units(rng.below(10.pow(1 + rng.below(9)))))
+  sources = List.filled_by(12, _ => Source {
+    pool: rng.below(6),
+    rate: Rate { replaces: 1 + rng.below(5), takes: 1 + rng.below(3) },
+  })
+
+  choices = List.filled_by(36, _ => Choice { need: rng.below(12), source: rng.below(12) })
+  expect share(needs, pools, sources, choices).sum() <= needs.sum()
+}
+
 // Needs 0 to 2 may share any of the first three sources, and need 3 has the last to itself.
 test "a need that gets nothing changes nothing for the others, and no pool is overdrawn" (
   needs: [Few; 4],
