@@ -1,6 +1,6 @@
 // Serves one meal: first with what's on the menu, and then with substitutes for what's missing.
 import ./calendar { Sitting }
-import ./camp { DietId, ItemId, Substitute }
+import ./camp { Count, DietId, ItemId, Substitute }
 import ./demand { Need, Service }
 import ./sharing { Choice, Source }
 import ./shelf { Shelf, Units, Use }
@@ -93,27 +93,11 @@ fn Kitchen.substitute(
     }
   }
 
-  // The first sources are the offers, and the rest are the real thing, which each need prefers.
   var sources = offers.map(rule => Source { pool: rule.substitute, rate: rule.rate })
-  var choices = List<Choice>()
-  for at, need in needs {
-    choices.push(Choice { need: at, source: sources.size })
-    sources.push(Source { pool: need.item })
-    for source, rule in offers {
-      if can_feed(rule, need) { choices.push(Choice { need: at, source }) }
-    }
-  }
-
+  for need in needs { sources.push(Source { pool: need.item }) }
+  choices = choices_for(needs, offers)
   covered = sharing.share(needs.map(need => need.units), pools, sources, choices)
-  var missing = needs.map(need => Units(need.units)), swaps = Map<Size, Swap>()
-  for at, choice in choices {
-    missing[choice.need] -= covered[at]
-    if choice.source >= offers.size or covered[at] == 0 { continue }
-    edit swap = swaps.get_or_insert(choice.source, Swap { at: now, rule: offers[choice.source] })
-    swap.fed.push(Need { ..needs[choice.need], units: covered[at] })
-  }
-
-  for _, swap in swaps {
+  for swap in take swaps_for(now, needs, offers, choices, covered) {
     eaten = @shelves[swap.rule.substitute].eat(now, swap.units())
     if eaten != swap.units() {
       panic("no more of a substitute is shared out than is on hand")
@@ -122,11 +106,56 @@ fn Kitchen.substitute(
     @swaps.push(swap)
   }
 
+  var missing = needs.map(need => Units(need.units))
+  for at, choice in choices { missing[choice.need] -= covered[at] }
   missing
 }
 
 fn can_feed(rule: Substitute, need: Need) -> Bool {
   rule.item == need.item and rule.suits.has(need.diet)
+}
+
+spec fn is_allowed(choice: Choice, needs: [Need], offers: [Substitute]) -> Bool {
+  choice.need < needs.size
+    and (choice.source >= offers.size or can_feed(offers[choice.source], needs[choice.need]))
+}
+
+// The sources are the offers, and then the real thing for each need. A need prefers the real thing,
+// and then the offers that suit it, in the manager's order.
+fn choices_for(needs: [Need], offers: [Substitute]) -> List<Choice> {
+  claim every choice in result { is_allowed(choice, needs, offers) }
+
+  var choices = List<Choice>()
+  for at, need in needs {
+    choices.push(Choice { need: at, source: offers.size + at })
+    for source, rule in offers {
+      if can_feed(rule, need) { choices.push(Choice { need: at, source }) }
+    }
+  }
+
+  choices
+}
+
+// Returns a swap for each offer that covers something.
+fn swaps_for(
+  now: Sitting,
+  needs: [Need],
+  offers: [Substitute],
+  choices: [Choice],
+  covered: [Count],
+) -> List<Swap> {
+  proved require every choice in choices { is_allowed(choice, needs, offers) }
+
+  var swaps = Map<Size, Swap>()
+  for at, choice in choices {
+    invariant every source, swap in swaps { source < offers.size and swap.rule == offers[source] }
+
+    if choice.source >= offers.size or covered[at] == 0 { continue }
+    edit swap = swaps.get_or_insert(choice.source, Swap { at: now, rule: offers[choice.source] })
+    swap.fed.push(Need { ..needs[choice.need], units: covered[at] })
+  }
+
+  swaps.values()
 }
 
 fn Kitchen.spare(self, item: ItemId, now: Sitting) -> Units {
