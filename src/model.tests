@@ -2,58 +2,77 @@
 // separate thing. The model doesn't choose substitutes. It replays the checker's, and audits them.
 import ./calendar { Meal, Sitting }
 import ./camp {
-  Booking, Camp, Delivery, Goods, Item, Period, Portion, Rate, Space, Store, Substitute,
+  Booking, Camp, Delivery, Goods, Item, Period, Portion, Rate, Space, Store, Substitute, UnitSize,
 }
 import ./delays
 import ./forecast { Delay, Forecast, Plan }
 import ./kitchen
+import ./storage { Overflow }
 
-// The worlds are small, so that things collide: 3 items, 2 diets, and 12 meals over days 0 to 3.
-type ItemNumber = Int where 0 <= it < 3
-type DietNumber = Int where 0 <= it < 2
-type Diets = first | second | both
+// The worlds are small, so that things collide: 4 items, 3 diets, 2 stores, and 12 meals over days
+// 0 to 3.
+const item_count = 4
+const diet_count = 3
+
+type ItemNumber = Int where 0 <= it < item_count
+type DietNumber = Int where 0 <= it < diet_count
+type StoreNumber = Int where 0 <= it < 2
+type Diets = Int where 1 <= it <= 7  // There's a bit for each diet.
 type Slot = Int where 0 <= it < 12
 type Few = Int where 0 <= it <= 12
 type Small = Int where 1 <= it <= 3
 type Expiry = Int where -1 <= it <= 5
+type Repeat = daily | weekly | once
 
+data Packing { store: StoreNumber?, quarter_litres: Small }
 data Crate { item: ItemNumber, units: Few, expires: Expiry }
 data Truck { due: Slot, crates: [Crate; 3] }
 data Stay { ends: [Slot; 2], diet: DietNumber, guests: Small }
-data Dish { slot: Slot, is_daily: Bool, diets: Diets, item: ItemNumber, units: Small }
-data Rule { item: ItemNumber, step: Bool, suits: Diets, replaces: Small, takes: Small }
+data Dish { slot: Slot, repeat: Repeat, diets: Diets, item: ItemNumber, units: Small }
+data Rule { item: ItemNumber, step: Small, suits: Diets, replaces: Small, takes: Small }
 
 data World {
-  stock: [Crate; 5],
+  packing: [Packing; item_count],
+  litres: [Few; 2],
+  stock: [Crate; 6],
   trucks: [Truck; 2],
-  stays: [Stay; 3],
+  stays: [Stay; 4],
   dishes: List<Dish>,
   rules: List<Rule>,
-  freezer: Few,  // Items 0 and 1 are kept here, at a quarter of a litre each.
 }
 
 fn sitting(slot: Int) -> Sitting { Sitting { day: slot / 3, meal: Meal.all[slot % 3] } }
 
-fn Rule.substitute(self) -> Int {
-  (@item + if @step { 1 } else { 2 }) % 3
+fn has_bit(bits: Int, at: Int) -> Bool { (bits >> at) % 2 == 1 }
+
+fn diet_ids(diets: Diets) -> List<Size> {
+  List.filled_by(diet_count, diet => Size(diet)).filter(diet => has_bit(diets, diet))
 }
 
-fn Diets.ids(self) -> List<Size> {
-  match self {
-    :first => [0]
-    :second => [1]
-    :both => [0, 1]
+fn Rule.substitute(self) -> Int { (@item + @step) % item_count }
+
+fn Rule.row(self) -> Substitute {
+  Substitute {
+    item: @item,
+    substitute: @substitute(),
+    rate: Rate { replaces: @replaces, takes: @takes },
+    suits: diet_ids(@suits),
   }
+}
+
+fn Packing.item(self) -> Item {
+  sizes: [UnitSize; 3] = [0.25, 0.5, 0.75]
+  space = @store.map(store => Space { store, each_unit: sizes[@quarter_litres - 1] })
+  Item { name: "", unit: "", space }
 }
 
 fn Crate.goods(self) -> Goods { Goods { item: @item, units: @units, expires: @expires } }
 
 fn World.plan(self) -> Plan {
-  frozen = Item { name: "", unit: "", space: Space { store: 0, each_unit: 0.25 } }
   camp = Camp {
-    items: [frozen, frozen, Item { name: "", unit: "" }],
-    diets: ["a", "b"],
-    stores: [Store { name: "", litres: @freezer }],
+    items: @packing.map(packing => packing.item()),
+    diets: ["a", "b", "c"],
+    stores: @litres.map(litres => Store { name: "", litres }),
     stock: @stock.map(crate => crate.goods()),
     deliveries: @trucks.map(truck => Delivery {
       name: "",
@@ -67,18 +86,17 @@ fn World.plan(self) -> Plan {
       guests: stay.guests,
     }),
     menu: @dishes.map(dish => Portion {
-      days: if dish.is_daily { :daily } else { :once(dish.slot / 3) },
+      days: match dish.repeat {
+        :daily => :daily
+        :weekly => :weekly(4 + dish.slot / 3)  // Day 0 was a Thursday.
+        :once => :once(dish.slot / 3)
+      },
       meal: sitting(dish.slot).meal,
-      diets: dish.diets.ids(),
+      diets: diet_ids(dish.diets),
       item: dish.item,
       units: dish.units,
     }),
-    substitutes: @rules.map(rule => Substitute {
-      item: rule.item,
-      substitute: rule.substitute(),
-      rate: Rate { replaces: rule.replaces, takes: rule.takes },
-      suits: rule.suits.ids(),
-    }),
+    substitutes: @rules.map(rule => rule.row()),
   }
 
   Plan.new(camp, Period { first: 0, last: 3 }) catch _ { panic("the world is small") }
@@ -90,14 +108,18 @@ fn World.need(self, slot: Int, item: Int, diet: Int) -> Int {
     is_absent = stay.ends.all(end => end < slot) or stay.ends.all(end => end > slot)
     if stay.diet != diet or is_absent { continue }
     for dish in @dishes {
-      is_on = dish.slot == slot or (dish.is_daily and dish.slot % 3 == slot % 3)
-      if is_on and dish.item == item and dish.diets.ids().has(diet) {
+      is_on = dish.slot == slot or (dish.repeat is :daily and dish.slot % 3 == slot % 3)
+      if is_on and dish.item == item and has_bit(dish.diets, diet) {
         total += stay.guests * dish.units
       }
     }
   }
 
   total
+}
+
+fn World.wanted(self, slot: Int, item: Int) -> Int {
+  List.filled_by(diet_count, diet => @need(slot, item, diet)).sum()
 }
 
 // `arrived` is a slot, or -1 for the opening stock.
@@ -132,7 +154,27 @@ data Outcome {
   food: List<Unit> = [],
   from_menu: List<Int> = [],  // What each meal got of each item, before any substitutes.
   shortages: List<(Sitting, Int, Int)> = [],  // The meal, the item and how much.
-  overflows: Set<(Int, Int)> = Set(),  // The truck and the litres.
+  spoiled: List<Int> = [],  // For each shortage, how much of its item had expired by then.
+  overflows: List<Overflow> = [],
+}
+
+// Returns the stores that a truck overfills, once all that comes for this meal is unloaded.
+fn World.overflows(self, food: [Unit], truck: Size, slot: Int) -> List<Overflow> {
+  var found = List<Overflow>()
+  for store, litres in @litres {
+    brings_some = @trucks[truck].crates.any(
+      crate => @packing[crate.item].store == store and crate.units > 0 and crate.expires >= slot / 3
+    )
+
+    quarters = food
+      .filter(unit => @packing[unit.item].store == store and unit.is_edible(slot))
+      .sum(unit => @packing[unit.item].quarter_litres)
+    if brings_some and quarters > 4 * litres {
+      found.push(Overflow { delivery: truck, at: sitting(slot), store, litres: (quarters + 3) / 4 })
+    }
+  }
+
+  found
 }
 
 fn replay(world: World, delay: Delay?, swaps: [kitchen.Swap]) -> Outcome {
@@ -144,21 +186,16 @@ fn replay(world: World, delay: Delay?, swaps: [kitchen.Swap]) -> Outcome {
       days_late = if delay is some(late) and late.delivery == id { late.days } else { 0 }
       if truck.due + 3 * days_late != slot { continue }
       unload(edit outcome.food, truck.crates, slot)
-      if truck.crates.any(
-        crate => crate.item < 2 and crate.units > 0 and crate.expires >= slot / 3
-      ) {
-        unloaded.push(id)
-      }
+      unloaded.push(id)
     }
 
-    frozen = outcome.food.count(unit => unit.item < 2 and unit.is_edible(slot))
     for id in unloaded {
-      if frozen > 4 * world.freezer { _ = outcome.overflows.add((id, (frozen + 3) / 4)) }
+      outcome.overflows.append(world.overflows(outcome.food, id, slot))
     }
 
     var missing = List<Int>()
-    for item in 0..3 {
-      wanted = world.need(slot, item, 0) + world.need(slot, item, 1)
+    for item in 0..item_count {
+      wanted = world.wanted(slot, item)
       eaten = eat(edit outcome.food, item, slot, wanted)
       outcome.from_menu.push(eaten)
       missing.push(wanted - eaten)
@@ -169,7 +206,7 @@ fn replay(world: World, delay: Delay?, swaps: [kitchen.Swap]) -> Outcome {
       for fed in swap.fed {
         expect world.rules.any(rule => {
           rule.item == fed.item
-            and rule.suits.ids().has(fed.diet)
+            and has_bit(rule.suits, fed.diet)
             and rule.substitute() == swap.rule.substitute
             and Rate { replaces: rule.replaces, takes: rule.takes } == swap.rule.rate
         })
@@ -193,7 +230,13 @@ fn replay(world: World, delay: Delay?, swaps: [kitchen.Swap]) -> Outcome {
     }
 
     for item, units in missing {
-      if units != 0 { outcome.shortages.push((sitting(slot), item, units)) }
+      if units == 0 { continue }
+      outcome.shortages.push((sitting(slot), item, units))
+      outcome.spoiled.push(
+        outcome.food.count(
+          unit => unit.item == item and not unit.is_eaten and unit.expires < slot / 3
+        )
+      )
     }
   }
 
@@ -218,8 +261,8 @@ fn expect_agreement(world: World, delay: Delay?, actual: Forecast) {
   model = replay(world, delay, actual.swaps)
   expect actual.shortages.map(short => (short.at, Int(short.item), Int(short.units)))
     == model.shortages
-  expect Set.of(actual.overflows.map(over => (Int(over.delivery), Int(over.litres))))
-    == model.overflows
+  expect actual.shortages.map(short => Int(short.spoiled)) == model.spoiled
+  expect actual.overflows == model.overflows
 
   for item, balance in actual.balances {
     food = model.food.filter(unit => unit.item == item)
@@ -242,7 +285,7 @@ fn expect_agreement(world: World, delay: Delay?, actual: Forecast) {
   for short in actual.shortages {
     slot = short.at.day * 3 + Int(short.at.meal)
     for rule in world.rules {
-      if rule.item == short.item and rule.suits.ids().any(diet => short.diets.has(diet)) {
+      if rule.item == short.item and short.diets.any(diet => has_bit(rule.suits, diet)) {
         expect model.food.count(unit => unit.item == rule.substitute() and unit.is_edible(slot))
           < rule.takes
       }
@@ -273,7 +316,11 @@ test "a delivery's breaking point is the first delay at which the model is worse
         )
       )
         or after.overflows.any(
-          late => not before.overflows.any(due => due.0 == late.0 and due.1 >= late.1)
+          late => not before.overflows.any(
+            due => due.delivery == late.delivery
+              and due.store == late.store
+              and due.litres >= late.litres
+          )
         )
     })
 
