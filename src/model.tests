@@ -1,10 +1,12 @@
 // Compares the checker with a slow model, written from the spec, in which every unit of food is a
-// separate thing. The model doesn't choose substitutes. It replays the checker's, and audits them.
+// separate thing. Where the rules leave one way to choose substitutes, the model chooses its own.
+// Elsewhere it replays the checker's, and audits them.
 import ./calendar { Meal, Sitting }
 import ./camp {
   Booking, Camp, Delivery, Goods, Item, Period, Portion, Rate, Space, Store, Substitute, UnitSize,
 }
 import ./delays
+import ./demand { Need }
 import ./forecast { Delay, Forecast, Plan }
 import ./kitchen
 import ./storage { Overflow }
@@ -118,6 +120,11 @@ fn World.need(self, slot: Int, item: Int, diet: Int) -> Int {
   total
 }
 
+fn World.arrival(self, truck: Int, delay: Delay?) -> Int {
+  days_late = if delay is some(late) and late.delivery == truck { late.days } else { 0 }
+  @trucks[truck].due + 3 * days_late
+}
+
 fn World.wanted(self, slot: Int, item: Int) -> Int {
   List.filled_by(diet_count, diet => @need(slot, item, diet)).sum()
 }
@@ -150,11 +157,15 @@ fn eat(edit food: List<Unit>, item: Int, slot: Int, wanted: Int) -> Int {
   wanted
 }
 
+// How much of its item a row of substitutes stands in for at a meal.
+data Cover { at: Sitting, row: Substitute, units: Int }
+
 data Outcome {
   food: List<Unit> = [],
   from_menu: List<Int> = [],  // What each meal got of each item, before any substitutes.
   shortages: List<(Sitting, Int, Int)> = [],  // The meal, the item and how much.
   spoiled: List<Int> = [],  // For each shortage, how much of its item had expired by then.
+  covers: List<Cover> = [],
   overflows: List<Overflow> = [],
 }
 
@@ -177,14 +188,59 @@ fn World.overflows(self, food: [Unit], truck: Size, slot: Int) -> List<Overflow>
   found
 }
 
-fn replay(world: World, delay: Delay?, swaps: [kitchen.Swap]) -> Outcome {
+// Returns what each meal after `now` would get of an item, if `taken` were eaten now. The cook
+// expects a truck on time until it's missed.
+fn later_meals(
+  world: World,
+  delay: Delay?,
+  food: [Unit],
+  item: Int,
+  now: Int,
+  taken: Int,
+) -> List<Int> {
+  var left = food.filter(unit => unit.item == item and unit.is_edible(now)), meals = List<Int>()
+  _ = eat(edit left, item, now, taken)
+  for id, truck in world.trucks {
+    expected = if truck.due > now { Int(truck.due) } else { world.arrival(id, delay) }
+    if expected > now {
+      unload(edit left, truck.crates.filter(crate => crate.item == item), expected)
+    }
+  }
+
+  for slot in now + 1..12 {
+    meals.push(eat(edit left, item, slot, world.wanted(slot, item)))
+  }
+
+  meals
+}
+
+// Returns how much of an item can be eaten now before any later meal gets less, by trying it.
+fn spare(world: World, delay: Delay?, food: [Unit], item: Int, now: Int) -> Int {
+  on_hand = food.count(unit => unit.item == item and unit.is_edible(now))
+  if on_hand == 0 { return 0 }
+  planned = later_meals(world, delay, food, item, now, 0)
+  for taken in 0..on_hand {
+    if later_meals(world, delay, food, item, now, taken + 1) != planned { return taken }
+  }
+
+  on_hand
+}
+
+// A row opens whole units until there's enough for all of the guests that it feeds.
+fn units_to_open(rate: Rate, covered: Int) -> Int {
+  var opened = 0
+  while opened * rate.replaces < covered * rate.takes { opened += 1 }
+  opened
+}
+
+// `cook` is given the slot, the food and what's missing of each item, and chooses the substitutes.
+fn live(world: World, delay: Delay?, cook: fn(Int, [Unit], [Int]) -> List<Cover>) -> Outcome {
   var outcome = Outcome {}
   unload(edit outcome.food, world.stock, -1)
   for slot in 0..12 {
     var unloaded = List<Int>()
     for id, truck in world.trucks {
-      days_late = if delay is some(late) and late.delivery == id { late.days } else { 0 }
-      if truck.due + 3 * days_late != slot { continue }
+      if world.arrival(id, delay) != slot { continue }
       unload(edit outcome.food, truck.crates, slot)
       unloaded.push(id)
     }
@@ -201,32 +257,11 @@ fn replay(world: World, delay: Delay?, swaps: [kitchen.Swap]) -> Outcome {
       missing.push(wanted - eaten)
     }
 
-    now = swaps.filter(swap => swap.at == sitting(slot))
-    for swap in now {
-      for fed in swap.fed {
-        expect world.rules.any(rule => {
-          rule.item == fed.item
-            and has_bit(rule.suits, fed.diet)
-            and rule.substitute() == swap.rule.substitute
-            and Rate { replaces: rule.replaces, takes: rule.takes } == swap.rule.rate
-        })
-
-        expect now
-            .flat_map(other => other.fed)
-            .filter(other => other.item == fed.item and other.diet == fed.diet)
-            .sum(other => other.units)
-          <= world.need(slot, fed.item, fed.diet)
-        missing[fed.item] -= fed.units
-      }
-    }
-
-    // A row opens whole units until there's enough for all of the guests that it feeds.
-    for rule, by_row in now.group_by(swap => swap.rule) {
-      covered = by_row.flat_map(swap => swap.fed).sum(fed => fed.units)
-      var opened = 0
-      while opened * rule.rate.replaces < covered * rule.rate.takes { opened += 1 }
-      expect by_row.sum(swap => swap.units()) == opened
-      expect eat(edit outcome.food, rule.substitute, slot, opened) == opened
+    for cover in cook(slot, outcome.food, missing) {
+      opened = units_to_open(cover.row.rate, cover.units)
+      expect eat(edit outcome.food, cover.row.substitute, slot, opened) == opened
+      missing[cover.row.item] -= cover.units
+      outcome.covers.push(cover)
     }
 
     for item, units in missing {
@@ -241,6 +276,30 @@ fn replay(world: World, delay: Delay?, swaps: [kitchen.Swap]) -> Outcome {
   }
 
   outcome
+}
+
+// Lives through the world with these swaps, and expects each to be one that the sheets allow.
+fn replay(world: World, delay: Delay?, swaps: [kitchen.Swap]) -> Outcome {
+  live(world, delay, (slot, _, _) => audited_covers(world, slot, swaps))
+}
+
+fn audited_covers(world: World, slot: Int, swaps: [kitchen.Swap]) -> List<Cover> {
+  now = swaps.filter(swap => swap.at == sitting(slot))
+  for (item, diet), fed in now.flat_map(swap => swap.fed).group_by(need => (need.item, need.diet)) {
+    expect fed.sum(need => need.units) <= world.need(slot, item, diet)
+  }
+
+  var covers = List<Cover>()
+  for row, by_row in now.group_by(swap => swap.rule) {
+    fed = by_row.flat_map(swap => swap.fed)
+    units = fed.sum(need => need.units)
+    expect world.rules.any(rule => rule.row() == row)
+    expect fed.all(need => need.item == row.item and row.suits.has(need.diet))
+    expect by_row.sum(swap => swap.units()) == units_to_open(row.rate, units)
+    covers.push(Cover { at: sitting(slot), row, units })
+  }
+
+  covers
 }
 
 // Returns the swaps that were made before a late truck was missed, when the cook still expected it.
@@ -337,4 +396,109 @@ test "a late delivery never changes a meal that comes before it was due" (world:
     == on_time.swaps.filter(swap => swap.at.is_before(due))
   expect late.shortages.filter(short => short.at.is_before(due))
     == on_time.shortages.filter(short => short.at.is_before(due))
+}
+
+// With a row for each substitute at most, and all of them for everyone, there's only one way.
+test "substitutes that nobody competes for are the ones that the model chooses" (
+  drawn: World,
+  days_late: Small?,
+) {
+  var world = World { ..drawn, rules: [] }
+  for rule in drawn.rules {
+    if world.rules.any(other => other.substitute() == rule.substitute()) { continue }
+    world.rules.push(Rule { ..rule, suits: 7 })
+  }
+
+  delay = days_late.map(days => Delay { delivery: 0, days })
+  model = live(world, delay, (slot, food, missing) => {
+    var covers = List<Cover>(), lacking = copy missing
+    for rule in world.rules {
+      if lacking[rule.item] == 0 { continue }
+      most = spare(world, delay, food, rule.substitute(), slot) * rule.replaces / rule.takes
+      units = min(lacking[rule.item], most)
+      lacking[rule.item] -= units
+      if units > 0 {
+        covers.push(Cover { at: sitting(slot), row: rule.row(), units })
+      }
+    }
+
+    covers
+  })
+
+  actual = forecast.run(world.plan(), delay)
+  covers = actual.swaps.map(swap => Cover { at: swap.at, row: swap.rule, units: swap.covered() })
+  expect covers.size == model.covers.size and Set.of(covers) == Set.of(model.covers)
+  expect_agreement(world, delay, actual)
+}
+
+// Returns the most of these needs that any cook could meet, one for one, from this much of each
+// item. By the max-flow min-cut theorem, that's the least, over every group of items, of the food
+// in the group plus the needs that something outside it suits. An item that's short itself stands
+// in for nothing.
+fn most_fed(world: World, needs: [Need], food: [Int], missing: [Int]) -> Int {
+  var most = needs.sum(need => need.units)
+  for group in 0..(1 << item_count) {
+    var bound = 0
+    for item, units in food {
+      if has_bit(group, item) { bound += units }
+    }
+
+    for need in needs {
+      has_other_food = not has_bit(group, need.item) or world.rules.any(rule => {
+        rule.item == need.item
+          and has_bit(rule.suits, need.diet)
+          and not has_bit(group, rule.substitute())
+          and missing[rule.substitute()] == 0
+      })
+
+      if has_other_food { bound += need.units }
+    }
+
+    most = min(most, bound)
+  }
+
+  most
+}
+
+// Returns what each need lacks, for a cook who does the best for each in turn, by item and diet.
+fn unmet_needs(world: World, delay: Delay?, slot: Int, food: [Unit], missing: [Int]) -> List<Need> {
+  if missing.sum() == 0 { return [] }
+  to_share = List.filled_by(item_count, item => if missing[item] > 0 {
+    world.wanted(slot, item) - missing[item]
+  } else {
+    spare(world, delay, food, item, slot)
+  })
+
+  var needs = List<Need>(), unmet = List<Need>(), fed = 0
+  for item in 0..item_count {
+    for diet in 0..diet_count {
+      units = world.need(slot, item, diet)
+      if missing[item] == 0 or units == 0 { continue }
+      needs.push(Need { item, diet, units })
+      more = most_fed(world, needs, to_share, missing) - fed
+      fed += more
+      if more < units { unmet.push(Need { item, diet, units: units - more }) }
+    }
+  }
+
+  unmet
+}
+
+test "one for one, each shortage and its diets are what the best cook would be left with" (
+  drawn: World,
+  days_late: Small?,
+) {
+  world = World { ..drawn, rules: drawn.rules.map(rule => Rule { ..rule, replaces: 1, takes: 1 }) }
+  delay = days_late.map(days => Delay { delivery: 0, days })
+  actual = forecast.run(world.plan(), delay)
+  _ = live(world, delay, (slot, food, missing) => {
+    unmet = unmet_needs(world, delay, slot, food, missing).group_by(need => need.item)
+    expect actual.shortages
+        .filter(short => short.at == sitting(slot))
+        .map(short => (short.item, Int(short.units), short.diets))
+      == unmet.map(
+        (item, needs) => (item, needs.sum(need => need.units), needs.map(need => need.diet))
+      )
+    audited_covers(world, slot, actual.swaps)
+  })
 }
