@@ -23,6 +23,8 @@ fn Lot.usable(self, now: Sitting) -> Units {
   if now.day <= @expires and @has_arrived(now) { @left } else { 0 }
 }
 
+pub spec fn edible(lots: [Lot], now: Sitting) -> Int { lots.sum(lot => lot.usable(now)) }
+
 // Where all of an item came from, and where it went.
 pub type Balance {
   pub readonly opening: Units,
@@ -127,6 +129,27 @@ pub fn Shelf.eat(edit self, now: Sitting, wanted: Units) -> Units {
 pub fn Shelf.postpone(edit self, expected: Lot, until: Sitting?) {
   claim @opening == old @opening and @eaten == old @eaten
   claim @delivered == old @delivered - if until is none { expected.left } else { 0 }
+
+  // One such lot changes, and only in when it comes.
+  claim (old @lots).find(expected) is some(at)
+    and @lots
+      == if until is none {
+        (old @lots).without(at)
+      } else {
+        (old @lots).with_item_at(at, Lot { ..expected, arrives: until })
+      }
+
+  // Its food is on hand from then until its own expiry date, and at no other meal.
+  claim every now: Sitting {
+    edible(@lots, now)
+      == edible(old @lots, now)
+        - expected.usable(now)
+        + if until is some(first) and not now.is_before(first) and now.day <= expected.expires {
+          expected.left
+        } else {
+          0
+        }
+  }
 
   at = @lots.find(expected) else panic("a lot is on the shelf, untouched, until it arrives")
   if until is none {
