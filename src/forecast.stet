@@ -8,15 +8,21 @@ import ./storage { Overflow }
 
 // A camp's plan for a period, which can be run with any timetable of deliveries. `uses` and `rules`
 // are by item, and are worked out here so that the runs can share them.
-pub data Plan {
-  camp: Camp,
-  period: Period,
-  services: List<Service>,
-  uses: List<List<Use>>,
-  rules: List<List<Substitute>>,
+pub type Plan {
+  pub readonly camp: Camp,
+  pub readonly period: Period,
+  pub readonly services: List<Service>,
+  pub readonly uses: List<List<Use>>,
+  pub readonly rules: List<List<Substitute>>,
 }
+  claim demand.are_meals_of(@services, @camp, @period)
+  claim @uses.size == @camp.items.size and @rules.size == @camp.items.size
+  claim every item, uses in @uses { demand.are_uses_of(uses, @services, item) }
+  claim every item, rules in @rules { rules == @camp.substitutes.filter(rule => rule.item == item) }
 
 pub fn Plan.new(take camp: Camp, period: Period) -> Plan {
+  claim if succeeds { result.camp == camp and result.period == period }
+
   services = demand.services(camp, period)
   uses = demand.uses_by_item(services, camp.items.size)
   var rules = List.filled(camp.items.size, List<Substitute>())
