@@ -58,9 +58,15 @@ pub data Substitute { item: ItemId, substitute: ItemId, rate: Rate, suits: List<
 // `takes` units of a substitute stand in for `replaces` units of an item.
 pub data Rate { replaces: PositiveCount = 1, takes: PositiveCount = 1 }
 
+// `cost`, for an amount of any size.
+pub spec fn Rate.exact_cost(self, covered: Int) -> Int {
+  (covered * @takes + @replaces - 1) / @replaces
+}
+
 // Returns the fewest whole units of the substitute that stand in for this much of the item.
 pub fn Rate.cost(self, covered: Units) -> i128 {
   claim result * @replaces >= covered * @takes and (result - 1) * @replaces < covered * @takes
+  claim result == @exact_cost(covered)
 
   (i128(covered) * @takes + @replaces - 1) / @replaces
 }
