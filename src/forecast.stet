@@ -52,7 +52,7 @@ type News = arrives | missed(until: Sitting?)
 // The cook chooses substitutes by the dates on the shelves, so a delay mustn't reach those until
 // the delivery is missed.
 pub fn run(plan: Plan, delay: Delay? = none) -> Forecast {
-  var kitchen = Kitchen { rules: plan.rules, uses: plan.uses, shelves: stock_shelves(plan) }
+  var kitchen = Kitchen.new(plan.rules, plan.uses, stock_shelves(plan))
   var overflows = List<Overflow>(), served = 0
   for event in timetable(plan, delay) {
     earlier = plan.services.partition_point(service => service.at.is_before(event.at))

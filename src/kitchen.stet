@@ -33,12 +33,34 @@ pub fn Swap.units(self) -> Units {
   Int(@rule.rate.cost(@covered()))
 }
 
-pub data Kitchen {
-  rules: [List<Substitute>],  // For each item, what may replace it.
-  uses: [List<Use>],          // For each item, every meal that has it on the menu.
-  shelves: List<Shelf>,
-  shortages: List<Shortage> = [],
-  swaps: List<Swap> = [],
+pub type Kitchen {
+  pub readonly rules: [List<Substitute>],  // For each item, what may replace it.
+  pub readonly uses: [List<Use>],          // For each item, every meal that has it on the menu.
+  pub shelves: List<Shelf>,
+  pub readonly shortages: List<Shortage> = [],
+  pub readonly swaps: List<Swap> = [],
+}
+  claim are_well_filed(@rules, @uses)
+
+pub spec fn are_well_filed(rules: [List<Substitute>], uses: [List<Use>]) -> Bool {
+  (every item, rows in rules {
+    every rule in rows { rule.item == item }
+  })
+    and every meals in uses {
+      every i in 0..meals.size {
+        every j in 0..i { meals[j].at.is_before(meals[i].at) }
+      }
+    }
+}
+
+pub fn Kitchen.new(
+  rules: [List<Substitute>],
+  uses: [List<Use>],
+  take shelves: List<Shelf>,
+) -> Kitchen {
+  proved require are_well_filed(rules, uses)
+
+  Kitchen { rules, uses, shelves }
 }
 
 pub fn Kitchen.serve(edit self, service: Service) {

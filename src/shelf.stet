@@ -1,4 +1,6 @@
 // The stock of one item over time. Food is only ever eaten through `Shelf.eat`.
+part proofs/shelf
+
 import ./calendar { Day, Sitting }
 
 // A count of an item's whole units, such as grams or tins.
@@ -24,6 +26,19 @@ fn Lot.usable(self, now: Sitting) -> Units {
 }
 
 pub spec fn edible(lots: [Lot], now: Sitting) -> Int { lots.sum(lot => lot.usable(now)) }
+
+// The lots once a meal has eaten what it can of `wanted`, starting with the first.
+pub spec fn after_eating(lots: [Lot], now: Sitting, wanted: Int) -> List<Lot> {
+  claim result.size == lots.size
+
+  last = lots.last() else return []
+  earlier = lots[..lots.size - 1]
+  after_eating(earlier, now, wanted) + [reduced(last, now, wanted - edible(earlier, now))]
+}
+
+spec fn reduced(lot: Lot, now: Sitting, wanted: Int) -> Lot {
+  Lot { ..lot, left: lot.left - min(max(wanted, 0), lot.usable(now)) }
+}
 
 // Where all of an item came from, and where it went.
 pub type Balance {
@@ -84,6 +99,7 @@ pub fn Shelf.expired(self, now: Sitting) -> Units {
 // Eats as much of `wanted` as there is, oldest expiry first, and returns how much that was.
 pub fn Shelf.eat(edit self, now: Sitting, wanted: Units) -> Units {
   claim result == min(wanted, (old @lots).sum(lot => lot.usable(now)))
+  claim @lots == after_eating(old @lots, now, wanted) by { each_lot_eaten(old @lots, now, wanted) }
 
   // What's eaten is exactly what leaves the lots, and no lot grows or changes its dates.
   claim @eaten == old @eaten + result and @opening == old @opening and @delivered == old @delivered
@@ -114,6 +130,10 @@ pub fn Shelf.eat(edit self, now: Sitting, wanted: Units) -> Units {
   var missing = wanted
   for at, edit lot in @lots {
     invariant missing == 0 or every i in 0..at { @lots[i].usable(now) == 0 }
+    invariant missing == max(wanted - edible((old @lots)[..at], now), 0)
+    invariant every i in 0..at {
+      @lots[i] == reduced((old @lots)[i], now, wanted - edible((old @lots)[..i], now))
+    }
 
     if missing == 0 { break }
     used = min(missing, lot.usable(now))
@@ -163,21 +183,67 @@ pub fn Shelf.postpone(edit self, expected: Lot, until: Sitting?) {
 // How much of an item is on the menu for one meal.
 pub data Use { at: Sitting, units: Units }
 
+// What each of these meals would get, in turn.
+pub spec fn helpings(lots: [Lot], uses: [Use]) -> List<Int> {
+  decreases uses.size
+
+  use = uses.first() else return []
+  [min(use.units, edible(lots, use.at))]
+    + helpings(after_eating(lots, use.at, use.units), uses[1..])
+}
+
+pub spec fn are_in_order(now: Sitting, uses: [Use]) -> Bool {
+  every i, use in uses {
+    not use.at.is_before(if i == 0 { now } else { uses[i - 1].at })
+  }
+}
+
 // Returns the most that can be eaten now without any of the later meals getting less. That's what
 // is on hand, less what those meals would lose if all of it were gone. So it counts food that would
 // spoil before they come, and food that a delivery will replace in time.
 pub fn Shelf.spare(self, now: Sitting, later: [Use]) -> Units {
+  proved require are_in_order(now, later)
+  claim result <= edible(@lots, now)
+
+  // Eating that much, or less, leaves each later meal with just what it would have had.
+  claim every taken in 0..=result {
+    helpings(after_eating(@lots, now, taken), later) == helpings(@lots, later)
+  } by {
+    cost_of_taking(@lots, now, later, taken)
+  }
+
+  // Nothing is kept back that no meal would miss.
+  claim if result < edible(@lots, now) {
+    helpings(after_eating(@lots, now, result + 1), later).sum() < helpings(@lots, later).sum()
+  } by {
+    cost_of_taking(@lots, now, later, result + 1)
+  }
+
   on_hand = @on_hand(now)
+  proof taking_restores(@lots, now, on_hand, on_hand)
+  proof cost_of_taking(@lots, now, later, 0)
   if on_hand == 0 { return 0 }
 
   var kept = copy self, emptied = copy self, lost = 0
   _ = emptied.eat(now, on_hand)
-  for use in later {
+  spec loss = lead(kept.lots, emptied.lots, later)
+  for at, use in later {
+    spec previous = if at == 0 { now } else { later[at - 1].at }
+
+    invariant is_restored(kept.lots, emptied.lots, emptied.lots, previous, 0)
+    invariant lost + lead(kept.lots, emptied.lots, later[at..]) == loss
+
+    proof waiting_keeps_restored(kept.lots, emptied.lots, emptied.lots, previous, use.at, 0)
+    proof eating_keeps_restored(kept.lots, emptied.lots, emptied.lots, use.at, 0, use.units)
+    proof restored_totals(kept.lots, emptied.lots, emptied.lots, use.at, 0)
+    proof restored_helpings(kept.lots, emptied.lots, emptied.lots, use.at, 0, later[at..])
+
     // No lot of `emptied` ever has more than that of `kept`, so equal totals mean equal shelves,
     // which will serve the remaining meals alike.
     if kept.on_hand(use.at) == emptied.on_hand(use.at) { break }
     lost += kept.eat(use.at, use.units) - emptied.eat(use.at, use.units)
   }
 
+  prove lost == loss
   on_hand - lost
 }
