@@ -168,6 +168,10 @@ pub fn by_item(needs: [Need]) -> List<[Need]> {
       and group.sum(need => need.units) == needed(needs, group[0].item)
   }
 
+  claim every group in result {
+    are_by_item(group) and every need in group { need.item == group[0].item }
+  }
+
   claim every i in 0..result.size {
     every j in 0..i { result[j][0].item < result[i][0].item }
   }

@@ -1,9 +1,11 @@
 // Serves one meal: first with what's on the menu, and then with substitutes for what's missing.
+part proofs/kitchen
+
 import ./calendar { Sitting }
 import ./camp { Count, DietId, ItemId, Substitute }
-import ./demand { Need, Service }
+import ./demand { Need, Service, needed }
 import ./sharing { Choice, Source }
-import ./shelf { Shelf, Units, Use }
+import ./shelf { Shelf, Units, Use, edible }
 
 pub data Shortage {
   at: Sitting,
@@ -29,8 +31,33 @@ pub fn Swap.units(self) -> Units {
   spec rate = @rule.rate
   spec between_them = @fed.sum(need => need.units)
   claim (result - 1) * rate.replaces < between_them * rate.takes <= result * rate.replaces
+  claim result == rate.exact_cost(between_them)
 
   Int(@rule.rate.cost(@covered()))
+}
+
+// How much of an item these shortages lack.
+pub spec fn short_of(shortages: [Shortage], item: Int) -> Int {
+  shortages.sum(shortage => if shortage.item == item { shortage.units } else { 0 })
+}
+
+// How much of an item these swaps stand in for.
+pub spec fn replaced(swaps: [Swap], item: Int) -> Int {
+  swaps.sum(swap => if swap.rule.item == item { swap.fed.sum(need => need.units) } else { 0 })
+}
+
+// How much of an item these swaps use as a substitute.
+pub spec fn opened(swaps: [Swap], item: Int) -> Int {
+  swaps.sum(swap => if swap.rule.substitute == item {
+    swap.rule.rate.exact_cost(swap.fed.sum(need => need.units))
+  } else {
+    0
+  })
+}
+
+// How much of an item a meal gets as it's on the menu: all that it needs, or all that's fit to eat.
+spec fn from_menu(service: Service, item: Int, before: Shelf) -> Int {
+  min(needed(service.needs, item), edible(before.lots, service.at))
 }
 
 pub type Kitchen {
@@ -64,48 +91,151 @@ pub fn Kitchen.new(
 }
 
 pub fn Kitchen.serve(edit self, service: Service) {
+  proved require demand.are_by_item(service.needs)
+  claim @only_adds_to(old self, service.at)
+
+  // All that the meal needs is eaten, covered by a substitute or reported short, and only once.
+  claim every item, before in old @shelves {
+    needed(service.needs, item)
+      == from_menu(service, item, before)
+        + (replaced(@swaps, item) - replaced(old @swaps, item))
+        + (short_of(@shortages, item) - short_of(old @shortages, item))
+  }
+
+  // What leaves a shelf is just the menu's share and the substitutes, and all of it is fit to eat.
+  claim every item, before in old @shelves {
+    @shelves[item].has_given(
+      before,
+      service.at,
+      from_menu(service, item, before) + opened(@swaps, item) - opened(old @swaps, item),
+    )
+  }
+
+  (short_needs, served) = serve_menu(edit @shelves, service)
+  if short_needs.is_empty() { return }
+  (offers, pools) = @offers_for(service.at, short_needs, served)
+  (swaps, missing) = allot(service.at, short_needs, offers, pools)
+  open_substitutes(edit @shelves, service.at, swaps)
+  prove every item, before in old @shelves {
+    @shelves[item].has_given(
+      before,
+      service.at,
+      from_menu(service, item, before) + opened(swaps, item),
+    )
+  } by {
+    shelf.eating_twice(
+      before.lots,
+      service.at,
+      from_menu(service, item, before),
+      opened(swaps, item),
+    )
+  }
+
+  shortages = shortages_for(service.at, short_needs, missing, @shelves)
+  prove every item, before in old @shelves {
+    needed(service.needs, item)
+      == from_menu(service, item, before) + replaced(swaps, item) + short_of(shortages, item)
+  } by {
+    cases served.has(item)
+  }
+
+  @swaps.append(swaps)
+  @shortages.append(shortages)
+}
+
+// True if the records are those of `before`, followed by some for this meal.
+pub spec fn Kitchen.only_adds_to(self, before: Kitchen, now: Sitting) -> Bool {
+  @rules == before.rules
+    and @uses == before.uses
+    and @shelves.size == before.shelves.size
+    and before.swaps.is_prefix_of(@swaps)
+    and before.shortages.is_prefix_of(@shortages)
+    and (every swap in @swaps[before.swaps.size..] { swap.at == now })
+    and every shortage in @shortages[before.shortages.size..] {
+      shortage.at == now and shortage.units > 0
+    }
+}
+
+// Eats what's on the menu. Returns the needs whose items ran short, and how much there was of
+// those.
+fn serve_menu(edit shelves: List<Shelf>, service: Service) -> (List<Need>, Map<ItemId, Units>) {
+  proved require demand.are_by_item(service.needs)
+  claim shelves.size == old shelves.size and demand.are_by_item(result.0)
+  claim every item, before in old shelves {
+    shelves[item].has_given(before, service.at, from_menu(service, item, before))
+      and is_noted(
+        result.0,
+        result.1,
+        item,
+        needed(service.needs, item),
+        from_menu(service, item, before),
+      )
+  }
+
   var short_needs = List<Need>(), served = Map<ItemId, Units>()
-  for needs in service.needs.chunks_by(need => need.item) {
+  groups = demand.by_item(service.needs)
+  for done, needs in groups {
+    spec next = if done == 0 { 0 } else { groups[done - 1][0].item + 1 }
+
+    invariant demand.are_by_item(short_needs) and every need in short_needs { need.item < next }
+    invariant every other, before in old shelves {
+      if any i in 0..done { groups[i][0].item == other } {
+        shelves[other].has_given(before, service.at, from_menu(service, other, before))
+          and is_noted(
+            short_needs,
+            served,
+            other,
+            needed(service.needs, other),
+            from_menu(service, other, before),
+          )
+      } else {
+        shelves[other] == before and is_noted(short_needs, served, other, 0, 0)
+      }
+    }
+
     item = needs[0].item
     wanted = needs.sum(need => need.units)
-    eaten = @shelves[item].eat(service.at, wanted)
+    prove every other: ItemId {
+      needed(needs, other) == if other == item { wanted } else { 0 }
+    }
+
+    eaten = shelves[item].eat(service.at, wanted)
     if eaten < wanted {
       short_needs.extend(needs)
       served[item] = eaten
     }
   }
 
-  if short_needs.is_empty() { return }
-  missing = @substitute(service.at, short_needs, served)
-  for item, _ in served {
-    var units = 0, diets = List<DietId>()
-    for at, need in short_needs {
-      if need.item == item and missing[at] > 0 {
-        units += missing[at]
-        diets.push(need.diet)
-      }
+  prove every item, before in old shelves {
+    if not any group in groups { group[0].item == item } {
+      needed(service.needs, item) == 0 and before.has_given(before, service.at, 0)
     }
-
-    if units == 0 { continue }
-    spoiled = @shelves[item].expired(service.at)
-    @shortages.push(Shortage { at: service.at, item, units, diets, spoiled })
+  } by {
+    shelf.left_after_eating(before.lots, service.at, 0)
   }
+
+  (short_needs, served)
 }
 
-// Covers what it can of the needs whose items ran short, and returns what each still lacks.
-// `served` has how much there was of those items. It's shared out along with the substitutes, so
-// that it can go to the guests whom no substitute suits.
-fn Kitchen.substitute(
-  edit self,
+// Returns the rows that have something to offer these needs, and how much of each item there is to
+// share out. That includes what was `served` of the items that ran short, so that it can go to the
+// guests whom no substitute suits.
+fn Kitchen.offers_for(
+  self,
   now: Sitting,
   needs: [Need],
   served: Map<ItemId, Units>,
-) -> List<Units> {
+) -> (List<Substitute>, List<Units>) {
+  proved require demand.are_by_item(needs)
+  claim result.1.size == @shelves.size
+  claim every item, units in served { result.1.get(item) == units }
+  claim every rule in result.0 { not served.has(rule.substitute) }
+
   var pools = List.filled(@shelves.size, Units(0))
   for item, units in served { pools[item] = units }
 
   var offers = List<Substitute>(), offered = Set<ItemId>()
-  for item_needs in needs.chunks_by(need => need.item) {
+  for item_needs in demand.by_item(needs) {
     for rule in @rules[item_needs[0].item] {
       if not item_needs.any(need => can_feed(rule, need)) { continue }
       pool = rule.substitute
@@ -115,42 +245,164 @@ fn Kitchen.substitute(
     }
   }
 
-  var sources = offers.map(rule => Source { pool: rule.substitute, rate: rule.rate })
-  for need in needs { sources.push(Source { pool: need.item }) }
+  (offers, pools)
+}
+
+// Shares the pools among the needs. Returns the swaps, and what each need still lacks.
+fn allot(
+  now: Sitting,
+  needs: [Need],
+  offers: [Substitute],
+  pools: [Units],
+) -> (List<Swap>, List<Units>) {
+  claim result.1.size == needs.size and every swap in result.0 { swap.at == now }
+  claim every item, units in pools {
+    is_short = units <= needed(needs, item) and every rule in offers { rule.substitute != item }
+    rest = replaced(result.0, item) + lacking(needs, result.1, item)
+    rest <= needed(needs, item) and if is_short { units + rest == needed(needs, item) }
+  }
+
+  sources = sources_for(needs, offers)
   choices = choices_for(needs, offers)
-  covered = sharing.share(needs.map(need => need.units), pools, sources, choices)
-  for swap in take swaps_for(now, needs, offers, choices, covered) {
-    eaten = @shelves[swap.rule.substitute].eat(now, swap.units())
+  wanted = needs.map(need => need.units)
+  covered = sharing.share(wanted, pools, sources, choices)
+  prove every item in 0..pools.size {
+    for_item(needs, choices, covered, item)
+      == by_offers(offers, choices, covered, item)
+        + by_itself(needs, offers, choices, covered, item)
+  } by {
+    covered_two_ways(needs, offers, choices, covered, item)
+  }
+
+  prove every item, units in pools {
+    if units <= needed(needs, item) and every rule in offers { rule.substitute != item } {
+      by_itself(needs, offers, choices, covered, item) == units
+    }
+  } by {
+    short_pool(needs, offers, sources, choices, covered, wanted, item)
+  }
+
+  (swaps_for(now, needs, offers, choices, covered), uncovered(needs, choices, covered))
+}
+
+fn uncovered(needs: [Need], choices: [Choice], covered: [Count]) -> List<Units> {
+  claim result.size == needs.size
+  claim every item: ItemId {
+    lacking(needs, result, item) == needed(needs, item) - for_item(needs, choices, covered, item)
+  }
+
+  var missing = needs.map(need => Units(need.units))
+  for at, choice in choices {
+    invariant missing.size == needs.size
+    invariant every item: ItemId {
+      lacking(needs, missing, item)
+        == needed(needs, item) - for_item(needs, choices[..at], covered, item)
+    }
+
+    missing[choice.need] -= covered[at]
+  }
+
+  missing
+}
+
+fn open_substitutes(edit shelves: List<Shelf>, now: Sitting, swaps: [Swap]) {
+  claim shelves.size == old shelves.size
+  claim every item, before in old shelves {
+    shelves[item].has_given(before, now, opened(swaps, item))
+  }
+
+  prove every before in shelves { before.has_given(before, now, 0) } by {
+    shelf.left_after_eating(before.lots, now, 0)
+  }
+
+  for done, swap in swaps {
+    invariant every item, before in old shelves {
+      shelves[item].has_given(before, now, opened(swaps[..done], item))
+    }
+
+    substitute = swap.rule.substitute
+    eaten = shelves[substitute].eat(now, swap.units())
     if eaten != swap.units() {
       panic("no more of a substitute is shared out than is on hand")
     }
 
-    @swaps.push(swap)
+    proof shelf.eating_twice(
+      (old shelves)[substitute].lots,
+      now,
+      opened(swaps[..done], substitute),
+      eaten,
+    )
+  }
+}
+
+// Returns a shortage for each item that any of these needs still lacks.
+fn shortages_for(
+  now: Sitting,
+  needs: [Need],
+  missing: [Units],
+  shelves: [Shelf],
+) -> List<Shortage> {
+  proved require demand.are_by_item(needs)
+  claim every shortage in result { shortage.at == now and shortage.units > 0 }
+  claim every item: ItemId { short_of(result, item) == lacking(needs, missing, item) }
+
+  var shortages = List<Shortage>()
+  groups = demand.by_item(needs)
+  for done, group in groups {
+    invariant every other: ItemId {
+      short_of(shortages, other)
+        == if any i in 0..done { groups[i][0].item == other } {
+          lacking(needs, missing, other)
+        } else {
+          0
+        }
+    }
+
+    item = group[0].item
+    var units = 0, diets = List<DietId>()
+    for at, need in needs {
+      invariant units == lacking(needs[..at], missing, item)
+
+      if need.item == item and missing[at] > 0 {
+        units += missing[at]
+        diets.push(need.diet)
+      }
+    }
+
+    if units == 0 { continue }
+    shortages.push(Shortage { at: now, item, units, diets, spoiled: shelves[item].expired(now) })
   }
 
-  var missing = needs.map(need => Units(need.units))
-  for at, choice in choices { missing[choice.need] -= covered[at] }
-  missing
+  shortages
 }
 
 fn can_feed(rule: Substitute, need: Need) -> Bool {
   rule.item == need.item and rule.suits.has(need.diet)
 }
 
-spec fn is_allowed(choice: Choice, needs: [Need], offers: [Substitute]) -> Bool {
-  choice.need < needs.size
-    and (choice.source >= offers.size or can_feed(offers[choice.source], needs[choice.need]))
+// The sources are the offers, and then the real thing for each need.
+fn sources_for(needs: [Need], offers: [Substitute]) -> List<Source> {
+  claim are_sources(result, needs, offers)
+
+  offers.map(rule => Source { pool: rule.substitute, rate: rule.rate })
+    + needs.map(need => Source { pool: need.item })
 }
 
-// The sources are the offers, and then the real thing for each need. A need prefers the real thing,
-// and then the offers that suit it, in the manager's order.
+// A need prefers the real thing, and then the offers that suit it, in the manager's order.
 fn choices_for(needs: [Need], offers: [Substitute]) -> List<Choice> {
   claim every choice in result { is_allowed(choice, needs, offers) }
+  claim every need in 0..needs.size { prefers_real_thing(result, offers, need) }
 
   var choices = List<Choice>()
   for at, need in needs {
+    invariant every choice in choices { choice.need < at }
+    invariant every done in 0..at { prefers_real_thing(choices, offers, done) }
+
     choices.push(Choice { need: at, source: offers.size + at })
     for source, rule in offers {
+      invariant every choice in choices { choice.need <= at }
+      invariant every done in 0..=at { prefers_real_thing(choices, offers, done) }
+
       if can_feed(rule, need) { choices.push(Choice { need: at, source }) }
     }
   }
@@ -167,10 +419,20 @@ fn swaps_for(
   covered: [Count],
 ) -> List<Swap> {
   proved require every choice in choices { is_allowed(choice, needs, offers) }
+  claim every swap in result { swap.at == now }
+  claim every item: ItemId {
+    replaced(result, item) == by_offers(offers, choices, covered, item)
+  }
 
   var swaps = Map<Size, Swap>()
   for at, choice in choices {
-    invariant every source, swap in swaps { source < offers.size and swap.rule == offers[source] }
+    invariant every source, swap in swaps {
+      source < offers.size and swap.rule == offers[source] and swap.at == now
+    }
+
+    invariant every item: ItemId {
+      replaced(swaps.values(), item) == by_offers(offers, choices[..at], covered, item)
+    }
 
     if choice.source >= offers.size or covered[at] == 0 { continue }
     edit swap = swaps.get_or_insert(choice.source, Swap { at: now, rule: offers[choice.source] })

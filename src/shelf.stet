@@ -96,10 +96,22 @@ pub fn Shelf.expired(self, now: Sitting) -> Units {
   @lots.sum(lot => if lot.expires < now.day and lot.has_arrived(now) { lot.left } else { 0 })
 }
 
+// True if this is `before` once a meal has eaten exactly this much of it.
+pub spec fn Shelf.has_given(self, before: Shelf, now: Sitting, units: Int) -> Bool {
+  0 <= units <= edible(before.lots, now)
+    and @lots == after_eating(before.lots, now, units)
+    and @eaten == before.eaten + units
+    and @opening == before.opening
+    and @delivered == before.delivered
+}
+
 // Eats as much of `wanted` as there is, oldest expiry first, and returns how much that was.
 pub fn Shelf.eat(edit self, now: Sitting, wanted: Units) -> Units {
   claim result == min(wanted, (old @lots).sum(lot => lot.usable(now)))
   claim @lots == after_eating(old @lots, now, wanted) by { each_lot_eaten(old @lots, now, wanted) }
+  claim @has_given(old self, now, result) by {
+    if result < wanted { wanting_too_much(old @lots, now, result, wanted) }
+  }
 
   // What's eaten is exactly what leaves the lots, and no lot grows or changes its dates.
   claim @eaten == old @eaten + result and @opening == old @opening and @delivered == old @delivered

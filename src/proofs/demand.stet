@@ -9,6 +9,10 @@ proof fn runs_are_whole_items(needs: [Need]) {
     needs.has(run[0]) and run.sum(need => need.units) == needed(needs, run[0].item)
   }
 
+  claim every run in runs {
+    are_by_item(run) and every need in run { need.item == run[0].item }
+  }
+
   claim every i in 0..runs.size {
     every j in 0..i { runs[j][0].item < runs[i][0].item }
   }

@@ -18,6 +18,22 @@ pub proof fn left_after_eating(lots: [Lot], now: Sitting, wanted: Int) {
   if not lots.is_empty() { left_after_eating(lots[..lots.size - 1], now, wanted) }
 }
 
+proof fn wanting_too_much(lots: [Lot], now: Sitting, wanted: Int, more: Int) {
+  require edible(lots, now) <= wanted <= more
+  claim after_eating(lots, now, more) == after_eating(lots, now, wanted)
+
+  if not lots.is_empty() { wanting_too_much(lots[..lots.size - 1], now, wanted, more) }
+}
+
+pub proof fn eating_twice(lots: [Lot], now: Sitting, first: Int, second: Int) {
+  require first >= 0 and second >= 0
+  claim after_eating(after_eating(lots, now, first), now, second)
+    == after_eating(lots, now, first + second)
+  claim edible(after_eating(lots, now, first), now) == max(edible(lots, now) - first, 0)
+
+  if not lots.is_empty() { eating_twice(lots[..lots.size - 1], now, first, second) }
+}
+
 spec fn is_by_expiry(lots: [Lot]) -> Bool {
   every i in 0..lots.size {
     every j in 0..i { lots[j].expires <= lots[i].expires }

@@ -1,0 +1,116 @@
+// Follows an item's needs at one meal through the sources and choices that `sharing` works with.
+part of kitchen
+
+// True if an item is listed as short exactly when less of it was eaten than was wanted.
+spec fn is_noted(
+  short_needs: [Need],
+  served: Map<ItemId, Units>,
+  item: ItemId,
+  wanted: Int,
+  eaten: Int,
+) -> Bool {
+  if eaten < wanted {
+    served.get(item) is some(units) and units == eaten and needed(short_needs, item) == wanted
+  } else {
+    not served.has(item) and needed(short_needs, item) == 0
+  }
+}
+
+spec fn are_sources(sources: [Source], needs: [Need], offers: [Substitute]) -> Bool {
+  sources.size == offers.size + needs.size and every at, source in sources {
+    source
+      == if at < offers.size {
+        Source { pool: offers[at].substitute, rate: offers[at].rate }
+      } else {
+        Source { pool: needs[at - offers.size].item }
+      }
+  }
+}
+
+spec fn is_allowed(choice: Choice, needs: [Need], offers: [Substitute]) -> Bool {
+  choice.need < needs.size
+    and if choice.source < offers.size {
+      can_feed(offers[choice.source], needs[choice.need])
+    } else {
+      choice.source == offers.size + choice.need
+    }
+}
+
+spec fn prefers_real_thing(choices: [Choice], offers: [Substitute], need: Int) -> Bool {
+  choices.find_where(choice => choice.need == need) is some(first)
+    and choices[first].source == offers.size + need
+}
+
+spec fn lacking(needs: [Need], missing: [Units], item: Int) -> Int {
+  range_list(0, needs.size)
+    .sum(at => if needs[at].item == item { missing.get(at) else 0 } else { 0 })
+}
+
+// How much of an item's needs is covered: in all, by substitutes, and by the real thing.
+spec fn for_item(needs: [Need], choices: [Choice], covered: [Count], item: Int) -> Int {
+  sharing.total(
+    choices,
+    covered,
+    choice => needs.get(choice.need) is some(need) and need.item == item,
+  )
+}
+
+spec fn by_offers(offers: [Substitute], choices: [Choice], covered: [Count], item: Int) -> Int {
+  sharing.total(
+    choices,
+    covered,
+    choice => offers.get(choice.source) is some(rule) and rule.item == item,
+  )
+}
+
+spec fn by_itself(
+  needs: [Need],
+  offers: [Substitute],
+  choices: [Choice],
+  covered: [Count],
+  item: Int,
+) -> Int {
+  sharing.total(
+    choices,
+    covered,
+    choice => choice.source >= offers.size
+      and needs.get(choice.need) is some(need)
+      and need.item == item,
+  )
+}
+
+proof fn covered_two_ways(
+  needs: [Need],
+  offers: [Substitute],
+  choices: [Choice],
+  covered: [Count],
+  item: Int,
+) {
+  require every choice in choices { is_allowed(choice, needs, offers) }
+  claim for_item(needs, choices, covered, item)
+    == by_offers(offers, choices, covered, item) + by_itself(needs, offers, choices, covered, item)
+}
+
+// An item that isn't offered as a substitute goes to its own needs alone, which all prefer it.
+proof fn short_pool(
+  needs: [Need],
+  offers: [Substitute],
+  sources: [Source],
+  choices: [Choice],
+  covered: [Count],
+  wanted: [Count],
+  item: Int,
+) {
+  require are_sources(sources, needs, offers), wanted == needs.map(need => need.units)
+  require every choice in choices { is_allowed(choice, needs, offers) }
+  require every need in 0..needs.size { prefers_real_thing(choices, offers, need) }
+  require every rule in offers { rule.substitute != item }
+  claim sharing.is_one_for_one(sources, item)
+  claim sharing.first_call(wanted, sources, choices, item) == needed(needs, item)
+  claim sharing.from_pool(sources, choices, covered, item)
+    == by_itself(needs, offers, choices, covered, item)
+
+  prove every at, need in needs {
+    sharing.prefers(sources, choices, at, item) == (need.item == item)
+  }
+}
