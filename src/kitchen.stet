@@ -5,7 +5,7 @@ import ./calendar { Sitting }
 import ./camp { Count, DietId, ItemId, Substitute }
 import ./demand { Need, Service, needed }
 import ./sharing { Choice, Source }
-import ./shelf { Shelf, Units, Use, edible }
+import ./shelf { Shelf, Units, Use, after_eating, edible, helpings }
 
 pub data Shortage {
   at: Sitting,
@@ -60,6 +60,11 @@ spec fn from_menu(service: Service, item: Int, before: Shelf) -> Int {
   min(needed(service.needs, item), edible(before.lots, service.at))
 }
 
+spec fn uses_after(uses: [List<Use>], item: Int, now: Sitting) -> List<Use> {
+  meals = uses.get(item) else return []
+  meals.filter(use => now.is_before(use.at))
+}
+
 pub type Kitchen {
   pub readonly rules: [List<Substitute>],  // For each item, what may replace it.
   pub readonly uses: [List<Use>],          // For each item, every meal that has it on the menu.
@@ -111,10 +116,27 @@ pub fn Kitchen.serve(edit self, service: Service) {
     )
   }
 
+  // By the dates on the shelves, each later meal gets what it would if no substitute were used now.
+  claim every item, before in old @shelves {
+    without_swaps = after_eating(before.lots, service.at, from_menu(service, item, before))
+    later = uses_after(@uses, item, service.at)
+    helpings(@shelves[item].lots, later) == helpings(without_swaps, later)
+  }
+
   (short_needs, served) = serve_menu(edit @shelves, service)
   if short_needs.is_empty() { return }
   (offers, pools) = @offers_for(service.at, short_needs, served)
   (swaps, missing) = allot(service.at, short_needs, offers, pools)
+  prove every item, each_shelf in @shelves {
+    later = uses_after(@uses, item, service.at)
+    helpings(after_eating(each_shelf.lots, service.at, opened(swaps, item)), later)
+      == helpings(each_shelf.lots, later)
+  } by {
+    shelf.left_after_eating(each_shelf.lots, service.at, 0)
+    prove 0 <= opened(swaps, item) <= pools[item]
+    prove if served.has(item) { opened(swaps, item) == 0 }
+  }
+
   open_substitutes(edit @shelves, service.at, swaps)
   prove every item, before in old @shelves {
     @shelves[item].has_given(
@@ -230,6 +252,16 @@ fn Kitchen.offers_for(
   claim result.1.size == @shelves.size
   claim every item, units in served { result.1.get(item) == units }
   claim every rule in result.0 { not served.has(rule.substitute) }
+  claim every item, units in result.1 {
+    served.has(item)
+      or shelf.can_spare(@shelves[item].lots, now, uses_after(@uses, item, now), units)
+  }
+
+  prove every item, each_shelf in @shelves {
+    shelf.can_spare(each_shelf.lots, now, uses_after(@uses, item, now), 0)
+  } by {
+    shelf.left_after_eating(each_shelf.lots, now, 0)
+  }
 
   var pools = List.filled(@shelves.size, Units(0))
   for item, units in served { pools[item] = units }
@@ -255,7 +287,9 @@ fn allot(
   offers: [Substitute],
   pools: [Units],
 ) -> (List<Swap>, List<Units>) {
-  claim result.1.size == needs.size and every swap in result.0 { swap.at == now }
+  claim result.1.size == needs.size
+    and every swap in result.0 { swap.at == now and offers.has(swap.rule) }
+  claim every item, units in pools { opened(result.0, item) <= units }
   claim every item, units in pools {
     is_short = units <= needed(needs, item) and every rule in offers { rule.substitute != item }
     rest = replaced(result.0, item) + lacking(needs, result.1, item)
@@ -280,6 +314,12 @@ fn allot(
     }
   } by {
     short_pool(needs, offers, sources, choices, covered, wanted, item)
+  }
+
+  prove every item in 0..pools.size {
+    offers_cost(offers, choices, covered, item) <= sharing.drawn(sources, choices, covered, item)
+  } by {
+    offers_are_drawn(needs, offers, sources, choices, covered, item)
   }
 
   (swaps_for(now, needs, offers, choices, covered), uncovered(needs, choices, covered))
@@ -419,7 +459,11 @@ fn swaps_for(
   covered: [Count],
 ) -> List<Swap> {
   proved require every choice in choices { is_allowed(choice, needs, offers) }
-  claim every swap in result { swap.at == now }
+  claim every swap in result { swap.at == now and offers.has(swap.rule) }
+  claim every item: ItemId {
+    opened(result, item) == offers_cost(offers, choices, covered, item)
+  }
+
   claim every item: ItemId {
     replaced(result, item) == by_offers(offers, choices, covered, item)
   }
@@ -434,15 +478,41 @@ fn swaps_for(
       replaced(swaps.values(), item) == by_offers(offers, choices[..at], covered, item)
     }
 
+    invariant every source in 0..offers.size {
+      sharing.from_source(choices[..at], covered, source)
+        == if swaps.get(source) is some(swap) { swap.fed.sum(need => need.units) } else { 0 }
+    }
+
+    invariant every item: ItemId {
+      opened(swaps.values(), item) == offers_cost(offers, choices[..at], covered, item)
+    }
+
+    proof next_choice(offers, choices, covered, at)
     if choice.source >= offers.size or covered[at] == 0 { continue }
+    spec before = swaps
     edit swap = swaps.get_or_insert(choice.source, Swap { at: now, rule: offers[choice.source] })
     swap.fed.push(Need { ..needs[choice.need], units: covered[at] })
+    prove swap.fed.sum(need => need.units)
+      == sharing.from_source(choices[..at + 1], covered, choice.source)
+    prove offers[choice.source].rate.exact_cost(0) == 0
+    prove every item: ItemId {
+      opened(swaps.values(), item)
+          - offer_cost(offers, choices[..at + 1], covered, choice.source, item)
+        == opened(before.values(), item)
+          - offer_cost(offers, choices[..at], covered, choice.source, item)
+    } by {
+      cases before.has(choice.source)
+    }
   }
 
   swaps.values()
 }
 
 fn Kitchen.spare(self, item: ItemId, now: Sitting) -> Units {
+  claim shelf.can_spare(@shelves[item].lots, now, uses_after(@uses, item, now), result)
+
   uses = @uses[item]
-  @shelves[item].spare(now, uses[uses.partition_point(use => not now.is_before(use.at))..])
+  later = uses[uses.partition_point(use => not now.is_before(use.at))..]
+  prove later == uses_after(@uses, item, now)
+  @shelves[item].spare(now, later)
 }

@@ -204,6 +204,13 @@ pub spec fn helpings(lots: [Lot], uses: [Use]) -> List<Int> {
     + helpings(after_eating(lots, use.at, use.units), uses[1..])
 }
 
+// True if eating this much now, or less, leaves each later meal with just what it would have had.
+pub spec fn can_spare(lots: [Lot], now: Sitting, later: [Use], units: Int) -> Bool {
+  every taken in 0..=units {
+    helpings(after_eating(lots, now, taken), later) == helpings(lots, later)
+  }
+}
+
 pub spec fn are_in_order(now: Sitting, uses: [Use]) -> Bool {
   every i, use in uses {
     not use.at.is_before(if i == 0 { now } else { uses[i - 1].at })
@@ -217,11 +224,12 @@ pub fn Shelf.spare(self, now: Sitting, later: [Use]) -> Units {
   proved require are_in_order(now, later)
   claim result <= edible(@lots, now)
 
-  // Eating that much, or less, leaves each later meal with just what it would have had.
-  claim every taken in 0..=result {
-    helpings(after_eating(@lots, now, taken), later) == helpings(@lots, later)
-  } by {
-    cost_of_taking(@lots, now, later, taken)
+  claim can_spare(@lots, now, later, result) by {
+    prove every taken in 0..=result {
+      helpings(after_eating(@lots, now, taken), later) == helpings(@lots, later)
+    } by {
+      cost_of_taking(@lots, now, later, taken)
+    }
   }
 
   // Nothing is kept back that no meal would miss.

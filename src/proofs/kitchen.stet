@@ -114,3 +114,79 @@ proof fn short_pool(
     sharing.prefers(sources, choices, at, item) == (need.item == item)
   }
 }
+
+// How much of an item the offers use as a substitute.
+spec fn offers_cost(offers: [Substitute], choices: [Choice], covered: [Count], item: Int) -> Int {
+  range_list(0, offers.size).sum(at => offer_cost(offers, choices, covered, at, item))
+}
+
+spec fn offer_cost(
+  offers: [Substitute],
+  choices: [Choice],
+  covered: [Count],
+  at: Int,
+  item: Int,
+) -> Int {
+  rule = offers.get(at) else return 0
+  if rule.substitute == item {
+    rule.rate.exact_cost(sharing.from_source(choices, covered, at))
+  } else {
+    0
+  }
+}
+
+proof fn offers_are_drawn(
+  needs: [Need],
+  offers: [Substitute],
+  sources: [Source],
+  choices: [Choice],
+  covered: [Count],
+  item: Int,
+) {
+  require are_sources(sources, needs, offers)
+  claim offers_cost(offers, choices, covered, item)
+    <= sharing.drawn(sources, choices, covered, item)
+
+  prove every at in 0..sources.size { sharing.drawn_by(sources, choices, covered, at, item) >= 0 }
+  prove every at in 0..offers.size {
+    sharing.drawn_by(sources, choices, covered, at, item)
+      == offer_cost(offers, choices, covered, at, item)
+  }
+
+  prove offers_cost(offers, choices, covered, item)
+    == range_list(0, offers.size).sum(at => sharing.drawn_by(sources, choices, covered, at, item))
+}
+
+proof fn next_choice(offers: [Substitute], choices: [Choice], covered: [Count], at: Size) {
+  require at < choices.size
+
+  spec before = choices[..at]
+  spec after = choices[..at + 1]
+  spec source = choices[at].source
+  claim every other in 0..offers.size {
+    sharing.from_source(after, covered, other)
+      == sharing.from_source(before, covered, other)
+        + if other == source { covered.get(at) else 0 } else { 0 }
+  }
+
+  claim every item: ItemId {
+    offers_cost(offers, after, covered, item) - offer_cost(offers, after, covered, source, item)
+      == offers_cost(offers, before, covered, item)
+        - offer_cost(offers, before, covered, source, item)
+  } by {
+    prove every other in 0..offers.size {
+      other == source
+        or offer_cost(offers, after, covered, other, item)
+          == offer_cost(offers, before, covered, other, item)
+    }
+
+    if source < offers.size {
+      sum_differs_at(
+        range_list(0, offers.size),
+        source,
+        other => offer_cost(offers, after, covered, other, item),
+        other => offer_cost(offers, before, covered, other, item),
+      )
+    }
+  }
+}
