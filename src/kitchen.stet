@@ -55,6 +55,15 @@ pub spec fn opened(swaps: [Swap], item: Int) -> Int {
   })
 }
 
+pub spec fn times_used(swaps: [Swap], rule: Substitute) -> Int {
+  swaps.count(swap => swap.rule == rule)
+}
+
+pub spec fn times_listed(rules: [List<Substitute>], rule: Substitute) -> Int {
+  rows = rules.get(rule.item) else return 0
+  rows.count(row => row == rule)
+}
+
 // How much of an item a meal gets as it's on the menu: all that it needs, or all that's fit to eat.
 spec fn from_menu(service: Service, item: Int, before: Shelf) -> Int {
   min(needed(service.needs, item), edible(before.lots, service.at))
@@ -121,6 +130,11 @@ pub fn Kitchen.serve(edit self, service: Service) {
     without_swaps = after_eating(before.lots, service.at, from_menu(service, item, before))
     later = uses_after(@uses, item, service.at)
     helpings(@shelves[item].lots, later) == helpings(without_swaps, later)
+  }
+
+  // A row has one swap at most, so it's rounded up once, and there's no swap without a row.
+  claim every rule: Substitute {
+    times_used(@swaps[old @swaps.size..], rule) <= times_listed(@rules, rule)
   }
 
   (short_needs, served) = serve_menu(edit @shelves, service)
@@ -252,6 +266,10 @@ fn Kitchen.offers_for(
   claim result.1.size == @shelves.size
   claim every item, units in served { result.1.get(item) == units }
   claim every rule in result.0 { not served.has(rule.substitute) }
+  claim every rule: Substitute {
+    result.0.count(row => row == rule) <= times_listed(@rules, rule)
+  }
+
   claim every item, units in result.1 {
     served.has(item)
       or shelf.can_spare(@shelves[item].lots, now, uses_after(@uses, item, now), units)
@@ -267,8 +285,24 @@ fn Kitchen.offers_for(
   for item, units in served { pools[item] = units }
 
   var offers = List<Substitute>(), offered = Set<ItemId>()
-  for item_needs in demand.by_item(needs) {
-    for rule in @rules[item_needs[0].item] {
+  groups = demand.by_item(needs)
+  for done, item_needs in groups {
+    invariant every other: Substitute {
+      is_done = done > 0 and other.item <= groups[done - 1][0].item
+      offers.count(row => row == other) <= if is_done { times_listed(@rules, other) } else { 0 }
+    }
+
+    item = item_needs[0].item
+    for tried, rule in @rules[item] {
+      invariant every other: Substitute {
+        offers.count(row => row == other)
+          <= if other.item < item {
+            times_listed(@rules, other)
+          } else {
+            @rules[item][..tried].count(row => row == other)
+          }
+      }
+
       if not item_needs.any(need => can_feed(rule, need)) { continue }
       pool = rule.substitute
       if served.has(pool) { continue }  // There isn't enough of it for its own part of the menu.
@@ -289,6 +323,10 @@ fn allot(
 ) -> (List<Swap>, List<Units>) {
   claim result.1.size == needs.size
     and every swap in result.0 { swap.at == now and offers.has(swap.rule) }
+  claim every rule: Substitute {
+    times_used(result.0, rule) <= offers.count(row => row == rule)
+  }
+
   claim every item, units in pools { opened(result.0, item) <= units }
   claim every item, units in pools {
     is_short = units <= needed(needs, item) and every rule in offers { rule.substitute != item }
@@ -460,6 +498,7 @@ fn swaps_for(
 ) -> List<Swap> {
   proved require every choice in choices { is_allowed(choice, needs, offers) }
   claim every swap in result { swap.at == now and offers.has(swap.rule) }
+  claim every rule: Substitute { times_used(result, rule) <= offers.count(row => row == rule) }
   claim every item: ItemId {
     opened(result, item) == offers_cost(offers, choices, covered, item)
   }
@@ -487,6 +526,10 @@ fn swaps_for(
       opened(swaps.values(), item) == offers_cost(offers, choices[..at], covered, item)
     }
 
+    invariant every rule: Substitute {
+      times_used(swaps.values(), rule) == offers_taken(offers, swaps, rule)
+    }
+
     proof next_choice(offers, choices, covered, at)
     if choice.source >= offers.size or covered[at] == 0 { continue }
     spec before = swaps
@@ -503,6 +546,8 @@ fn swaps_for(
     } by {
       cases before.has(choice.source)
     }
+
+    proof one_more_taken(offers, before, swaps, choice.source)
   }
 
   swaps.values()

@@ -190,3 +190,30 @@ proof fn next_choice(offers: [Substitute], choices: [Choice], covered: [Count], 
     }
   }
 }
+
+// How many of the offers that equal this rule have a swap.
+spec fn offers_taken(offers: [Substitute], swaps: Map<Size, Swap>, rule: Substitute) -> Int {
+  claim result <= offers.count(row => row == rule)
+
+  last = offers.last() else return 0
+  is_taken = last == rule and Size.of(offers.size - 1) is some(source) and swaps.has(source)
+  offers_taken(offers[..offers.size - 1], swaps, rule) + if is_taken { 1 } else { 0 }
+}
+
+proof fn one_more_taken(
+  offers: [Substitute],
+  before: Map<Size, Swap>,
+  after: Map<Size, Swap>,
+  source: Size,
+) {
+  require every other: Size { after.has(other) == (before.has(other) or other == source) }
+  claim every rule: Substitute {
+    offers_taken(offers, after, rule)
+      == offers_taken(offers, before, rule)
+        + if offers.get(source) == rule and not before.has(source) { 1 } else { 0 }
+  }
+
+  if not offers.is_empty() {
+    one_more_taken(offers[..offers.size - 1], before, after, source)
+  }
+}
