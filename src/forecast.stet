@@ -1,8 +1,10 @@
 // Uses up the stock meal by meal, and records what goes wrong.
+part proofs/forecast
+
 import ./calendar { Day, Sitting }
-import ./camp { Camp, DeliveryId, Goods, ItemId, Period, Substitute }
-import ./demand { Service }
-import ./kitchen { Kitchen, Shortage, Swap }
+import ./camp { Camp, Delivery, DeliveryId, Goods, ItemId, Period, Substitute }
+import ./demand { Service, needed }
+import ./kitchen { Kitchen, Shortage, Swap, opened, replaced, short_of }
 import ./shelf { Balance, Lot, Shelf, Units, Use }
 import ./storage { Overflow }
 
@@ -41,7 +43,7 @@ pub data Forecast {
 pub data Waste { expires: Day, item: ItemId, units: Units }
 
 // A late delivery comes at the same time of day, and its food keeps its expiry dates.
-pub data Delay { delivery: DeliveryId, days: Int }
+pub data Delay { delivery: DeliveryId, days: Size }
 
 // What happens to a delivery, just before the meal `at`.
 data Event { delivery: DeliveryId, at: Sitting, news: News }
@@ -49,25 +51,88 @@ data Event { delivery: DeliveryId, at: Sitting, news: News }
 // When a delivery is missed, the cook learns when it will come, if that's within the period.
 type News = arrives | missed(until: Sitting?)
 
+// The first meal that a delivery can be used for, if it's due in the period and comes within it.
+pub spec fn arrival(plan: Plan, id: Int, delay: Delay?) -> Sitting? {
+  due = (try plan.camp.deliveries.get(id)).due
+  days_late = if delay is some(late) and late.delivery == id { late.days } else { 0 }
+  if due.day < plan.period.first or due.day + days_late > plan.period.last { return none }
+  Sitting { day: due.day + days_late, meal: due.meal }
+}
+
+// The meal at which a late delivery is missed.
+spec fn missed_at(plan: Plan, delay: Delay?) -> Sitting? {
+  arrival(plan, (try delay).delivery, none)
+}
+
+spec fn units_of(load: [Goods], item: Int) -> Int {
+  load.sum(goods => if goods.item == item { goods.units } else { 0 })
+}
+
+spec fn brought(plan: Plan, id: Int, delay: Delay?, item: Int) -> Int {
+  if arrival(plan, id, delay) is none { 0 } else { units_of(plan.camp.deliveries[id].goods, item) }
+}
+
+spec fn delivered(plan: Plan, delay: Delay?, item: Int) -> Int {
+  range_list(0, plan.camp.deliveries.size).sum(id => brought(plan, id, delay, item))
+}
+
+spec fn wasted(waste: [Waste], item: Int) -> Int {
+  waste.sum(lost => if lost.item == item { lost.units } else { 0 })
+}
+
 // The cook chooses substitutes by the dates on the shelves, so a delay mustn't reach those until
 // the delivery is missed.
 pub fn run(plan: Plan, delay: Delay? = none) -> Forecast {
+  claim result.balances.size == plan.camp.items.size
+
+  // What comes in is what the camp's rows say, and the waste is all that spoiled.
+  claim every item, balance in result.balances {
+    balance.opening == units_of(plan.camp.stock, item)
+      and balance.delivered == delivered(plan, delay, item)
+      and balance.spoiled == wasted(result.waste, item)
+  }
+
+  // What's eaten is what the meals need, less what was replaced or short, plus what stood in.
+  claim every item, balance in result.balances {
+    balance.eaten
+      == plan.services.sum(service => needed(service.needs, item))
+        - replaced(result.swaps, item)
+        - short_of(result.shortages, item)
+        + opened(result.swaps, item)
+  }
+
+  claim every shortage in result.shortages { shortage.units > 0 }
+
   var kitchen = Kitchen.new(plan.rules, plan.uses, stock_shelves(plan))
   var overflows = List<Overflow>(), served = 0
-  for event in timetable(plan, delay) {
+  events = timetable(plan, delay)
+  for done, event in events {
+    invariant has_served(kitchen, plan, served)
+    invariant served == 0
+      or every later in events[done..] { plan.services[served - 1].at.is_before(later.at) }
+    invariant are_stocked(
+      kitchen.shelves,
+      plan,
+      if misses(events[..done]) == 0 { none } else { delay },
+    )
+
     earlier = plan.services.partition_point(service => service.at.is_before(event.at))
-    for service in plan.services[served..earlier] { kitchen.serve(service) }
+    serve_meals(edit kitchen, plan, served, earlier)
     served = earlier
     match event.news {
       :arrives =>
         overflows.append(storage.overflows(plan.camp, kitchen.shelves, event.delivery, event.at))
-      :missed(until) => for goods in plan.camp.deliveries[event.delivery].goods {
-        kitchen.shelves[goods.item].postpone(lot_of(goods, event.at), until)
+      :missed(until) => {
+        prove misses(events[..done]) == 0
+        proof if delay is some(late) { one_delivery_moves(plan, late) }
+        postpone(edit kitchen.shelves, plan.camp.deliveries[event.delivery], until)
       }
     }
   }
 
-  for service in plan.services[served..] { kitchen.serve(service) }
+  proof if missed_at(plan, delay) is none { no_delivery_moves(plan, delay) }
+  prove are_stocked(kitchen.shelves, plan, delay)
+  serve_meals(edit kitchen, plan, served, plan.services.size)
 
   Forecast {
     shortages: kitchen.shortages,
@@ -78,10 +143,48 @@ pub fn run(plan: Plan, delay: Delay? = none) -> Forecast {
   }
 }
 
+// Serves the plan's meals from position `from` up to `to`.
+fn serve_meals(edit kitchen: Kitchen, plan: Plan, from: Int, to: Int) {
+  proved require has_served(kitchen, plan, from) and from <= to <= plan.services.size
+  claim has_served(kitchen, plan, to) and have_only_given(kitchen.shelves, old kitchen.shelves)
+
+  for at in from..to {
+    invariant has_served(kitchen, plan, at)
+      and have_only_given(kitchen.shelves, old kitchen.shelves)
+
+    kitchen.serve(plan.services[at])
+  }
+}
+
+fn postpone(edit shelves: List<Shelf>, delivery: Delivery, until: Sitting?) {
+  claim are_postponed(shelves, old shelves, delivery.goods, until)
+
+  for done, goods in delivery.goods {
+    invariant are_postponed(shelves, old shelves, delivery.goods[..done], until)
+
+    shelves[goods.item].postpone(lot_of(goods, delivery.due), until)
+  }
+}
+
 // Returns what happens to the deliveries that are due in the period, in order.
 fn timetable(plan: Plan, delay: Delay?) -> List<Event> {
+  claim every i in 0..result.size {
+    every j in 0..i { not result[i].at.is_before(result[j].at) }
+  }
+
+  claim every event in result { event.is_true(plan, delay) }
+  claim misses(result) == if missed_at(plan, delay) is none { 0 } else { 1 }
+
   var events = List<Event>()
   for id, delivery in plan.camp.deliveries {
+    invariant every event in events { event.is_true(plan, delay) }
+    invariant misses(events)
+      == if delay is some(late) and late.delivery < id and missed_at(plan, delay) is not none {
+        1
+      } else {
+        0
+      }
+
     var at = delivery.due
     if not plan.period.has(at.day) { continue }
     if delay is some(late) and late.delivery == id {
@@ -100,14 +203,31 @@ fn timetable(plan: Plan, delay: Delay?) -> List<Event> {
 
 // Returns a shelf for each item, with its opening stock and all that's due in the period.
 fn stock_shelves(plan: Plan) -> List<Shelf> {
+  claim are_stocked(result, plan, none) and every shelf in result { shelf.eaten == 0 }
+
   var lots = List.filled(plan.camp.items.size, List<Lot>())
-  for goods in plan.camp.stock { lots[goods.item].push(lot_of(goods, none)) }
-  for delivery in plan.camp.deliveries {
-    if not plan.period.has(delivery.due.day) { continue }
-    for goods in delivery.goods { lots[goods.item].push(lot_of(goods, delivery.due)) }
+  add_lots(edit lots, plan.camp.stock, none)
+  for id, delivery in plan.camp.deliveries {
+    invariant lots.size == plan.camp.items.size
+    invariant every item, item_lots in lots {
+      from_stock(item_lots) == units_of(plan.camp.stock, item)
+        and from_trucks(item_lots) == range_list(0, id).sum(done => brought(plan, done, none, item))
+    }
+
+    if plan.period.has(delivery.due.day) { add_lots(edit lots, delivery.goods, delivery.due) }
   }
 
   lots.map(item_lots => Shelf.new(item_lots))
+}
+
+fn add_lots(edit lots: List<List<Lot>>, load: [Goods], arrives: Sitting?) {
+  claim have_gained(lots, old lots, load, arrives)
+
+  for done, goods in load {
+    invariant have_gained(lots, old lots, load[..done], arrives)
+
+    lots[goods.item].push(lot_of(goods, arrives))
+  }
 }
 
 fn lot_of(goods: Goods, arrives: Sitting?) -> Lot {
@@ -115,13 +235,39 @@ fn lot_of(goods: Goods, arrives: Sitting?) -> Lot {
 }
 
 fn find_waste(shelves: [Shelf], last_day: Day) -> List<Waste> {
+  claim every item, shelf in shelves { wasted(result, item) == spoiled_by(shelf.lots, last_day) }
+
   var waste = List<Waste>()
   for item, shelf in shelves {
-    for lots in shelf.lots.chunks_by(lot => lot.expires) {
+    invariant every other, each_shelf in shelves {
+      wasted(waste, other) == if other < item { spoiled_by(each_shelf.lots, last_day) } else { 0 }
+    }
+
+    spec before = waste
+    batches = shelf.lots.chunks_by(lot => lot.expires)
+    for done, lots in batches {
+      invariant every other in 0..shelves.size {
+        wasted(waste, other)
+          == wasted(before, other)
+            + if other == item {
+              batches[..done].sum(batch => spoiled_by(batch, last_day))
+            } else {
+              0
+            }
+      }
+
       expires = lots[0].expires
       units = lots.sum(lot => lot.left)
+      prove every lot in lots { lot.expires == expires }
+      prove spoiled_by(lots, last_day) == if expires <= last_day { units } else { 0 }
       if expires <= last_day and units > 0 { waste.push(Waste { expires, item, units }) }
     }
+
+    proof sum_by_pieces(
+      shelf.lots,
+      shelf.lots.chunks_by(lot => lot.expires),
+      lot => if lot.expires > last_day { 0 } else { lot.left },
+    )
   }
 
   waste.sort_by(each_waste => each_waste.expires)

@@ -79,6 +79,7 @@ pub fn Shelf.new(lots: [Lot]) -> Shelf {
 pub fn Shelf.balance(self, day: Day) -> Balance {
   claim result.opening == @opening and result.delivered == @delivered and result.eaten == @eaten
   claim result.left == @lots.sum(lot => if lot.expires > day { lot.left } else { 0 })
+  claim result.spoiled == @lots.sum(lot => if lot.expires > day { 0 } else { lot.left })
 
   Balance {
     opening: @opening,
