@@ -5,7 +5,7 @@ import ./calendar { Day, Sitting }
 import ./camp { Camp, Delivery, DeliveryId, Goods, ItemId, Period, Substitute }
 import ./demand { Service, needed }
 import ./kitchen { Kitchen, Shortage, Swap, opened, replaced, short_of }
-import ./shelf { Balance, Lot, Shelf, Units, Use }
+import ./shelf { Balance, Lot, Shelf, Units, Use, edible }
 import ./storage { Overflow }
 
 // A camp's plan for a period, which can be run with any timetable of deliveries. `uses` and `rules`
@@ -76,6 +76,22 @@ spec fn delivered(plan: Plan, delay: Delay?, item: Int) -> Int {
   range_list(0, plan.camp.deliveries.size).sum(id => brought(plan, id, delay, item))
 }
 
+// How much of an item in this load hasn't expired by a meal.
+spec fn in_date(load: [Goods], item: Int, now: Sitting) -> Int {
+  load.sum(goods => if goods.item == item and now.day <= goods.expires { goods.units } else { 0 })
+}
+
+spec fn unloaded(plan: Plan, id: Int, delay: Delay?, item: Int, now: Sitting) -> Int {
+  has_come = arrival(plan, id, delay) is some(first) and not now.is_before(first)
+  if has_come { in_date(plan.camp.deliveries[id].goods, item, now) } else { 0 }
+}
+
+// How much of an item has really come by this meal, and hasn't expired, whether or not it's eaten.
+spec fn supplied(plan: Plan, delay: Delay?, item: Int, now: Sitting) -> Int {
+  in_date(plan.camp.stock, item, now)
+    + range_list(0, plan.camp.deliveries.size).sum(id => unloaded(plan, id, delay, item, now))
+}
+
 spec fn wasted(waste: [Waste], item: Int) -> Int {
   waste.sum(lost => if lost.item == item { lost.units } else { 0 })
 }
@@ -103,6 +119,13 @@ pub fn run(plan: Plan, delay: Delay? = none) -> Forecast {
 
   claim every shortage in result.shortages { shortage.units > 0 }
 
+  // No meal has more to draw on than has really come and is in date, by the camp's own rows.
+  claim before Kitchen.serve(cook, service) {
+    every item, shelf in cook.shelves {
+      edible(shelf.lots, service.at) <= supplied(plan, delay, item, service.at)
+    }
+  }
+
   var kitchen = Kitchen.new(plan.rules, plan.uses, stock_shelves(plan))
   var overflows = List<Overflow>(), served = 0
   events = timetable(plan, delay)
@@ -117,6 +140,18 @@ pub fn run(plan: Plan, delay: Delay? = none) -> Forecast {
     )
 
     earlier = plan.services.partition_point(service => service.at.is_before(event.at))
+    prove if misses(events[..done]) == 0 and missed_at(plan, delay) is some(due) {
+      not due.is_before(event.at)
+    } by {
+      prove any later in events[done..] { later.news is :missed(_) }
+    }
+
+    prove every at in served..earlier {
+      is_within_supply(kitchen.shelves, plan, delay, plan.services[at].at)
+    } by {
+      if misses(events[..done]) == 0 { nothing_missed_yet(plan, delay, plan.services[at].at) }
+    }
+
     serve_meals(edit kitchen, plan, served, earlier)
     served = earlier
     match event.news {
@@ -152,15 +187,25 @@ fn serve_meals(edit kitchen: Kitchen, plan: Plan, from: Int, to: Int) {
     invariant has_served(kitchen, plan, at)
       and have_only_given(kitchen.shelves, old kitchen.shelves)
 
+    spec before = kitchen.shelves
     kitchen.serve(plan.services[at])
+    prove every item, after in kitchen.shelves {
+      every now: Sitting { edible(after.lots, now) <= edible(before[item].lots, now) }
+    } by {
+      shelf.eating_adds_nothing(
+        before[item].lots,
+        plan.services[at].at,
+        after.eaten - before[item].eaten,
+      )
+    }
   }
 }
 
 fn postpone(edit shelves: List<Shelf>, delivery: Delivery, until: Sitting?) {
-  claim are_postponed(shelves, old shelves, delivery.goods, until)
+  claim are_postponed(shelves, old shelves, delivery.goods, delivery.due, until)
 
   for done, goods in delivery.goods {
-    invariant are_postponed(shelves, old shelves, delivery.goods[..done], until)
+    invariant are_postponed(shelves, old shelves, delivery.goods[..done], delivery.due, until)
 
     shelves[goods.item].postpone(lot_of(goods, delivery.due), until)
   }
@@ -212,6 +257,14 @@ fn stock_shelves(plan: Plan) -> List<Shelf> {
     invariant every item, item_lots in lots {
       from_stock(item_lots) == units_of(plan.camp.stock, item)
         and from_trucks(item_lots) == range_list(0, id).sum(done => brought(plan, done, none, item))
+    }
+
+    invariant every item, item_lots in lots {
+      every now: Sitting {
+        edible(item_lots, now)
+          == in_date(plan.camp.stock, item, now)
+            + range_list(0, id).sum(done => unloaded(plan, done, none, item, now))
+      }
     }
 
     if plan.period.has(delivery.due.day) { add_lots(edit lots, delivery.goods, delivery.due) }

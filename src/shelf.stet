@@ -64,6 +64,7 @@ pub type Shelf {
 
 pub fn Shelf.new(lots: [Lot]) -> Shelf {
   claim is_permutation(result.lots, lots) and result.eaten == 0
+  claim every now: Sitting { edible(result.lots, now) == edible(lots, now) }
   claim result.opening == lots.sum(lot => if lot.arrives is none { lot.left } else { 0 })
   claim result.delivered == lots.sum(lot => if lot.arrives is none { 0 } else { lot.left })
 

@@ -18,6 +18,14 @@ pub proof fn left_after_eating(lots: [Lot], now: Sitting, wanted: Int) {
   if not lots.is_empty() { left_after_eating(lots[..lots.size - 1], now, wanted) }
 }
 
+pub proof fn eating_adds_nothing(lots: [Lot], now: Sitting, wanted: Int) {
+  claim every other: Sitting {
+    edible(after_eating(lots, now, wanted), other) <= edible(lots, other)
+  }
+
+  if not lots.is_empty() { eating_adds_nothing(lots[..lots.size - 1], now, wanted) }
+}
+
 proof fn wanting_too_much(lots: [Lot], now: Sitting, wanted: Int, more: Int) {
   require edible(lots, now) <= wanted <= more
   claim after_eating(lots, now, more) == after_eating(lots, now, wanted)
