@@ -4,7 +4,7 @@ part proofs/forecast
 import ./calendar { Day, Sitting }
 import ./camp { Camp, Delivery, DeliveryId, Goods, ItemId, Period, Substitute }
 import ./demand { Service, needed }
-import ./kitchen { Kitchen, Shortage, Swap, opened, replaced, short_of }
+import ./kitchen { Kitchen, Shortage, Swap, opened, replaced, short_of, times_listed, times_used }
 import ./shelf { Balance, Lot, Shelf, Units, Use, edible }
 import ./storage { Overflow }
 
@@ -96,6 +96,34 @@ spec fn wasted(waste: [Waste], item: Int) -> Int {
   waste.sum(lost => if lost.item == item { lost.units } else { 0 })
 }
 
+spec fn swaps_at(swaps: [Swap], at: Sitting) -> List<Swap> { swaps.filter(swap => swap.at == at) }
+
+spec fn shortages_at(shortages: [Shortage], at: Sitting) -> List<Shortage> {
+  shortages.filter(shortage => shortage.at == at)
+}
+
+spec fn uses_each_row_once(swaps: [Swap], plan: Plan) -> Bool {
+  every at: Sitting {
+    every rule: Substitute {
+      times_used(swaps_at(swaps, at), rule) <= plan.camp.substitutes.count(row => row == rule)
+    }
+  }
+}
+
+// A late delivery never changes the substitutes or shortages of a meal before it was due.
+pub proof fn delay_changes_no_earlier_meal(plan: Plan, late: Delay, meal: Size) {
+  require late.delivery < plan.camp.deliveries.size and meal < plan.services.size
+
+  spec at = plan.services[meal].at
+
+  require at.is_before(plan.camp.deliveries[late.delivery].due)
+
+  claim if run(plan) returns on_time and run(plan, late) returns delayed {
+    swaps_at(delayed.swaps, at) == swaps_at(on_time.swaps, at)
+      and shortages_at(delayed.shortages, at) == shortages_at(on_time.shortages, at)
+  }
+}
+
 // The cook chooses substitutes by the dates on the shelves, so a delay mustn't reach those until
 // the delivery is missed.
 pub fn run(plan: Plan, delay: Delay? = none) -> Forecast {
@@ -119,6 +147,16 @@ pub fn run(plan: Plan, delay: Delay? = none) -> Forecast {
 
   claim every shortage in result.shortages { shortage.units > 0 }
 
+  // Each row of substitutes has one swap at most at a meal, and there are no other swaps.
+  claim uses_each_row_once(result.swaps, plan)
+
+  // Until a delivery is missed, the meals are those of a kitchen that hears of no delay.
+  claim every meal, service in plan.services {
+    if is_before_any_miss(plan, delay, service.at) {
+      is_as_planned(result.swaps, result.shortages, plan, meal)
+    }
+  }
+
   // No meal has more to draw on than has really come and is in date, by the camp's own rows.
   claim before Kitchen.serve(cook, service) {
     every item, shelf in cook.shelves {
@@ -126,11 +164,26 @@ pub fn run(plan: Plan, delay: Delay? = none) -> Forecast {
     }
   }
 
-  var kitchen = Kitchen.new(plan.rules, plan.uses, stock_shelves(plan))
+  var kitchen = stocked_kitchen(plan)
+  prove opening_kitchen(plan) == kitchen
   var overflows = List<Overflow>(), served = 0
   events = timetable(plan, delay)
   for done, event in events {
     invariant has_served(kitchen, plan, served)
+    invariant if misses(events[..done]) == 0 {
+      planned_kitchen(plan, served) == kitchen
+    } else {
+      every meal in served..plan.services.size {
+        not is_before_any_miss(plan, delay, plan.services[meal].at)
+      }
+    }
+
+    invariant every meal in 0..served {
+      if is_before_any_miss(plan, delay, plan.services[meal].at) {
+        is_as_planned(kitchen.swaps, kitchen.shortages, plan, meal)
+      }
+    }
+
     invariant served == 0
       or every later in events[done..] { plan.services[served - 1].at.is_before(later.at) }
     invariant are_stocked(
@@ -178,26 +231,40 @@ pub fn run(plan: Plan, delay: Delay? = none) -> Forecast {
   }
 }
 
+fn stocked_kitchen(plan: Plan) -> Kitchen {
+  Kitchen.new(plan.rules, plan.uses, stock_shelves(plan))
+}
+
 // Serves the plan's meals from position `from` up to `to`.
 fn serve_meals(edit kitchen: Kitchen, plan: Plan, from: Int, to: Int) {
   proved require has_served(kitchen, plan, from) and from <= to <= plan.services.size
+  proved require opening_kitchen(plan) is not none
   claim has_served(kitchen, plan, to) and have_only_given(kitchen.shelves, old kitchen.shelves)
+  claim keeps_to_plan(kitchen, old kitchen, plan, from, to)
 
-  for at in from..to {
-    invariant has_served(kitchen, plan, at)
+  for meal in from..to {
+    invariant has_served(kitchen, plan, meal)
       and have_only_given(kitchen.shelves, old kitchen.shelves)
+    invariant keeps_to_plan(kitchen, old kitchen, plan, from, meal)
 
-    spec before = kitchen.shelves
-    kitchen.serve(plan.services[at])
+    spec before = kitchen
+    service = plan.services[meal]
+    kitchen.serve(service)
+    prove after_serving(before, service) == kitchen
+    proof records_of_one_meal(kitchen, before, service.at)
     prove every item, after in kitchen.shelves {
-      every now: Sitting { edible(after.lots, now) <= edible(before[item].lots, now) }
+      every now: Sitting {
+        edible(after.lots, now) <= edible(before.shelves[item].lots, now)
+      }
     } by {
       shelf.eating_adds_nothing(
-        before[item].lots,
-        plan.services[at].at,
-        after.eaten - before[item].eaten,
+        before.shelves[item].lots,
+        service.at,
+        after.eaten - before.shelves[item].eaten,
       )
     }
+
+    proof rows_are_the_camps(plan)
   }
 }
 

@@ -4,6 +4,10 @@ part of forecast
 // True if the kitchen's records account for the first `count` meals, and no others.
 spec fn has_served(kitchen: Kitchen, plan: Plan, count: Int) -> Bool {
   0 <= count <= plan.services.size
+    and kitchen.rules == plan.rules
+    and kitchen.uses == plan.uses
+    and (count == plan.services.size or is_all_before(kitchen, plan.services[count].at))
+    and uses_each_row_once(kitchen.swaps, plan)
     and (every shortage in kitchen.shortages { shortage.units > 0 })
     and every item, shelf in kitchen.shelves {
       shelf.eaten
@@ -146,12 +150,87 @@ proof fn no_delivery_moves(plan: Plan, delay: Delay?) {
 }
 
 proof fn nothing_missed_yet(plan: Plan, delay: Delay?, now: Sitting) {
-  require if missed_at(plan, delay) is some(due) { now.is_before(due) }
+  require is_before_any_miss(plan, delay, now)
   claim every item: ItemId {
     supplied(plan, delay, item, now) == supplied(plan, none, item, now)
   } by {
     prove every id in 0..plan.camp.deliveries.size {
       unloaded(plan, id, delay, item, now) == unloaded(plan, id, none, item, now)
     }
+  }
+}
+
+spec fn is_all_before(kitchen: Kitchen, now: Sitting) -> Bool {
+  (every swap in kitchen.swaps { swap.at.is_before(now) })
+    and every shortage in kitchen.shortages { shortage.at.is_before(now) }
+}
+
+proof fn records_of_one_meal(after: Kitchen, before: Kitchen, now: Sitting) {
+  require after.only_adds_to(before, now) and is_all_before(before, now)
+
+  spec swaps = after.swaps[before.swaps.size..]
+  spec shortages = after.shortages[before.shortages.size..]
+  claim swaps_at(after.swaps, now) == swaps
+  claim every at: Sitting {
+    at == now or swaps_at(after.swaps, at) == swaps_at(before.swaps, at)
+  }
+
+  claim every at: Sitting {
+    at == now or shortages_at(after.shortages, at) == shortages_at(before.shortages, at)
+  }
+
+  claim every at: Sitting {
+    if now.is_before(at) { is_all_before(after, at) }
+  }
+
+  prove after.swaps == before.swaps + swaps and after.shortages == before.shortages + shortages
+}
+
+proof fn rows_are_the_camps(plan: Plan) {
+  claim every rule: Substitute {
+    times_listed(plan.rules, rule) <= plan.camp.substitutes.count(row => row == rule)
+  }
+}
+
+// To a proof, these two are none if their code doesn't return.
+fn opening_kitchen(plan: Plan) -> Kitchen? { stocked_kitchen(plan) }
+
+fn after_serving(kitchen: Kitchen, service: Service) -> Kitchen? {
+  proved require demand.are_by_item(service.needs)
+
+  var after = copy kitchen
+  after.serve(service)
+  after
+}
+
+// The kitchen after the first `count` meals, if it hears of no delay.
+spec fn planned_kitchen(plan: Plan, count: Int) -> Kitchen? {
+  if count <= 0 { return opening_kitchen(plan) }
+  after_serving(try planned_kitchen(plan, count - 1), try plan.services.get(count - 1))
+}
+
+spec fn is_before_any_miss(plan: Plan, delay: Delay?, now: Sitting) -> Bool {
+  not (missed_at(plan, delay) is some(due) and not now.is_before(due))
+}
+
+spec fn is_as_planned(swaps: [Swap], shortages: [Shortage], plan: Plan, meal: Int) -> Bool {
+  plan.services.get(meal) is some(service)
+    and planned_kitchen(plan, meal + 1) is some(planned)
+    and swaps_at(swaps, service.at) == swaps_at(planned.swaps, service.at)
+    and shortages_at(shortages, service.at) == shortages_at(planned.shortages, service.at)
+}
+
+// True if serving some meals left the earlier ones' records alone, and added no surprise of its
+// own.
+spec fn keeps_to_plan(after: Kitchen, before: Kitchen, plan: Plan, from: Int, to: Int) -> Bool {
+  was_on_plan = planned_kitchen(plan, from) == before
+  (not was_on_plan or planned_kitchen(plan, to) == after) and every meal in 0..to {
+    should_be = if meal < from {
+      is_as_planned(before.swaps, before.shortages, plan, meal)
+    } else {
+      was_on_plan
+    }
+
+    not should_be or is_as_planned(after.swaps, after.shortages, plan, meal)
   }
 }
