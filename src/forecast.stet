@@ -96,6 +96,11 @@ spec fn wasted(waste: [Waste], item: Int) -> Int {
   waste.sum(lost => if lost.item == item { lost.units } else { 0 })
 }
 
+// True if the meals before `at` are just the first `count`.
+spec fn is_next_meal(plan: Plan, count: Int, at: Sitting) -> Bool {
+  every meal, service in plan.services { service.at.is_before(at) == (meal < count) }
+}
+
 spec fn swaps_at(swaps: [Swap], at: Sitting) -> List<Swap> { swaps.filter(swap => swap.at == at) }
 
 spec fn shortages_at(shortages: [Shortage], at: Sitting) -> List<Shortage> {
@@ -146,6 +151,7 @@ pub fn run(plan: Plan, delay: Delay? = none) -> Forecast {
   }
 
   claim every shortage in result.shortages { shortage.units > 0 }
+  claim every overflow in result.overflows { overflow.litres > 0 }
 
   // Each row of substitutes has one swap at most at a meal, and there are no other swaps.
   claim uses_each_row_once(result.swaps, plan)
@@ -164,12 +170,39 @@ pub fn run(plan: Plan, delay: Delay? = none) -> Forecast {
     }
   }
 
+  // Each delivery that comes is checked for space, just before its first meal, and nothing found is
+  // dropped.
+  claim every id in 0..plan.camp.deliveries.size {
+    arrival(plan, id, delay) is none
+      or any storage.overflows(_, _, checked, _) returned _ { checked == id }
+  }
+
+  claim before storage.overflows(camp, _, id, at) {
+    camp == plan.camp
+      and arrival(plan, id, delay) == at
+      and is_next_meal(plan, Kitchen.serve.calls.size, at)
+  }
+
+  claim every storage.overflows(_, _, _, _) returned found {
+    every overflow in found { result.overflows.has(overflow) }
+  }
+
   var kitchen = stocked_kitchen(plan)
   prove opening_kitchen(plan) == kitchen
   var overflows = List<Overflow>(), served = 0
   events = timetable(plan, delay)
   for done, event in events {
-    invariant has_served(kitchen, plan, served)
+    invariant has_served(kitchen, plan, served) and Kitchen.serve.calls.size == served
+    invariant every overflow in overflows { overflow.litres > 0 }
+    invariant every storage.overflows(_, _, _, _) returned found {
+      every overflow in found { overflows.has(overflow) }
+    }
+
+    invariant every past in events[..done] {
+      past.news is not :arrives
+        or any storage.overflows(_, _, checked, _) returned _ { checked == past.delivery }
+    }
+
     invariant if misses(events[..done]) == 0 {
       planned_kitchen(plan, served) == kitchen
     } else {
@@ -241,11 +274,13 @@ fn serve_meals(edit kitchen: Kitchen, plan: Plan, from: Int, to: Int) {
   proved require opening_kitchen(plan) is not none
   claim has_served(kitchen, plan, to) and have_only_given(kitchen.shelves, old kitchen.shelves)
   claim keeps_to_plan(kitchen, old kitchen, plan, from, to)
+  claim Kitchen.serve.calls.size == to - from
 
   for meal in from..to {
     invariant has_served(kitchen, plan, meal)
       and have_only_given(kitchen.shelves, old kitchen.shelves)
     invariant keeps_to_plan(kitchen, old kitchen, plan, from, meal)
+    invariant Kitchen.serve.calls.size == meal - from
 
     spec before = kitchen
     service = plan.services[meal]
@@ -285,11 +320,23 @@ fn timetable(plan: Plan, delay: Delay?) -> List<Event> {
   }
 
   claim every event in result { event.is_true(plan, delay) }
+  claim every id in 0..plan.camp.deliveries.size {
+    if arrival(plan, id, delay) is some(at) {
+      result.has(Event { delivery: id, at, news: :arrives })
+    }
+  }
+
   claim misses(result) == if missed_at(plan, delay) is none { 0 } else { 1 }
 
   var events = List<Event>()
   for id, delivery in plan.camp.deliveries {
     invariant every event in events { event.is_true(plan, delay) }
+    invariant every done in 0..id {
+      if arrival(plan, done, delay) is some(first) {
+        events.has(Event { delivery: done, at: first, news: :arrives })
+      }
+    }
+
     invariant misses(events)
       == if delay is some(late) and late.delivery < id and missed_at(plan, delay) is not none {
         1

@@ -1,10 +1,40 @@
 // Checks that a delivery fits the freezers, and any other store whose space is limited.
 import ./calendar { Sitting }
-import ./camp { Camp, DeliveryId, Litres, StoreId }
-import ./shelf { Shelf }
+import ./camp { Camp, DeliveryId, Item, Litres, StoreId }
+import ./shelf { Shelf, edible }
 
 // `litres` is what the store would have to hold, rounded up.
 pub data Overflow { delivery: DeliveryId, at: Sitting, store: StoreId, litres: i128 }
+
+// How many millionths of a litre the food that's in date takes up in a store.
+spec fn microlitres(items: [Item], shelves: [Shelf], store: Int, at: Sitting) -> Int {
+  range_list(0, items.size).sum(id => {
+    if items[id].space is some(space) and space.store == store and shelves.get(id) is some(shelf) {
+      edible(shelf.lots, at) * space.each_unit.units
+    } else {
+      0
+    }
+  })
+}
+
+spec fn overfills(
+  camp: Camp,
+  shelves: [Shelf],
+  delivery: DeliveryId,
+  at: Sitting,
+  store: Int,
+) -> Bool {
+  camp.stores.get(store) is some(limit)
+    and microlitres(camp.items, shelves, store, at) > 1_000_000 * limit.litres
+    and camp.deliveries.get(delivery) is some(truck)
+    and any goods in truck.goods {
+      goods.units > 0
+        and goods.expires >= at.day
+        and camp.items.get(goods.item) is some(item)
+        and item.space is some(space)
+        and space.store == store
+    }
+}
 
 // The delivery is unloaded before the meal `at`, and after what has expired is thrown out. A store
 // that it brings nothing for isn't held against it.
@@ -14,8 +44,31 @@ pub fn overflows(
   delivery: DeliveryId,
   at: Sitting,
 ) -> List<Overflow> {
+  claim every store in 0..camp.stores.size {
+    (any overflow in result { overflow.store == store })
+      == overfills(camp, shelves, delivery, at, store)
+  }
+
+  claim every overflow in result {
+    overflow.delivery == delivery
+      and overflow.at == at
+      and overflow.litres > 0
+      and overflow.litres
+        == microlitres(camp.items, shelves, overflow.store, at).ceil_div(1_000_000)
+  }
+
   var found = List<Overflow>()
   for store, limit in camp.stores {
+    invariant every overflow in found {
+      overflow.store < store and overfills(camp, shelves, delivery, at, overflow.store)
+    }
+
+    invariant every done in 0..store {
+      if overfills(camp, shelves, delivery, at, done) {
+        any overflow in found { overflow.store == done }
+      }
+    }
+
     adds_to_it = camp.deliveries[delivery].goods.any(goods => {
       goods.units > 0 and goods.expires >= at.day and camp.items[goods.item].space?.store == store
     })
@@ -30,9 +83,13 @@ pub fn overflows(
 }
 
 fn litres_held(camp: Camp, shelves: [Shelf], store: StoreId, at: Sitting) -> i128 {
+  claim result == microlitres(camp.items, shelves, store, at).ceil_div(1_000_000)
+
   one_litre: Litres = 1
   var total: i128 = 0
   for id, item in camp.items {
+    invariant total >= 0 and total == microlitres(camp.items[..id], shelves, store, at)
+
     if item.space is some(space) and space.store == store {
       total += i128(shelves[id].on_hand(at)) * space.each_unit.units
     }
