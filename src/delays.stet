@@ -23,20 +23,131 @@ pub fn Trial.breaking_point(self) -> Int? {
   @setbacks.first_where(setback => setback.problem is :short(_, _) | :overflow(_))?.days_late
 }
 
+// True if both are the same meal's shortage of an item, or the same delivery's overflow of a store,
+// and this one is no smaller.
+spec fn Problem.is_as_bad_as(self, other: Problem) -> Bool {
+  match (self, other) {
+    (:short(a, _), :short(b, _)) => a.at == b.at and a.item == b.item and a.units >= b.units
+    (:overflow(a), :overflow(b)) =>
+      a.delivery == b.delivery and a.store == b.store and a.litres >= b.litres
+    else => false
+  }
+}
+
+spec fn Problem.is_matched_by(self, outcome: Forecast) -> Bool {
+  (any shortage in outcome.shortages { Problem.short(shortage, false).is_as_bad_as(self) })
+    or any overflow in outcome.overflows { Problem.overflow(overflow).is_as_bad_as(self) }
+}
+
+// False for a shortage or an overflow that isn't in this forecast.
+spec fn Problem.is_real(self, outcome: Forecast) -> Bool {
+  match self {
+    :short(shortage, _) => outcome.shortages.has(shortage)
+    :overflow(overflow) => outcome.overflows.has(overflow)
+    else => true
+  }
+}
+
+spec fn Problem.is_reported(self, on_time: Forecast, setbacks: [Setback], days: Int) -> Bool {
+  @is_matched_by(on_time) or any setback in setbacks {
+    setback.days_late <= days and setback.problem.is_as_bad_as(self)
+  }
+}
+
+// True if each failure of the forecast for this delay is reported, on time or by then, and each one
+// that's put down to this delay is real.
+pub spec fn accounts_for(
+  setbacks: [Setback],
+  on_time: Forecast,
+  late: Forecast,
+  days: Int,
+) -> Bool {
+  (every shortage in late.shortages {
+    Problem.short(shortage, false).is_reported(on_time, setbacks, days)
+  })
+    and (every overflow in late.overflows {
+      Problem.overflow(overflow).is_reported(on_time, setbacks, days)
+    })
+    and every setback in setbacks { setback.days_late != days or setback.problem.is_real(late) }
+}
+
+// True for each delay up to `longest`, as far as the first that misses the whole period.
+pub spec fn is_tried(plan: Plan, delivery: Int, days: Int, longest: Int) -> Bool {
+  plan.camp.deliveries.get(delivery) is some(planned)
+    and plan.period.has(planned.due.day)
+    and 1 <= days <= longest
+    and planned.due.day + days <= plan.period.last + 1
+}
+
+// To a proof, this is none if the forecast doesn't return.
+pub fn late_forecast(plan: Plan, delivery: DeliveryId, days: Int) -> Forecast? {
+  forecast.run(plan, Delay { delivery, days: try Size.of(days) })
+}
+
+// True if it accounts for each delay that's tried, and blames no other.
+pub spec fn Trial.is_thorough(self, plan: Plan, on_time: Forecast, longest: Int) -> Bool {
+  (every setback in @setbacks { is_tried(plan, @delivery, setback.days_late, longest) })
+    and every days: Int {
+      not is_tried(plan, @delivery, days, longest)
+        or (late_forecast(plan, @delivery, days) is some(late)
+          and accounts_for(@setbacks, on_time, late, days))
+    }
+}
+
 // Tries each delivery in the period, with every delay from 1 day to `longest`.
 pub fn try_each(plan: Plan, on_time: Forecast, longest: Int) -> List<Trial> {
+  claim every delivery in 0..plan.camp.deliveries.size {
+    if is_tried(plan, delivery, 1, longest) {
+      any trial in result { trial.delivery == delivery }
+    }
+  }
+
+  claim every trial in result { trial.is_thorough(plan, on_time, longest) }
+
   var trials = List<Trial>(), baseline = Worst {}
   if longest == 0 { return trials }
   _ = baseline.update(on_time)
 
   for delivery, planned in plan.camp.deliveries {
+    invariant every trial in trials { trial.is_thorough(plan, on_time, longest) }
+    invariant every done in 0..delivery {
+      if plan.period.has(plan.camp.deliveries[done].due.day) {
+        any trial in trials { trial.delivery == done }
+      }
+    }
+
     if not plan.period.has(planned.due.day) { continue }
     var worst = copy baseline, setbacks = List<Setback>()
 
     // Once it misses the whole period, a longer delay changes nothing.
-    for days_late in 1..=min(longest, plan.period.last - planned.due.day + 1) {
-      for problem in take worst.update(forecast.run(plan, Delay { delivery, days: days_late })) {
-        setbacks.push(Setback { days_late, problem })
+    for days_late in 1..min(longest, plan.period.last - planned.due.day + 1) + 1 {
+      invariant every problem: Problem {
+        if worst.has_seen(problem) { problem.is_reported(on_time, setbacks, days_late - 1) }
+      }
+
+      invariant every setback in setbacks { 1 <= setback.days_late < days_late }
+      invariant every days in 1..days_late {
+        late_forecast(plan, delivery, days) is some(late)
+          and accounts_for(setbacks, on_time, late, days)
+      }
+
+      spec earlier = setbacks
+      outcome = forecast.run(plan, Delay { delivery, days: days_late })
+      problems = worst.update(outcome)
+      setbacks.append(problems.map(problem => Setback { days_late, problem }))
+      prove late_forecast(plan, delivery, days_late) == outcome
+      prove every problem in problems { setbacks.has(Setback { days_late, problem }) }
+      prove every problem: Problem {
+        if worst.has_seen(problem) { problem.is_reported(on_time, setbacks, days_late) }
+      }
+
+      prove accounts_for(setbacks, on_time, outcome, days_late)
+      prove every days in 1..days_late {
+        every late: Forecast {
+          if accounts_for(earlier, on_time, late, days) {
+            accounts_for(setbacks, on_time, late, days)
+          }
+        }
       }
     }
 
@@ -54,17 +165,60 @@ type Worst {
   waste: Map<ItemId, i128> = Map(),
 }
 
+spec fn Worst.has_seen(self, problem: Problem) -> Bool {
+  match problem {
+    :short(shortage, _) =>
+      0 < shortage.units <= (@shortages.get((shortage.at, shortage.item)) else 0)
+    :overflow(overflow) =>
+      0 < overflow.litres <= (@overflows.get((overflow.delivery, overflow.store)) else 0)
+    else => false
+  }
+}
+
+// True if whatever it has learned since `before` is in `problems`.
+spec fn Worst.has_told(self, before: Worst, problems: [Problem]) -> Bool {
+  every seen: Problem {
+    if @has_seen(seen) {
+      before.has_seen(seen) or any told in problems { told.is_as_bad_as(seen) }
+    }
+  }
+}
+
 // Takes in a forecast, and returns what's worse in it than in any before.
 fn Worst.update(edit self, outcome: Forecast) -> List<Problem> {
+  claim every shortage in outcome.shortages {
+    shortage.units == 0 or @has_seen(:short(shortage, false))
+  }
+
+  claim every overflow in outcome.overflows {
+    overflow.litres <= 0 or @has_seen(:overflow(overflow))
+  }
+
+  claim @has_told(old self, result) and every problem in result { problem.is_real(outcome) }
+
   var problems = List<Problem>(), short_items = Set<ItemId>()
-  for shortage in outcome.shortages {
+  for done, shortage in outcome.shortages {
+    invariant every past in outcome.shortages[..done] {
+      past.units == 0 or @has_seen(:short(past, false))
+    }
+
+    invariant @has_told(old self, problems)
+      and every problem in problems { problem.is_real(outcome) }
+
     is_first = short_items.add(shortage.item)
     if raise(edit @shortages, (shortage.at, shortage.item), shortage.units) {
       problems.push(:short(shortage, is_first))
     }
   }
 
-  for overflow in outcome.overflows {
+  for done, overflow in outcome.overflows {
+    invariant every past in outcome.overflows[..done] {
+      past.litres <= 0 or @has_seen(:overflow(past))
+    }
+
+    invariant @has_told(old self, problems)
+      and every problem in problems { problem.is_real(outcome) }
+
     if raise(edit @overflows, (overflow.delivery, overflow.store), overflow.litres) {
       problems.push(:overflow(overflow))
     }
@@ -73,10 +227,14 @@ fn Worst.update(edit self, outcome: Forecast) -> List<Problem> {
   var covered = List.filled(outcome.balances.size, Units(0))
   for swap in outcome.swaps { covered[swap.rule.item] += swap.covered() }
   for item, units in covered {
+    invariant @has_told(old self, problems)
+
     if raise(edit @substituted, item, units) { problems.push(:substituted(item, units)) }
   }
 
   for item, balance in outcome.balances {
+    invariant @has_told(old self, problems)
+
     if raise(edit @waste, item, balance.spoiled) { problems.push(:waste(item, balance.spoiled)) }
   }
 
