@@ -26,7 +26,11 @@ pub fn Sitting.label(self) -> Text { "{day_label(@day)} {@meal.name}" }
 pub fn day_label(day: Day) -> Text { zone.format("%a %-d %b %Y", date_of(day).start_of_day()) }
 
 // Monday is 1, and Sunday is 7.
-pub fn weekday(day: Day) -> Int { date_of(day).weekday() }
+pub fn weekday(day: Day) -> Int {
+  claim result == (day + 3).floor_mod(7) + 1  // Day 0 was a Thursday.
+
+  date_of(day).weekday()
+}
 
 fn date_of(day: Day) -> time.Date { time.Date.from_day_number(day) }
 

@@ -4,13 +4,12 @@ import io
 import system
 import time
 import ./camp { Count }
-import ./delays
 import ./forecast { Plan }
 import ./input
 import ./period
 import ./report
 import ./sheet { Mistake }
-import ./verdict { Verdict }
+import ./verdict { judge, will_last }
 
 // Checks a camp's supply orders against its bookings. FOLDER holds the camp's CSV files. Exits with
 // 0 if the stores last, 1 if the plan needs attention, and 2 if it couldn't be checked.
@@ -40,14 +39,18 @@ fn read_plan(options: Options) -> Plan {
 }
 
 fn main() -> u8 {
+  // For the plan that was read, it exits with 0 only if the stores last, and with 1 only if they
+  // don't.
+  claim every read_plan(asked) returned given {
+    result == 2 or result == if will_last(given, forecast.run(given), asked.delay) { 0 } else { 1 }
+  }
+
   options = cli.read<Options>("stores") catch e { return cli.report(e) }
   plan = read_plan(options) catch e {
     return io.report(2, "stores: {system.unquoted_line(e.message)}")
   }
 
-  on_time = forecast.run(plan)
-  trials = delays.try_each(plan, on_time, options.delay)
-  verdict = Verdict.of(plan, on_time, trials)
+  (on_time, trials, verdict) = judge(plan, options.delay)
   io.write_stdout(report.write(plan, on_time, trials, options.delay, verdict)) catch e {
     return io.report(2, "stores: the report was cut short: {e}")
   }
