@@ -79,6 +79,7 @@ test "a slip is refused, and never guessed at" {
   expect mistake_in("menus.csv", "daily,lunch,vegn,beans,1")
     .ends_with(`all, or some of standard / vegan, not "vegn"`)
   expect mistake_in("menus.csv", "daily,lunch,,beans,1").ends_with("but it's blank")
+  expect mistake_in("menus.csv", "daily,tea,all,beans,1").ends_with(`lunch or dinner, not "tea"`)
   expect mistake_in("menus.csv", "someday,lunch,all,beans,1").ends_with(`not "someday"`)
   expect mistake_in("bookings.csv", ",1970-01-02,dinner,1970-01-02,lunch,1,,")
     .ends_with("before the first")

@@ -375,3 +375,84 @@ test "two diets share a tin, so that the fresh food goes to the one it doesn't s
     )
   })
 }
+
+// Two guests, on two diets, need 400 g of beef and 2 tins of beans at each of four dinners.
+fn check_four_dinners(orders: Str, options: Str) -> CommandResult {
+  write_file("camp/stock.csv", "item,quantity,expires\n")
+  write_file("camp/orders.csv", "delivery,due,first meal,item,quantity,expires\n{orders}")
+  write_file(
+    "camp/bookings.csv",
+    "arrives,first meal,leaves,last meal,standard,halal\n2027-03-01,dinner,2027-03-04,dinner,1,1\n",
+  )
+  write_file(
+    "camp/menus.csv",
+    """
+      day,meal,diets,item,per guest
+      daily,breakfast,all,beans,0
+      daily,lunch,all,beans,0
+      daily,dinner,all,beef,200
+      daily,dinner,all,beans,1
+      """,
+  )
+  run_command("camp {options}")
+}
+
+test "a meal that lacks two items is named and counted once" with scenarios {
+  with_camp(() => {
+    orders = "Truck,2027-03-01,dinner,beef,1000,never\nTruck,2027-03-01,dinner,beans,5,2027-03-02"
+    result = check_four_dinners(orders, "--delay 0")
+    expect result.exit_code == 1
+    expect result.stdout.ends_with("""
+      Meals that fail
+        Meal                   Item   Short by  For
+        Wed 3 Mar 2027 dinner  beef      200 g  halal
+                               beans     2 tin  standard, halal
+        Thu 4 Mar 2027 dinner  beef      400 g  standard, halal
+                               beans     2 tin  standard, halal
+
+      First shortage of each item
+        Item   Meal                   Short by  In all  Cause
+        beef   Wed 3 Mar 2027 dinner     200 g   600 g  ran out
+        beans  Wed 3 Mar 2027 dinner     2 tin   4 tin  ran out
+
+      Likely waste
+        Item   Uneaten  Expires
+        beans    1 tin  Tue 2 Mar 2027
+
+      The plan needs attention:
+        2 meals fail with every delivery on time.
+
+      """)
+  })
+}
+
+test "a late truck's table has each failed meal, overflow and rise in waste" with scenarios {
+  with_camp(() => {
+    orders = """
+      First,2027-03-01,dinner,beef,800,never
+      First,2027-03-01,dinner,beans,4,2027-03-02
+      Second,2027-03-03,dinner,beef,800,never
+      Second,2027-03-03,dinner,beans,4,never
+      """
+    result = check_four_dinners(orders, "--delay 2")
+    expect result.exit_code == 1
+    expect result.stdout.contains("""
+      If First, due Mon 1 Mar 2027, is late
+        Late by  What's new or worse
+        1 day    Mon 1 Mar 2027 dinner fails: beef is short by 400 g for standard, halal (its first shortage)
+                 Mon 1 Mar 2027 dinner fails: beans is short by 2 tin for standard, halal (its first shortage)
+                 Second won't fit on Wed 3 Mar 2027: freezer needs 3 litres and holds 2
+                 Waste rises to 2 tin of beans
+        2 days   Tue 2 Mar 2027 dinner fails: beef is short by 400 g for standard, halal
+                 Tue 2 Mar 2027 dinner fails: beans is short by 2 tin for standard, halal
+                 First won't fit on Wed 3 Mar 2027: freezer needs 4 litres and holds 2
+                 Second won't fit on Wed 3 Mar 2027: freezer needs 4 litres and holds 2
+                 Waste rises to 4 tin of beans
+
+      If Second, due Wed 3 Mar 2027, is late
+      """)
+    expect result.stdout.ends_with(
+      "attention:\n  2 deliveries would fail a meal or overfill a store if up to 2 days late.\n"
+    )
+  })
+}

@@ -337,6 +337,9 @@ fn expect_agreement(world: World, delay: Delay?, actual: Forecast) {
     }
   }
 
+  expect actual.waste.map(lost => (lost.expires, lost.item)).is_sorted()
+  expect actual.waste.all(lost => lost.units > 0)
+
   // No substitute costs a meal any of its own menu, by the dates that the cook knew at the time.
   expect model.from_menu == replay(world, delay, swaps_until_missed(world, delay)).from_menu
 
@@ -384,6 +387,69 @@ test "a delivery's breaking point is the first delay at which the model is worse
     })
 
     expect trial.breaking_point() == worse
+  }
+}
+
+// Returns everything that a late delivery's table could mention, by name and with its amount.
+fn Outcome.troubles(self) -> List<(Text, Int)> {
+  var troubles = List<(Text, Int)>()
+  for (at, item, units) in @shortages { troubles.push(("{at} lacks {item}", units)) }
+
+  for over in @overflows {
+    troubles.push(("{over.delivery} overfills {over.store}", Int(over.litres)))
+  }
+
+  for item in 0..item_count {
+    troubles.push(
+      (
+        "{item} is replaced",
+        @covers.filter(cover => cover.row.item == item).sum(cover => cover.units),
+      )
+    )
+  }
+
+  for item in 0..item_count {
+    troubles.push(
+      (
+        "{item} spoils",
+        @food.count(unit => unit.item == item and not unit.is_eaten and unit.expires <= 3),
+      )
+    )
+  }
+
+  troubles
+}
+
+fn as_trouble(problem: delays.Problem) -> (Text, Int) {
+  match problem {
+    :short(short, _) => ("{short.at} lacks {short.item}", short.units)
+    :overflow(over) => ("{over.delivery} overfills {over.store}", Int(over.litres))
+    :substituted(item, units) => ("{item} is replaced", units)
+    :waste(item, units) => ("{item} spoils", units)
+  }
+}
+
+// The model goes on past the end of the period, where the checker stops trying.
+test "a late delivery's table has just what's worse than with any shorter delay" (world: World) {
+  plan = world.plan()
+  on_time = forecast.run(plan)
+  trial = delays.try_each(plan, on_time, 5)[each(0, 1)]
+  var seen = replay(world, none, on_time.swaps).troubles()
+  for days in 1..=5 {
+    late = replay_surprised(world, Delay { delivery: trial.delivery, days })
+    worse = late.troubles().filter(((name, units)) => {
+      units > 0 and not seen.any(earlier => earlier.0 == name and earlier.1 >= units)
+    })
+
+    setbacks = trial.setbacks.filter(setback => setback.days_late == days)
+    expect setbacks.map(setback => as_trouble(setback.problem)) == worse
+    for setback in setbacks {
+      :short(short, is_first) = setback.problem else continue
+      expect is_first
+        == not late.shortages.any(((at, item, _)) => item == short.item and at.is_before(short.at))
+    }
+
+    seen.append(worse)
   }
 }
 
