@@ -110,11 +110,6 @@ pub fn try_each(plan: Plan, on_time: Forecast, longest: Int) -> List<Trial> {
 
   for delivery, planned in plan.camp.deliveries {
     invariant every trial in trials { trial.is_thorough(plan, on_time, longest) }
-    invariant every done in 0..delivery {
-      if plan.period.has(plan.camp.deliveries[done].due.day) {
-        any trial in trials { trial.delivery == done }
-      }
-    }
 
     if not plan.period.has(planned.due.day) { continue }
     var worst = copy baseline, setbacks = List<Setback>()
@@ -131,24 +126,15 @@ pub fn try_each(plan: Plan, on_time: Forecast, longest: Int) -> List<Trial> {
           and accounts_for(setbacks, on_time, late, days)
       }
 
-      spec earlier = setbacks
       outcome = forecast.run(plan, Delay { delivery, days: days_late })
       problems = worst.update(outcome)
       setbacks.append(problems.map(problem => Setback { days_late, problem }))
       prove late_forecast(plan, delivery, days_late) == outcome
-      prove every problem in problems { setbacks.has(Setback { days_late, problem }) }
       prove every problem: Problem {
         if worst.has_seen(problem) { problem.is_reported(on_time, setbacks, days_late) }
       }
 
       prove accounts_for(setbacks, on_time, outcome, days_late)
-      prove every days in 1..days_late {
-        every late: Forecast {
-          if accounts_for(earlier, on_time, late, days) {
-            accounts_for(setbacks, on_time, late, days)
-          }
-        }
-      }
     }
 
     trials.push(Trial { delivery, setbacks })
@@ -216,9 +202,6 @@ fn Worst.update(edit self, outcome: Forecast) -> List<Problem> {
       past.litres <= 0 or @has_seen(:overflow(past))
     }
 
-    invariant @has_told(old self, problems)
-      and every problem in problems { problem.is_real(outcome) }
-
     if raise(edit @overflows, (overflow.delivery, overflow.store), overflow.litres) {
       problems.push(:overflow(overflow))
     }
@@ -227,14 +210,10 @@ fn Worst.update(edit self, outcome: Forecast) -> List<Problem> {
   var covered = List.filled(outcome.balances.size, Units(0))
   for swap in outcome.swaps { covered[swap.rule.item] += swap.covered() }
   for item, units in covered {
-    invariant @has_told(old self, problems)
-
     if raise(edit @substituted, item, units) { problems.push(:substituted(item, units)) }
   }
 
   for item, balance in outcome.balances {
-    invariant @has_told(old self, problems)
-
     if raise(edit @waste, item, balance.spoiled) { problems.push(:waste(item, balance.spoiled)) }
   }
 

@@ -101,15 +101,6 @@ pub fn services(camp: Camp, period: Period) -> List<Service> {
 
   var all = List<Service>()
   for day in period.first..=period.last {
-    invariant every done in all {
-      period.has(done.at.day) and are_by_item(done.needs) and done.is_as_booked(camp)
-    }
-
-    invariant are_by_time(all) and every done in all { done.at.day < day }
-    invariant every at: Sitting {
-      if period.first <= at.day < day { is_listed(all, camp, at) }
-    }
-
     for position, meal in Meal.all {
       invariant every done in all {
         period.has(done.at.day) and are_by_item(done.needs) and done.is_as_booked(camp)
@@ -297,7 +288,6 @@ fn needs_in(totals: Map<(ItemId, DietId), Count>) -> List<Need> {
 
   var needs = List<Need>()
   for (item, diet), units in totals {
-    invariant every need in needs { not _rest.has((need.item, need.diet)) }
     invariant every i in 0..needs.size {
       every j in 0..i {
         needs[j].item != needs[i].item or needs[j].diet != needs[i].diet

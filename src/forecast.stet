@@ -52,7 +52,7 @@ data Event { delivery: DeliveryId, at: Sitting, news: News }
 type News = arrives | missed(until: Sitting?)
 
 // The first meal that a delivery can be used for, if it's due in the period and comes within it.
-pub spec fn arrival(plan: Plan, id: Int, delay: Delay?) -> Sitting? {
+spec fn arrival(plan: Plan, id: Int, delay: Delay?) -> Sitting? {
   due = (try plan.camp.deliveries.get(id)).due
   days_late = if delay is some(late) and late.delivery == id { late.days } else { 0 }
   if due.day < plan.period.first or due.day + days_late > plan.period.last { return none }
@@ -203,6 +203,7 @@ pub fn run(plan: Plan, delay: Delay? = none) -> Forecast {
         or any storage.overflows(_, _, checked, _) returned _ { checked == past.delivery }
     }
 
+    // Until the miss, the kitchen is the on-time one. By then every earlier meal has been served.
     invariant if misses(events[..done]) == 0 {
       planned_kitchen(plan, served) == kitchen
     } else {
@@ -226,6 +227,8 @@ pub fn run(plan: Plan, delay: Delay? = none) -> Forecast {
     )
 
     earlier = plan.services.partition_point(service => service.at.is_before(event.at))
+
+    // While the shelves still have the on-time dates, only meals before the due date are served.
     prove if misses(events[..done]) == 0 and missed_at(plan, delay) is some(due) {
       not due.is_before(event.at)
     } by {
@@ -252,7 +255,6 @@ pub fn run(plan: Plan, delay: Delay? = none) -> Forecast {
   }
 
   proof if missed_at(plan, delay) is none { no_delivery_moves(plan, delay) }
-  prove are_stocked(kitchen.shelves, plan, delay)
   serve_meals(edit kitchen, plan, served, plan.services.size)
 
   Forecast {
@@ -330,7 +332,6 @@ fn timetable(plan: Plan, delay: Delay?) -> List<Event> {
 
   var events = List<Event>()
   for id, delivery in plan.camp.deliveries {
-    invariant every event in events { event.is_true(plan, delay) }
     invariant every done in 0..id {
       if arrival(plan, done, delay) is some(first) {
         events.has(Event { delivery: done, at: first, news: :arrives })

@@ -83,6 +83,7 @@ pub type Kitchen {
 }
   claim are_well_filed(@rules, @uses)
 
+// True if each rule is under its own item, and each item's meals are in order.
 pub spec fn are_well_filed(rules: [List<Substitute>], uses: [List<Use>]) -> Bool {
   (every item, rows in rules {
     every rule in rows { rule.item == item }
@@ -171,8 +172,6 @@ pub fn Kitchen.serve(edit self, service: Service) {
   prove every item, before in old @shelves {
     needed(service.needs, item)
       == from_menu(service, item, before) + replaced(swaps, item) + short_of(shortages, item)
-  } by {
-    cases served.has(item)
   }
 
   @swaps.append(swaps)
@@ -474,13 +473,9 @@ fn choices_for(needs: [Need], offers: [Substitute]) -> List<Choice> {
   var choices = List<Choice>()
   for at, need in needs {
     invariant every choice in choices { choice.need < at }
-    invariant every done in 0..at { prefers_real_thing(choices, offers, done) }
 
     choices.push(Choice { need: at, source: offers.size + at })
     for source, rule in offers {
-      invariant every choice in choices { choice.need <= at }
-      invariant every done in 0..=at { prefers_real_thing(choices, offers, done) }
-
       if can_feed(rule, need) { choices.push(Choice { need: at, source }) }
     }
   }

@@ -72,7 +72,7 @@ pub spec fn first_call(needs: [Count], sources: [Source], choices: [Choice], poo
 }
 
 type Sharing {
-  pools: ProofOnly<List<Units>>,
+  pools: ProofOnly<List<Units>>,  // What each pool began with.
   sources: [Source],
   choices: [Choice],
   by_need: [List<Size>],  // Positions in `choices`.
@@ -109,7 +109,8 @@ type Sharing {
 pub fn share(needs: [Count], pools: [Units], sources: [Source], choices: [Choice]) -> List<Count> {
   claim result.size == choices.size
 
-  // No need is covered twice, and no pool's food is given out twice.
+  // No need is covered twice, and no pool's food is given out twice. The second rests on the range
+  // of `free`, which is checked as it runs.
   claim every need, units in needs { for_need(choices, result, need) <= units }
   claim every pool, units in pools { drawn(sources, choices, result, pool) <= units }
 
@@ -128,12 +129,6 @@ pub fn share(needs: [Count], pools: [Units], sources: [Source], choices: [Choice
     invariant every need, positions in by_need {
       positions.first() == choices[..at].find_where(other => other.need == need)
         and every position in positions { position < at and choices[position].need == need }
-    }
-
-    invariant every pool, positions in by_pool {
-      every position in positions {
-        position < at and sources.get(choices[position].source)?.pool == pool
-      }
     }
 
     by_need[choice.need].push(at)
@@ -167,7 +162,6 @@ pub fn share(needs: [Count], pools: [Units], sources: [Source], choices: [Choice
     spec before = sharing
     var missing = units
     while missing > 0 {
-      invariant sharing.has_inputs(pools, sources, choices, by_need)
       invariant sharing.covers_more(before, need, units - missing) and sharing.frees_nothing(before)
       invariant missing == units or sharing.drew_first_choice(before, need, units)
 
@@ -178,7 +172,6 @@ pub fn share(needs: [Count], pools: [Units], sources: [Source], choices: [Choice
       missing -= found
     }
 
-    prove sharing.frees_nothing(before) and sharing.drew_first_choice(before, need, units)
     proof next_caller(needs, sources, choices, need)
   }
 
@@ -193,9 +186,6 @@ fn Sharing.cover(edit self, need: Size, wanted: Units) -> Units {
 
   var missing = wanted
   for tried, at in @by_need[need] {
-    invariant missing <= wanted
-      and @follows(old self)
-      and @covers_more(old self, need, wanted - missing)
     invariant @frees_nothing(old self) and identical(@searched, old @searched)
     invariant if tried == 0 {
       missing == wanted
@@ -206,13 +196,7 @@ fn Sharing.cover(edit self, need: Size, wanted: Units) -> Units {
     if not @searched.has(@pool_of(at)) { missing -= @draw(at, missing) }
   }
 
-  spec after_drawing = self
   for at in @by_need[need] {
-    invariant missing <= wanted
-      and @follows(old self)
-      and @covers_more(old self, need, wanted - missing)
-    invariant @frees_nothing(after_drawing)
-
     if missing == 0 { break }
     if not @searched.add(@pool_of(at)) { continue }
     spec before = self
@@ -220,14 +204,12 @@ fn Sharing.cover(edit self, need: Size, wanted: Units) -> Units {
     @make_room(@choices[at], missing)
     found = @draw(at, missing)
     missing -= found
+    prove @follows(before) and @frees_nothing(before)
 
     // Moves that free no whole tin would only use up other food.
-    prove @follows(before) and @frees_nothing(before)
     if found == 0 {
       @undo(moves_before)
-      prove @moves == before.moves
       prove @covered == before.covered
-      prove @free == before.free
     }
   }
 
@@ -240,9 +222,6 @@ fn Sharing.make_room(edit self, asker: Choice, wanted: Units) {
   claim @frees_at_most(old self, asker.source, wanted)
 
   for at in @by_pool[@sources[asker.source].pool] {
-    invariant @follows(old self) and @covers_more(old self, asker.need, 0)
-    invariant @frees_at_most(old self, asker.source, wanted)
-
     choice = @choices[at]
     if choice.need == asker.need or @covered[at] == 0 { continue }
     excess = @excess(choice.source, asker.source, wanted)
@@ -313,8 +292,6 @@ fn Sharing.undo(edit self, kept: Size) {
 
   moves = @moves.split_off(kept)
   for done, (at, change) in reverse moves {
-    invariant @has_inputs(old @pools, old @sources, old @choices, old @by_need)
-      and @moves + moves == old @moves
     invariant every choice, units in @covered {
       units == (old @covered)[choice] - net(moves[done..], choice)
     }

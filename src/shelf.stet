@@ -143,6 +143,7 @@ pub fn Shelf.eat(edit self, now: Sitting, wanted: Units) -> Units {
 
   var missing = wanted
   for at, edit lot in @lots {
+    // It only moves on from a lot once that has nothing fit to eat.
     invariant missing == 0 or every i in 0..at { @lots[i].usable(now) == 0 }
     invariant missing == max(wanted - edible((old @lots)[..at], now), 0)
     invariant every i in 0..at {

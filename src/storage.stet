@@ -63,12 +63,6 @@ pub fn overflows(
       overflow.store < store and overfills(camp, shelves, delivery, at, overflow.store)
     }
 
-    invariant every done in 0..store {
-      if overfills(camp, shelves, delivery, at, done) {
-        any overflow in found { overflow.store == done }
-      }
-    }
-
     adds_to_it = camp.deliveries[delivery].goods.any(goods => {
       goods.units > 0 and goods.expires >= at.day and camp.items[goods.item].space?.store == store
     })

@@ -1,3 +1,4 @@
+// Why an item's needs at a meal are all in one run.
 part of demand
 
 proof fn runs_are_whole_items(needs: [Need]) {

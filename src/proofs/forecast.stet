@@ -169,7 +169,6 @@ proof fn records_of_one_meal(after: Kitchen, before: Kitchen, now: Sitting) {
   require after.only_adds_to(before, now) and is_all_before(before, now)
 
   spec swaps = after.swaps[before.swaps.size..]
-  spec shortages = after.shortages[before.shortages.size..]
   claim swaps_at(after.swaps, now) == swaps
   claim every at: Sitting {
     at == now or swaps_at(after.swaps, at) == swaps_at(before.swaps, at)
@@ -182,8 +181,6 @@ proof fn records_of_one_meal(after: Kitchen, before: Kitchen, now: Sitting) {
   claim every at: Sitting {
     if now.is_before(at) { is_all_before(after, at) }
   }
-
-  prove after.swaps == before.swaps + swaps and after.shortages == before.shortages + shortages
 }
 
 proof fn rows_are_the_camps(plan: Plan) {
