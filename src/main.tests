@@ -127,6 +127,39 @@ test "a delivery that won't fit is named" with scenarios {
   })
 }
 
+test "each store that's overfilled is named, and its delivery is counted once" with scenarios {
+  with_camp(() => {
+    write_file("camp/storage.csv", "store,litres\nfreezer,2\npantry,5\n")
+    write_file(
+      "camp/items.csv",
+      "item,unit,store,litres each\nbeef,g,freezer,0.002\nbeans,tin,pantry,1\n",
+    )
+    write_file(
+      "camp/orders.csv",
+      """
+        delivery,due,first meal,item,quantity,expires
+        Plane,2027-03-01,dinner,beans,1,never
+        Truck,2027-03-03,dinner,beef,1500,never
+        Truck,2027-03-03,dinner,beans,5,never
+        """,
+    )
+    result = run_command("camp")
+    expect result.exit_code == 1
+    expect result.stdout.contains("""
+      Deliveries that won't fit
+        Delivery  Due             Store    Litres needed  Litres it holds
+        Truck     Wed 3 Mar 2027  freezer              3                2
+        Truck     Wed 3 Mar 2027  pantry               6                5
+
+      If Plane, due Mon 1 Mar 2027, is late
+        Late by  What's new or worse
+        2 days   Plane won't fit on Wed 3 Mar 2027: pantry needs 6 litres and holds 5
+
+      """)
+    expect result.stdout.contains("The plan needs attention:\n  1 delivery won't fit.\n")
+  })
+}
+
 test "a substitute saves a meal, and the report says so" with scenarios {
   with_camp(() => {
     write_file("camp/stock.csv", "item,quantity,expires\nbeef,400,never\nbeans,9,never\n")
