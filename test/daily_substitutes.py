@@ -1,0 +1,61 @@
+#!/usr/bin/env python3
+"""Times the built program on a year in which fresh food runs out every week, and a staple stands in.
+
+Machines differ, so the measure is processor time against that of the same camp with no substitutes.
+"""
+import csv
+import datetime
+import os
+import resource
+import subprocess
+
+WEEKS, MEALS, MOST_TIMES_SLOWER = 52, ("breakfast", "lunch", "dinner"), 80
+
+
+def day(number):
+    return datetime.date(2027, 1, 4) + datetime.timedelta(number)
+
+
+def write(name, headings, rows):
+    with open(f"{name}.csv", "w", newline="") as file:
+        csv.writer(file).writerows([headings.split(","), *rows])
+
+
+def run(substitutes):
+    """Returns the seconds that it took, and the report."""
+    write("substitutes", "item,quantity,substitute,substitute quantity,suits", substitutes)
+    before = resource.getrusage(resource.RUSAGE_CHILDREN)
+    done = subprocess.run([os.environ["PROGRAM"], "."], capture_output=True, text=True, timeout=300)
+    after = resource.getrusage(resource.RUSAGE_CHILDREN)
+    assert done.returncode in (0, 1), (done.returncode, done.stderr)
+    return after.ru_utime + after.ru_stime - before.ru_utime - before.ru_stime, done.stdout
+
+
+def check(opening, orders):
+    """Returns the seconds with a substitute, the seconds without, and the report with it.
+
+    The menus need 21,000 g a week each of rice and potatoes, and only 9,000 g of potatoes come.
+    `opening` is the stock of rice, and `orders` has each week's quantity of it and when that expires.
+    """
+    write("storage", "store,litres", [])
+    write("items", "item,unit,store,litres each", [(item, "g", "none", "") for item in ("potatoes", "rice")])
+    write("stock", "item,quantity,expires", [("rice", opening, "never")])
+    write("orders", "delivery,due,first meal,item,quantity,expires",
+          [("truck", day(7 * week), "breakfast", *goods)
+           for week, rice in enumerate(orders) for goods in (("potatoes", 9000, "3 days"), ("rice", *rice))])
+    write("bookings", "arrives,first meal,leaves,last meal,standard",
+          [(day(0), "breakfast", day(7 * WEEKS - 1), "dinner", 20)])
+    write("menus", "day,meal,diets,item,per guest",
+          [("daily", meal, "all", item, 50) for meal in MEALS for item in ("potatoes", "rice")])
+    plain, _ = run([])
+    seconds, report = run([("potatoes", 1, "rice", 1, "all")])
+    return seconds, plain, report
+
+
+def expect_quick(name, seconds, plain):
+    assert seconds <= MOST_TIMES_SLOWER * plain, f"{name}: {seconds:.2f} s, against {plain:.2f} s with no substitutes"
+
+
+seconds, plain, report = check(100_000, [(35_000, "never")] * WEEKS)
+assert f" {WEEKS * 12_000:,} g rice " in report and "The stores will last" in report, report
+expect_quick("rice to spare", seconds, plain)
