@@ -6,6 +6,7 @@ Machines differ, so the measure is processor time against that of the same camp 
 import csv
 import datetime
 import os
+import random
 import resource
 import subprocess
 
@@ -59,3 +60,12 @@ def expect_quick(name, seconds, plain):
 seconds, plain, report = check(100_000, [(35_000, "never")] * WEEKS)
 assert f" {WEEKS * 12_000:,} g rice " in report and "The stores will last" in report, report
 expect_quick("rice to spare", seconds, plain)
+
+# However the rice is ordered, working out how much of it is spare mustn't swamp the rest of the check.
+rng = random.Random(1)
+times = [
+    check(opening, [(rng.randint(weekly * 3 // 4, weekly * 5 // 4), rng.choice(lives)) for _ in range(WEEKS)])[:2]
+    for opening, weekly in [(0, 20_000), (100_000, 45_000), (3_000_000, 5_000)]
+    for lives in (["never"], ["90 days"], ["5 days", "20 days", "never"])
+]
+expect_quick("any orders", *map(sum, zip(*times)))
