@@ -141,13 +141,23 @@ pub fn Shelf.eat(edit self, now: Sitting, wanted: Units) -> Units {
     }
   }
 
+  eaten = eat_from(edit @lots, now, wanted)
+  @eaten += eaten
+  eaten
+}
+
+// Eats as much of `wanted` as there is, from the first lot on, and returns how much that was.
+fn eat_from(edit lots: List<Lot>, now: Sitting, wanted: Units) -> Units {
+  claim result == min(wanted, edible(old lots, now))
+  claim lots == after_eating(old lots, now, wanted) by { each_lot_eaten(old lots, now, wanted) }
+
   var missing = wanted
-  for at, edit lot in @lots {
+  for at, edit lot in lots {
     // It only moves on from a lot once that has nothing fit to eat.
-    invariant missing == 0 or every i in 0..at { @lots[i].usable(now) == 0 }
-    invariant missing == max(wanted - edible((old @lots)[..at], now), 0)
+    invariant missing == 0 or every i in 0..at { lots[i].usable(now) == 0 }
+    invariant missing == max(wanted - edible((old lots)[..at], now), 0)
     invariant every i in 0..at {
-      @lots[i] == reduced((old @lots)[i], now, wanted - edible((old @lots)[..i], now))
+      lots[i] == reduced((old lots)[i], now, wanted - edible((old lots)[..i], now))
     }
 
     if missing == 0 { break }
@@ -156,7 +166,6 @@ pub fn Shelf.eat(edit self, now: Sitting, wanted: Units) -> Units {
     missing -= used
   }
 
-  @eaten += wanted - missing
   wanted - missing
 }
 
@@ -247,26 +256,47 @@ pub fn Shelf.spare(self, now: Sitting, later: [Use]) -> Units {
   proof cost_of_taking(@lots, now, later, 0)
   if on_hand == 0 { return 0 }
 
-  var kept = copy self, emptied = copy self, lost = 0
-  _ = emptied.eat(now, on_hand)
-  spec loss = lead(kept.lots, emptied.lots, later)
+  var kept = copy @lots, emptied = copy @lots, lost = 0
+  _ = eat_from(edit emptied, now, on_hand)
+  spec loss = lead(kept, emptied, later)
   for at, use in later {
-    spec previous = if at == 0 { now } else { later[at - 1].at }
+    invariant lost + lead(kept, emptied, later[at..]) == loss
 
-    invariant is_restored(kept.lots, emptied.lots, emptied.lots, previous, 0)
-    invariant lost + lead(kept.lots, emptied.lots, later[at..]) == loss
+    // This runs for each later meal of each shortfall, so it can't afford to look at every lot.
+    lots_before = kept.size
+    drop_spent(edit kept, use.at)
+    drop_spent(edit emptied, use.at)
+    prove are_in_order(use.at, later[at..])
+    prove lost + lead(kept, emptied, later[at..]) == loss
 
-    proof waiting_keeps_restored(kept.lots, emptied.lots, emptied.lots, previous, use.at, 0)
-    proof eating_keeps_restored(kept.lots, emptied.lots, emptied.lots, use.at, 0, use.units)
-    proof restored_totals(kept.lots, emptied.lots, emptied.lots, use.at, 0)
-    proof restored_helpings(kept.lots, emptied.lots, emptied.lots, use.at, 0, later[at..])
-
-    // No lot of `emptied` ever has more than that of `kept`, so equal totals mean equal shelves,
-    // which will serve the remaining meals alike.
-    if kept.on_hand(use.at) == emptied.on_hand(use.at) { break }
-    lost += kept.eat(use.at, use.units) - emptied.eat(use.at, use.units)
+    // Equal shelves serve the remaining meals alike. It's enough to compare them when a lot goes.
+    if kept.size < lots_before and kept == emptied { break }
+    lost += eat_from(edit kept, use.at, use.units) - eat_from(edit emptied, use.at, use.units)
   }
 
   prove lost == loss
   on_hand - lost
 }
+
+// Drops the lots at the front that are used up or have expired, which no later meal could draw on.
+fn drop_spent(edit lots: List<Lot>, now: Sitting) {
+  claim every uses: [Use] {
+    if are_in_order(now, uses) { helpings(lots, uses) == helpings(old lots, uses) }
+  }
+
+  while lots.first() is some(lot) and lot.is_spent(now) {
+    invariant every uses: [Use] {
+      if are_in_order(now, uses) { helpings(lots, uses) == helpings(old lots, uses) }
+    }
+
+    prove every uses: [Use] {
+      if are_in_order(now, uses) { helpings(lots[1..], uses) == helpings(lots, uses) }
+    } by {
+      if are_in_order(now, uses) { spent_lot_feeds_nobody(lots, now, uses) }
+    }
+
+    lots.remove(0)
+  }
+}
+
+fn Lot.is_spent(self, now: Sitting) -> Bool { @left == 0 or @expires < now.day }

@@ -242,3 +242,21 @@ proof fn cost_of_taking(lots: [Lot], now: Sitting, later: [Use], taken: Int) {
   taking_restores(lots, now, taken, all)
   restored_helpings(lots, real, bare, now, all - taken, later)
 }
+
+proof fn eating_skips_first(lots: [Lot], now: Sitting, wanted: Int) {
+  require lots.size > 0, lots[0].usable(now) == 0
+  claim edible(lots, now) == edible(lots[1..], now)
+  claim after_eating(lots, now, wanted) == [lots[0]] + after_eating(lots[1..], now, wanted)
+
+  if lots.size > 1 { eating_skips_first(lots[..lots.size - 1], now, wanted) }
+}
+
+proof fn spent_lot_feeds_nobody(lots: [Lot], now: Sitting, uses: [Use]) {
+  require lots.size > 0, lots[0].is_spent(now), are_in_order(now, uses)
+  decreases uses.size
+  claim helpings(lots[1..], uses) == helpings(lots, uses)
+
+  use = uses.first() else return
+  eating_skips_first(lots, use.at, use.units)
+  spent_lot_feeds_nobody(after_eating(lots, use.at, use.units), use.at, uses[1..])
+}
