@@ -113,6 +113,22 @@ test "input that can't be checked exits with 2, and prints no report" with scena
   })
 }
 
+test "a booking's notes may have a line for each guest" with scenarios {
+  with_camp(() => {
+    plain = run_command("camp --delay 0")
+    write_file(
+      "camp/bookings.csv",
+      """
+        arrives,first meal,leaves,last meal,standard,notes
+        2027-03-01,dinner,2027-03-03,dinner,2,"Ann; no nuts
+        Bob; no fish
+        Guide; eats with the staff"
+        """,
+    )
+    expect plain.exit_code == 0 and run_command("camp --delay 0") == plain
+  })
+}
+
 test "a delivery that won't fit is named" with scenarios {
   with_camp(() => {
     write_file("camp/stock.csv", "item,quantity,expires\nbeef,1401,never\n")
