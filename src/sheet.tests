@@ -35,3 +35,32 @@ test "a date has to exist, and be written year first" {
 test "a name can't be blank or control the terminal" {
   expect row_with(each("", "a\u{1b}[2J", "\"a\nb\"")).name("x") fails Mistake { .. }
 }
+
+// Marks that mean something in CSV, and that people also write in notes.
+table Mark  | text: Str {
+  comma     | ","
+  semicolon | ";"
+  tab       | "\t"
+  bar       | "|"
+  quote     | "\""
+  new_line  | "\n"
+}
+
+fn note(marks: [Mark]) -> Text { marks.map(mark => "a{mark.text}").join("") + "a" }
+
+test "a sheet reads back as it was saved, whatever is in its cells and its extra headings" (
+  heading: List<Mark>,
+  cells: List<List<Mark>>,
+) {
+  separator: csv.Separator = each(',', ';', '\t', '|')
+  var saved = csv.Writer.for_programs(separator)
+  saved.write_row([note(heading), "Item", "Quantity"])
+  for at, marks in cells { saved.write_row([note(marks), "Rice", "{at}"]) }
+
+  sheet = parse("a.csv", saved.take_text(), ["item", "quantity"])
+  expect sheet.columns == [note(heading), "item", "quantity"] and sheet.rows.size == cells.size
+  for at, row in sheet.rows {
+    expect row.cell(note(heading)) == note(cells[at])
+    expect row.name("item") == "Rice" and row.count("quantity") == at
+  }
+}
