@@ -12,9 +12,14 @@ pub data Sheet { columns: List<Text>, rows: List<Row> }
 
 pub type Row { file: Text, number: Int, cells: Map<Text, Text> }
 
+// Which of these a spreadsheet puts between cells depends on the computer.
+const separators: List<csv.Separator> = [',', ';', '\t', '|']
+
 // Headings are put in lower case, cells are trimmed, and blank rows are skipped.
 pub fn parse(file: Str, text: Str, required: [Str]) -> Sheet {
-  sheet = split(file, text) catch e { fail Mistake { message: "{file}: {e}" } }
+  separator = separators.max_by(separator => columns_found(text, separator, required))
+    else panic("there are separators")
+  sheet = split(file, text, separator) catch e { fail Mistake { message: "{file}: {e}" } }
   for column in required {
     if not sheet.columns.has(column) {
       fail Mistake { message: "{file}: the first row has no column called \"{column}\"" }
@@ -24,8 +29,16 @@ pub fn parse(file: Str, text: Str, required: [Str]) -> Sheet {
   sheet
 }
 
-fn split(file: Str, text: Str) -> Sheet {
-  var reader = csv.named_reader(text, csv.guess_separator(text)), rows = List<Row>()
+// Returns how many of these columns the first row has, if it's split at this separator. The other
+// rows are no guide, since a note may hold any of the separators, on any number of lines.
+fn columns_found(text: Str, separator: csv.Separator, required: [Str]) -> Size {
+  var reader = csv.reader(text, separator)
+  _ = reader.next() catch _ { return 0 }  // A quoted heading only parses with the right separator.
+  required.count(column => reader.row.any(heading => unicode.name_key(heading) == column))
+}
+
+fn split(file: Str, text: Str, separator: csv.Separator) -> Sheet {
+  var reader = csv.named_reader(text, separator), rows = List<Row>()
   reader.rename_columns(name => unicode.name_key(name))
   while reader.next() {
     if reader.row.all(cell => unicode.trim(cell).is_empty()) { continue }

@@ -18,6 +18,16 @@ test "a missing column or a ragged row is refused" {
   expect parse("a.csv", "x,y\n1,200,3\n", ["x"]) fails Mistake { .. }
 }
 
+test "the column that's missing is the one named, whatever the separator" {
+  expect parse("a.csv", "x{each(",", ";", "\t", "|")}z\n", ["x", "y"]) fails Mistake {
+    message: `a.csv: the first row has no column called "y"`,
+  }
+}
+
+test "commas in a heading don't hide the separator" {
+  expect parse("a.csv", "a,a,a|Item|Quantity\n", ["item", "quantity"]).columns.size == 3
+}
+
 test "a count is whole and in range" {
   expect row_with("1000000000").count("x") == 1_000_000_000
   expect row_with(each("", "-1", "1.5", "1.500", "2 kg", "1000000001", "99999999999999999999"))
