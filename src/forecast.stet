@@ -170,8 +170,8 @@ pub fn run(plan: Plan, delay: Delay? = none) -> Forecast {
     }
   }
 
-  // Each delivery that comes is checked for space, just before its first meal, and nothing found is
-  // dropped.
+  // Each delivery that comes is checked for space, just before its first meal. Nothing found is
+  // dropped, and nothing is made up.
   claim every id in 0..plan.camp.deliveries.size {
     arrival(plan, id, delay) is none
       or any storage.overflows(_, _, checked, _) returned _ { checked == id }
@@ -187,6 +187,10 @@ pub fn run(plan: Plan, delay: Delay? = none) -> Forecast {
     every overflow in found { result.overflows.has(overflow) }
   }
 
+  claim every overflow in result.overflows {
+    any storage.overflows(_, _, _, _) returned found { found.has(overflow) }
+  }
+
   var kitchen = stocked_kitchen(plan)
   prove opening_kitchen(plan) == kitchen
   var overflows = List<Overflow>(), served = 0
@@ -196,6 +200,10 @@ pub fn run(plan: Plan, delay: Delay? = none) -> Forecast {
     invariant every overflow in overflows { overflow.litres > 0 }
     invariant every storage.overflows(_, _, _, _) returned found {
       every overflow in found { overflows.has(overflow) }
+    }
+
+    invariant every overflow in overflows {
+      any storage.overflows(_, _, _, _) returned found { found.has(overflow) }
     }
 
     invariant every past in events[..done] {
