@@ -252,6 +252,18 @@ fn serve_menu(edit shelves: List<Shelf>, service: Service) -> (List<Need>, Map<I
   (short_needs, served)
 }
 
+spec fn Kitchen.is_offered_in_full(
+  self,
+  rule: Substitute,
+  now: Sitting,
+  offers: [Substitute],
+  pools: [Units],
+) -> Bool {
+  pools.get(rule.substitute) is some(units)
+    and @keeps_nothing_back(rule.substitute, now, units)
+    and (units == 0 or offers.has(rule))
+}
+
 // Returns the rows that have something to offer these needs, and how much of each item there is to
 // share out. That includes what was `served` of the items that ran short, so that it can go to the
 // guests whom no substitute suits.
@@ -274,6 +286,15 @@ fn Kitchen.offers_for(
       or shelf.can_spare(@shelves[item].lots, now, uses_after(@uses, item, now), units)
   }
 
+  // A row that suits a need is offered with all that's spare, unless its substitute ran short too.
+  claim every need in needs {
+    every rule in @rules[need.item] {
+      if can_feed(rule, need) and not served.has(rule.substitute) {
+        @is_offered_in_full(rule, now, result.0, result.1)
+      }
+    }
+  }
+
   prove every item, each_shelf in @shelves {
     shelf.can_spare(each_shelf.lots, now, uses_after(@uses, item, now), 0)
   } by {
@@ -291,6 +312,11 @@ fn Kitchen.offers_for(
       offers.count(row => row == other) <= if is_done { times_listed(@rules, other) } else { 0 }
     }
 
+    invariant every pool in offered { @keeps_nothing_back(pool, now, pools[pool]) }
+    invariant every group in groups[..done] {
+      @has_offered(@rules[group[0].item], group, now, served, offered, offers, pools)
+    }
+
     item = item_needs[0].item
     for tried, rule in @rules[item] {
       invariant every other: Substitute {
@@ -301,6 +327,13 @@ fn Kitchen.offers_for(
             @rules[item][..tried].count(row => row == other)
           }
       }
+
+      invariant every pool in offered { @keeps_nothing_back(pool, now, pools[pool]) }
+      invariant every group in groups[..done] {
+        @has_offered(@rules[group[0].item], group, now, served, offered, offers, pools)
+      }
+
+      invariant @has_offered(@rules[item][..tried], item_needs, now, served, offered, offers, pools)
 
       if not item_needs.any(need => can_feed(rule, need)) { continue }
       pool = rule.substitute
@@ -548,8 +581,14 @@ fn swaps_for(
   swaps.values()
 }
 
+spec fn Kitchen.keeps_nothing_back(self, item: Int, now: Sitting, offered: Int) -> Bool {
+  @shelves.get(item) is some(its)
+    and shelf.is_all_there_is_to_spare(its.lots, now, uses_after(@uses, item, now), offered)
+}
+
 fn Kitchen.spare(self, item: ItemId, now: Sitting) -> Units {
   claim shelf.can_spare(@shelves[item].lots, now, uses_after(@uses, item, now), result)
+  claim @keeps_nothing_back(item, now, result)
 
   uses = @uses[item]
   later = uses[uses.partition_point(use => not now.is_before(use.at))..]

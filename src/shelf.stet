@@ -223,6 +223,12 @@ pub spec fn can_spare(lots: [Lot], now: Sitting, later: [Use], units: Int) -> Bo
   }
 }
 
+// True if this is all that's on hand, or else eating one more unit now would cost a later meal.
+pub spec fn is_all_there_is_to_spare(lots: [Lot], now: Sitting, later: [Use], units: Int) -> Bool {
+  units >= edible(lots, now)
+    or helpings(after_eating(lots, now, units + 1), later).sum() < helpings(lots, later).sum()
+}
+
 pub spec fn are_in_order(now: Sitting, uses: [Use]) -> Bool {
   every i, use in uses {
     not use.at.is_before(if i == 0 { now } else { uses[i - 1].at })
@@ -245,10 +251,8 @@ pub fn Shelf.spare(self, now: Sitting, later: [Use]) -> Units {
   }
 
   // Nothing is kept back that no meal would miss.
-  claim if result < edible(@lots, now) {
-    helpings(after_eating(@lots, now, result + 1), later).sum() < helpings(@lots, later).sum()
-  } by {
-    cost_of_taking(@lots, now, later, result + 1)
+  claim is_all_there_is_to_spare(@lots, now, later, result) by {
+    if result < edible(@lots, now) { cost_of_taking(@lots, now, later, result + 1) }
   }
 
   on_hand = @on_hand(now)

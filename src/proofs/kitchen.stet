@@ -217,3 +217,21 @@ proof fn one_more_taken(
     one_more_taken(offers[..offers.size - 1], before, after, source)
   }
 }
+
+// True if each of these rows that could feed one of the needs has been offered in full.
+spec fn Kitchen.has_offered(
+  self,
+  rows: [Substitute],
+  needs: [Need],
+  now: Sitting,
+  served: Map<ItemId, Units>,
+  offered: Set<ItemId>,
+  offers: [Substitute],
+  pools: [Units],
+) -> Bool {
+  every rule in rows {
+    if not served.has(rule.substitute) and needs.any(need => can_feed(rule, need)) {
+      offered.has(rule.substitute) and @is_offered_in_full(rule, now, offers, pools)
+    }
+  }
+}
