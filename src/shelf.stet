@@ -110,7 +110,7 @@ pub spec fn Shelf.has_given(self, before: Shelf, now: Sitting, units: Int) -> Bo
 // Eats as much of `wanted` as there is, oldest expiry first, and returns how much that was.
 pub fn Shelf.eat(edit self, now: Sitting, wanted: Units) -> Units {
   claim result == min(wanted, (old @lots).sum(lot => lot.usable(now)))
-  claim @lots == after_eating(old @lots, now, wanted) by { each_lot_eaten(old @lots, now, wanted) }
+  claim @lots == after_eating(old @lots, now, wanted)
   claim @has_given(old self, now, result) by {
     if result < wanted { wanting_too_much(old @lots, now, result, wanted) }
   }
@@ -289,10 +289,6 @@ fn drop_spent(edit lots: List<Lot>, now: Sitting) {
   }
 
   while lots.first() is some(lot) and lot.is_spent(now) {
-    invariant every uses: [Use] {
-      if are_in_order(now, uses) { helpings(lots, uses) == helpings(old lots, uses) }
-    }
-
     prove every uses: [Use] {
       if are_in_order(now, uses) { helpings(lots[1..], uses) == helpings(lots, uses) }
     } by {
