@@ -505,3 +505,42 @@ test "a late truck's table has each failed meal, overflow and rise in waste" wit
     )
   })
 }
+
+// Ten guests stay from breakfast on Monday 1 March until `leaves`. There's always room, and each
+// meal has nothing but what `menu` gives it.
+fn write_sheets(items: [Str], stock: [Str], orders: [Str], leaves: Str, menu: [Str]) {
+  write_sheet("items", "item,unit,store,litres each", items.map(item => "{item},none,").join("\n"))
+  write_sheet("stock", "item,quantity,expires", stock.join("\n"))
+  write_sheet("orders", "delivery,due,first meal,item,quantity,expires", orders.join("\n"))
+  write_sheet(
+    "bookings",
+    "arrives,first meal,leaves,last meal,standard",
+    "2027-03-01,breakfast,{leaves},10",
+  )
+  (item, _) = items[0].cut(',')
+  nothing = ["breakfast", "lunch", "dinner"].map(meal => "daily,{meal},standard,{item},0\n")
+  write_sheet("menus", "day,meal,diets,item,per guest", nothing.join("") + menu.join("\n"))
+  write_sheet("substitutes", "item,quantity,substitute,substitute quantity,suits", "")
+}
+
+fn write_sheet(name: Str, headings: Str, rows: Str) {
+  write_file("camp/{name}.csv", "{headings}\n{rows}")
+}
+
+test "an old order isn't added to stock that was counted after it came" with scenarios {
+  with_camp(() => {
+    write_sheets(
+      items: ["Beef,g"],
+      stock: ["Beef,2500,2027-04-30"],
+      orders: ["Old truck,2027-02-22,lunch,Beef,7500,2027-05-20"],
+      leaves: "2027-03-03,dinner",
+      menu: ["daily,dinner,standard,Beef,250"],
+    )
+    counted = run_command("camp --from 2027-03-01")
+    expect counted.exit_code == 1
+    expect counted.stdout.ends_with("2 meals fail with every delivery on time.\n")
+
+    undated = run_command(each("camp", "camp --to 2027-03-03"))
+    expect undated.exit_code == 2 and undated.stdout == "" and undated.stderr.contains("--from")
+  })
+}
