@@ -26,6 +26,11 @@ Options is cli.Cli {
 }
 
 fn read_plan(options: Options) -> Plan {
+  // Only the manager knows when the stock was counted, so every check starts on the day they give.
+  claim if succeeds {
+    options.from is some(counted) and result.period.first == counted.day_number()
+  }
+
   folder = options.folder.path()
   camp = input.read_camp(name => {
     io.read_text("{folder}/{name}") catch e { fail Mistake { message: "{e.unquoted()}" } }
