@@ -1,26 +1,24 @@
 # Notes
 
 ## Open questions
-In the first five, I can be told that the stores last when they might not.
+In the first four, I can be told that the stores last when they might not.
 1. **Should substitutes be kept back for meals after `--to`?** They aren't, which is less than rule 5
    says. The example's Thursday dinner is 90 g short of beef, but with `--to 2027-03-04` it passes, on
    chicken that a later dinner needs. Keeping them back has a cost too: if bookings run further ahead
    than orders, a staple that's on the menus would hardly ever count as a substitute.
-2. **Should `--from` be required?** Without it, an old order that's still on the sheet moves the start
-   back, and is added to stock that was counted later. A mistyped year on an order does the same.
-3. **Should a truck that comes after the last day be checked for space?** It isn't, which is less than
+2. **Should a truck that comes after the last day be checked for space?** It isn't, which is less than
    rule 6 says. Two trucks are due on the last day, each filling the freezer, and the first is eaten
    before the second comes. If the first is late and tins stand in, the plan passes, though both can't fit.
-4. **Should the cook know how late a missed truck will be?** That's assumed, as you asked. A cook who
+3. **Should the cook know how late a missed truck will be?** That's assumed, as you asked. A cook who
    hopes for it tomorrow may use tomorrow's chicken today, and lose a meal that the check passed.
-5. **Should these be reported?** A menu row whose date is outside the days checked, as with a mistyped
+4. **Should these be reported?** A menu row whose date is outside the days checked, as with a mistyped
    year, is ignored without a word. So is opening stock that overfills a store.
-6. **Should the cook be cleverer with substitutes?** These fail a meal that could have been served:
+5. **Should the cook be cleverer with substitutes?** These fail a meal that could have been served:
    - Monday's beef takes the chicken, though bream would do, and Tuesday's pork has only chicken.
    - 300 g of beef and 100 g of pork share 200 g of chicken and one tin, which replaces 200 g of beef or
      400 g of pork. The beef takes all the chicken and the tin, though half the chicken would do.
    - Two rows for the same tin each open their own.
-7. **Should old waste be blamed for a shortage?** Beef that expired a year before still makes the cause
+6. **Should old waste be blamed for a shortage?** Beef that expired a year before still makes the cause
    "spoilage", where ordering more is the only cure.
 
 ## Rules that must always hold
@@ -70,5 +68,5 @@ In the first five, I can be told that the stores last when they might not.
 - No two columns may have the same heading, even if they're extra ones.
 - Cells may be separated by commas, semicolons, tabs or bars. The first row decides which.
 - A number in a sheet, or one diet's need for an item at one meal, can't be over a billion.
-- It refuses to check days that have no guests at all, or more than five years unless both `--from` and
-  `--to` are given, since either is likely to be a slip.
+- It refuses to check days that have no guests at all, or more than five years unless `--to` is given,
+  since either is likely to be a slip.

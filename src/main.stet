@@ -15,8 +15,7 @@ import ./verdict { judge, will_last }
 // 0 if the stores last, 1 if the plan needs attention, and 2 if it couldn't be checked.
 data Options {
   folder: cli.File,
-  // the morning that the stock was counted (default: the first booking or delivery)
-  from: time.Date?,
+  from: time.Date,   // the morning that the stock was counted
   to: time.Date?,    // the last day to check (default: the last booking or delivery)
   delay: Count = 3,  // try each delivery up to this many days late
 }
@@ -27,16 +26,14 @@ Options is cli.Cli {
 
 fn read_plan(options: Options) -> Plan {
   // Only the manager knows when the stock was counted, so every check starts on the day they give.
-  claim if succeeds {
-    options.from is some(counted) and result.period.first == counted.day_number()
-  }
+  claim if succeeds { result.period.first == options.from.day_number() }
 
   folder = options.folder.path()
   camp = input.read_camp(name => {
     io.read_text("{folder}/{name}") catch e { fail Mistake { message: "{e.unquoted()}" } }
   })
 
-  days = period.choose(camp, options.from?.day_number(), options.to?.day_number())
+  days = period.choose(camp, options.from.day_number(), options.to?.day_number())
   Plan.new(camp, days) catch e {
     item = camp.items[e.item]
     fail Mistake { message: "{e.at.label()} needs more than a billion {item.unit} of {item.name}" }

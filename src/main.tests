@@ -30,7 +30,7 @@ fn with_camp(scene: fn()) {
 
 test "a sound plan passes" with scenarios {
   with_camp(() => {
-    expect run_command("camp --delay 0") == CommandResult {
+    expect run_command("camp --from 2027-03-01 --delay 0") == CommandResult {
       stdout: """
         Checked 7 meals from Mon 1 Mar 2027 to Wed 3 Mar 2027.
         Diets: standard.
@@ -50,7 +50,7 @@ test "a sound plan passes" with scenarios {
 test "failed meals, first shortages and waste are named" with scenarios {
   with_camp(() => {
     write_file("camp/stock.csv", "item,quantity,expires\nbeef,800,2027-03-01\n")
-    result = run_command("camp --delay 0")
+    result = run_command("camp --from 2027-03-01 --delay 0")
     expect result.exit_code == 1
     expect result.stdout.ends_with("""
       Meals that fail
@@ -75,7 +75,7 @@ test "failed meals, first shortages and waste are named" with scenarios {
 test "a forgotten menu doesn't pass as a meal that needs nothing" with scenarios {
   with_camp(() => {
     write_file("camp/menus.csv", "day,meal,diets,item,per guest\n")
-    result = run_command("camp --delay 0")
+    result = run_command("camp --from 2027-03-01 --delay 0")
     expect result.exit_code == 1
     expect result.stdout.contains("standard  lunch      Tue 2 Mar 2027     2\n")
 
@@ -98,13 +98,13 @@ test "--from and --to choose the days, and the report says what that leaves out"
 
 test "input that can't be checked exits with 2, and prints no report" with scenarios {
   with_camp(() => {
-    expect run_command("nowhere") == CommandResult {
+    expect run_command("nowhere --from 2027-03-01") == CommandResult {
       exit_code: 2,
       stderr: "stores: nowhere/storage.csv: no such file or folder\n",
     }
 
     write_file("camp/menus.csv", "day,meal,diets,item,per guest\ndaily,lunch,all,beef,1000000000\n")
-    expect run_command("camp --delay 0") == CommandResult {
+    expect run_command("camp --from 2027-03-01 --delay 0") == CommandResult {
       exit_code: 2,
       stderr: "stores: Tue 2 Mar 2027 lunch needs more than a billion g of beef\n",
     }
@@ -115,7 +115,7 @@ test "input that can't be checked exits with 2, and prints no report" with scena
 
 test "a booking's notes may have a line for each guest" with scenarios {
   with_camp(() => {
-    plain = run_command("camp --delay 0")
+    plain = run_command("camp --from 2027-03-01 --delay 0")
     write_file(
       "camp/bookings.csv",
       """
@@ -125,14 +125,14 @@ test "a booking's notes may have a line for each guest" with scenarios {
         Guide; eats with the staff"
         """,
     )
-    expect plain.exit_code == 0 and run_command("camp --delay 0") == plain
+    expect plain.exit_code == 0 and run_command("camp --from 2027-03-01 --delay 0") == plain
   })
 }
 
 test "a delivery that won't fit is named" with scenarios {
   with_camp(() => {
     write_file("camp/stock.csv", "item,quantity,expires\nbeef,1401,never\n")
-    result = run_command("camp --delay 0")
+    result = run_command("camp --from 2027-03-01 --delay 0")
     expect result.exit_code == 1
     expect result.stdout.contains("""
       Deliveries that won't fit
@@ -159,7 +159,7 @@ test "each store that's overfilled is named, and its delivery is counted once" w
         Truck,2027-03-03,dinner,beans,5,never
         """,
     )
-    result = run_command("camp")
+    result = run_command("camp --from 2027-03-01")
     expect result.exit_code == 1
     expect result.stdout.contains("""
       Deliveries that won't fit
@@ -179,7 +179,7 @@ test "each store that's overfilled is named, and its delivery is counted once" w
 test "a substitute saves a meal, and the report says so" with scenarios {
   with_camp(() => {
     write_file("camp/stock.csv", "item,quantity,expires\nbeef,400,never\nbeans,9,never\n")
-    result = run_command("camp --delay 0")
+    result = run_command("camp --from 2027-03-01 --delay 0")
     expect result.exit_code == 0
     expect result.stdout.contains("""
       Shortfalls that substitutes cover
@@ -191,7 +191,7 @@ test "a substitute saves a meal, and the report says so" with scenarios {
 
 test "a plan that only works if the truck is on time needs attention" with scenarios {
   with_camp(() => {
-    result = run_command("camp")
+    result = run_command("camp --from 2027-03-01")
     expect result.exit_code == 1
     expect result.stdout.ends_with("""
       If Truck, due Wed 3 Mar 2027, is late
@@ -202,14 +202,14 @@ test "a plan that only works if the truck is on time needs attention" with scena
         1 delivery would fail a meal or overfill a store if up to 3 days late.
 
       """)
-    expect run_command("camp --delay -1").exit_code == 2
+    expect run_command("camp --from 2027-03-01 --delay -1").exit_code == 2
   })
 }
 
 test "a plan with something in reserve survives a late truck" with scenarios {
   with_camp(() => {
     write_file("camp/stock.csv", "item,quantity,expires\nbeef,1200,never\n")
-    result = run_command("camp --delay 5")
+    result = run_command("camp --from 2027-03-01 --delay 5")
     expect result.exit_code == 0
     expect result.stdout.ends_with("""
         Up to 5 days late, nothing gets worse.
@@ -251,7 +251,7 @@ fn check_late_chicken(due: Str, chicken_day: Str, bream: Int, substitutes: Str) 
     "camp/substitutes.csv",
     "item,quantity,substitute,substitute quantity,suits\nBeef,1,Chicken,1,standard\n{substitutes}",
   )
-  run_command("camp")
+  run_command("camp --from 2027-03-01")
 }
 
 const bream_for_beef: Str = "Beef,1,Bream,1,standard\n"
@@ -360,7 +360,7 @@ fn check_tomatoes(leaves: Str, per_guest: Int, fresh: Int, tins: Int, suits: Str
     "camp/substitutes.csv",
     "item,quantity,substitute,substitute quantity,suits\nTomatoes,400,Tinned tomatoes,1,{suits}\n",
   )
-  run_command("camp")
+  run_command("camp --from 2027-03-01")
 }
 
 test "one tin feeds three diets" with scenarios {
@@ -443,7 +443,7 @@ fn check_four_dinners(orders: Str, options: Str) -> CommandResult {
       daily,dinner,all,beans,1
       """,
   )
-  run_command("camp {options}")
+  run_command("camp --from 2027-03-01 {options}")
 }
 
 test "a meal that lacks two items is named and counted once" with scenarios {

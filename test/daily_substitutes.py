@@ -26,7 +26,8 @@ def run(substitutes):
     """Returns the seconds that it took, and the report."""
     write("substitutes", "item,quantity,substitute,substitute quantity,suits", substitutes)
     before = resource.getrusage(resource.RUSAGE_CHILDREN)
-    done = subprocess.run([os.environ["PROGRAM"], "."], capture_output=True, text=True, timeout=300)
+    done = subprocess.run([os.environ["PROGRAM"], ".", "--from", str(day(0))],
+                          capture_output=True, text=True, timeout=300)
     after = resource.getrusage(resource.RUSAGE_CHILDREN)
     assert done.returncode in (0, 1), (done.returncode, done.stderr)
     return after.ru_utime + after.ru_stime - before.ru_utime - before.ru_stime, done.stdout

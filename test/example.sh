@@ -7,7 +7,7 @@ expect_exit() {
   expected=$1
   shift
   code=0
-  "$PROGRAM" "$@" > out 2> err || code=$?
+  "$PROGRAM" "$@" --from 2027-03-01 > out 2> err || code=$?
   [ "$code" = "$expected" ] || { echo "$*: exited with $code, not $expected: $(cat err)"; exit 1; }
 }
 

@@ -40,7 +40,8 @@ write("substitutes", "item,quantity,substitute,substitute quantity,suits",
       [(item, 1, (item + step) % ITEMS, 1, rng.choice(["all", "a/b", "c"]))
        for item in range(ITEMS) for step in (37, 74)])
 
-run = subprocess.run([os.environ["PROGRAM"], "."], capture_output=True, text=True, timeout=300)
+run = subprocess.run([os.environ["PROGRAM"], ".", "--from", str(day(0))],
+                     capture_output=True, text=True, timeout=300)
 assert run.returncode == 1, (run.returncode, run.stderr)
 sections = {part.split("\n")[0]: part.splitlines()[2:] for part in run.stdout.split("\n\n")}
 assert sum(title.startswith("If truck") for title in sections) == 52
