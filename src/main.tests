@@ -544,3 +544,30 @@ test "an old order isn't added to stock that was counted after it came" with sce
     expect undated.exit_code == 2 and undated.stdout == "" and undated.stderr.contains("--from")
   })
 }
+
+test "the report says that a menu row with a mistyped year was left out" with scenarios {
+  with_camp(() => {
+    write_sheets(
+      items: ["Beef,g"],
+      stock: ["Beef,7500,2027-04-30"],
+      orders: ["Old truck,2027-02-22,lunch,Beef,7500,2027-05-20"],
+      leaves: "2027-03-03,dinner",
+      menu: ["daily,dinner,standard,Beef,250", "2026-03-02,dinner,standard,Beef,100"],
+    )
+    expect run_command("camp --from 2027-03-01") == CommandResult {
+      stdout: """
+        Checked 9 meals from Mon 1 Mar 2027 to Wed 3 Mar 2027.
+        Diets: standard.
+        Left out 1 delivery due on other days.
+        Left out 1 menu row dated on other days.
+
+        Stock, with every delivery on time
+          Item  Unit  Opening  Delivered  Eaten  Spoiled  Left
+          Beef  g       7,500          0  7,500        0     0
+
+        The stores will last, even with any one delivery 3 days late.
+
+        """,
+    }
+  })
+}
