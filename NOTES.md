@@ -11,8 +11,7 @@ In the first four, I can be told that the stores last when they might not.
    before the second comes. If the first is late and tins stand in, the plan passes, though both can't fit.
 3. **Should the cook know how late a missed truck will be?** That's assumed, as you asked. A cook who
    hopes for it tomorrow may use tomorrow's chicken today, and lose a meal that the check passed.
-4. **Should these be reported?** A menu row whose date is outside the days checked, as with a mistyped
-   year, is ignored without a word. So is opening stock that overfills a store.
+4. **Should opening stock that overfills a store be reported?** It's ignored without a word.
 5. **Should the cook be cleverer with substitutes?** These fail a meal that could have been served:
    - Monday's beef takes the chicken, though bream would do, and Tuesday's pork has only chicken.
    - 300 g of beef and 100 g of pork share 200 g of chicken and one tin, which replaces 200 g of beef or

@@ -39,6 +39,12 @@ fn introduction(plan: Plan) -> Text {
     text += "Left out {skipped.with_noun("delivery", "deliveries")} due on other days.\n"
   }
 
+  unserved =
+    plan.camp.menu.count(portion => portion.days is :once(day) and not plan.period.has(day))
+  if unserved > 0 {
+    text += "Left out {unserved.with_noun("menu row", "menu rows")} dated on other days.\n"
+  }
+
   text
 }
 
