@@ -571,3 +571,54 @@ test "the report says that a menu row with a mistyped year was left out" with sc
     }
   })
 }
+
+test "waste from before the last truck isn't blamed for a shortage" with scenarios {
+  with_camp(() => {
+    write_sheets(
+      items: ["Milk,ml"],
+      stock: ["Milk,10000,2027-03-02"],
+      orders: ["Truck,2027-03-03,breakfast,Milk,5000,2027-03-10"],
+      leaves: "2027-03-05,dinner",
+      menu: ["daily,breakfast,standard,Milk,200"],
+    )
+    result = run_command("camp --from 2027-03-01 --delay 0")
+    expect result.exit_code == 1
+    expect result.stdout.ends_with("""
+      First shortage of each item
+        Item  Meal                      Short by    In all  Cause
+        Milk  Fri 5 Mar 2027 breakfast  1,000 ml  1,000 ml  ran out
+
+      Likely waste
+        Item   Uneaten  Expires
+        Milk  6,000 ml  Tue 2 Mar 2027
+
+      The plan needs attention:
+        1 meal fails with every delivery on time.
+
+      """)
+  })
+}
+
+test "waste counts from the day of the last truck that brought some in date" with scenarios {
+  with_camp(() => {
+    write_sheets(
+      items: ["Milk,ml", "Lettuce,g"],
+      stock: ["Milk,5000,2027-03-02", "Milk,6000,2027-03-03", "Lettuce,3000,2027-03-02"],
+      orders: [
+        "Truck,2027-03-03,breakfast,Milk,1000,2027-03-10",
+        "Truck,2027-03-03,breakfast,Lettuce,0,2027-03-08",
+        "Truck,2027-03-03,breakfast,Lettuce,400,2027-03-02",
+      ],
+      leaves: "2027-03-04,lunch",
+      menu: ["daily,breakfast,standard,Milk,200", "daily,lunch,standard,Lettuce,50"],
+    )
+    result = run_command("camp --from 2027-03-01 --delay 0")
+    expect result.exit_code == 1
+    expect result.stdout.contains("""
+      First shortage of each item
+        Item     Meal                      Short by    In all  Cause
+        Lettuce  Wed 3 Mar 2027 lunch         500 g   1,000 g  spoilage: 2,400 g had expired
+        Milk     Thu 4 Mar 2027 breakfast  1,000 ml  1,000 ml  spoilage: 4,000 ml had expired
+      """)
+  })
+}
