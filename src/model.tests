@@ -164,7 +164,7 @@ data Outcome {
   food: List<Unit> = [],
   from_menu: List<Int> = [],  // What each meal got of each item, before any substitutes.
   shortages: List<(Sitting, Int, Int)> = [],  // The meal, the item and how much.
-  spoiled: List<Int> = [],  // For each shortage, how much of its item had expired by then.
+  spoiled: List<Int> = [],  // For each shortage, how much waste it can be put down to.
   covers: List<Cover> = [],
   overflows: List<Overflow> = [],
 }
@@ -233,6 +233,17 @@ fn units_to_open(rate: Rate, covered: Int) -> Int {
   opened
 }
 
+// `food` is all of one item that has come by this meal. Waste only counts if it was still in date
+// on the day of each truck that has brought some in date.
+fn waste_to_blame(food: [Unit], slot: Int) -> Int {
+  came_fresh = food.filter(unit => unit.arrived >= 0 and unit.expires >= unit.arrived / 3)
+  food.count(unit => {
+    not unit.is_eaten
+      and unit.expires < slot / 3
+      and came_fresh.all(fresh => unit.expires >= fresh.arrived / 3)
+  })
+}
+
 // `cook` is given the slot, the food and what's missing of each item, and chooses the substitutes.
 fn live(world: World, delay: Delay?, cook: fn(Int, [Unit], [Int]) -> List<Cover>) -> Outcome {
   var outcome = Outcome {}
@@ -267,11 +278,7 @@ fn live(world: World, delay: Delay?, cook: fn(Int, [Unit], [Int]) -> List<Cover>
     for item, units in missing {
       if units == 0 { continue }
       outcome.shortages.push((sitting(slot), item, units))
-      outcome.spoiled.push(
-        outcome.food.count(
-          unit => unit.item == item and not unit.is_eaten and unit.expires < slot / 3
-        )
-      )
+      outcome.spoiled.push(waste_to_blame(outcome.food.filter(unit => unit.item == item), slot))
     }
   }
 
