@@ -17,8 +17,6 @@ In the first four, I can be told that the stores last when they might not.
    - 300 g of beef and 100 g of pork share 200 g of chicken and one tin, which replaces 200 g of beef or
      400 g of pork. The beef takes all the chicken and the tin, though half the chicken would do.
    - Two rows for the same tin each open their own.
-6. **Should old waste be blamed for a shortage?** Beef that expired a year before still makes the cause
-   "spoilage", where ordering more is the only cure.
 
 ## Rules that must always hold
 1. No food appears or vanishes. For every item, opening stock plus deliveries equals what is eaten,
@@ -41,7 +39,9 @@ In the first four, I can be told that the stores last when they might not.
   `per guest` says that nothing is served on purpose.
 - Waste alone, or a shortfall that substitutes cover, doesn't make the plan need attention.
 - Food that expires on the last day checked, and isn't eaten, counts as spoiled.
-- A first shortage is put down to spoilage if as much as is missing had expired uneaten by then.
+- A first shortage is put down to spoilage if as much as is missing had expired uneaten by then. That
+  only counts food whose expiry date is on or after the day of the latest delivery to bring more than 0
+  of the item, in date when it came. If there was no such delivery, it all counts.
 - When there isn't enough for everyone, the diets in later columns of bookings.csv are the ones named.
 - Substitutes are tried in the order listed. They go to the earliest meal that needs them, and aren't
   saved for a later shortfall. A substitute has no substitutes of its own.

@@ -319,7 +319,9 @@ fn postpone(edit shelves: List<Shelf>, delivery: Delivery, until: Sitting?) {
   for done, goods in delivery.goods {
     invariant are_postponed(shelves, old shelves, delivery.goods[..done], delivery.due, until)
 
-    shelves[goods.item].postpone(lot_of(goods, delivery.due), until)
+    if goods.units > 0 {
+      shelves[goods.item].postpone(lot_of(goods, delivery.due), until)
+    }
   }
 }
 
@@ -402,7 +404,7 @@ fn add_lots(edit lots: List<List<Lot>>, load: [Goods], arrives: Sitting?) {
   for done, goods in load {
     invariant have_gained(lots, old lots, load[..done], arrives)
 
-    lots[goods.item].push(lot_of(goods, arrives))
+    if goods.units > 0 { lots[goods.item].push(lot_of(goods, arrives)) }
   }
 }
 

@@ -12,7 +12,7 @@ pub data Shortage {
   item: ItemId,
   units: Units,         // What's still missing after any substitutes.
   diets: List<DietId>,  // Who goes without.
-  spoiled: Units,       // How much of the item had expired uneaten by then.
+  spoiled: Units,       // How much of the item had expired uneaten since it was last restocked.
 }
 
 // All that one row of the substitutes sheet stands in for at one meal.
@@ -480,7 +480,13 @@ fn shortages_for(
     }
 
     if units == 0 { continue }
-    shortages.push(Shortage { at: now, item, units, diets, spoiled: shelves[item].expired(now) })
+    shortages.push(Shortage {
+      at: now,
+      item,
+      units,
+      diets,
+      spoiled: shelves[item].recent_waste(now),
+    })
   }
 
   shortages

@@ -6,7 +6,8 @@ import ./calendar { Day, Sitting }
 // A count of an item's whole units, such as grams or tins.
 pub type Units = Int where it >= 0
 
-// Food that arrives together and expires together.
+// Food that arrives together and expires together. A row of 0 makes no lot, so one with nothing
+// left was eaten.
 pub data Lot {
   left: Units,
   arrives: Sitting?,  // The first meal that it can be used for, or none for the opening stock.
@@ -93,9 +94,48 @@ pub fn Shelf.balance(self, day: Day) -> Balance {
 
 pub fn Shelf.on_hand(self, now: Sitting) -> Units { @lots.sum(lot => lot.usable(now)) }
 
-// Returns how much has arrived and expired uneaten by this meal.
-pub fn Shelf.expired(self, now: Sitting) -> Units {
-  @lots.sum(lot => if lot.expires < now.day and lot.has_arrived(now) { lot.left } else { 0 })
+// True if any of these lots came in date after `day`, and by this meal.
+spec fn is_restocked(lots: [Lot], day: Day, now: Sitting) -> Bool {
+  any lot in lots {
+    lot.arrives is some(first) and not now.is_before(first) and day < first.day <= lot.expires
+  }
+}
+
+spec fn Lot.to_blame(self, lots: [Lot], now: Sitting) -> Int {
+  is_waste = @expires < now.day and @has_arrived(now)
+  if is_waste and not is_restocked(lots, @expires, now) { @left } else { 0 }
+}
+
+// Returns how much has arrived and expired uneaten by this meal, with no delivery since. Older
+// waste doesn't explain a shortage, as that delivery could have made up for it.
+pub fn Shelf.recent_waste(self, now: Sitting) -> Units {
+  claim result == @lots.sum(lot => lot.to_blame(@lots, now))
+
+  // A lot that came in date after another had expired is later on the shelf, so it's seen first.
+  var waste = 0, restocked = Int.min_value()
+  for at, lot in reverse @lots {
+    invariant every day: Day { (day < restocked) == is_restocked(@lots[at..], day, now) }
+    invariant waste == @lots[at..].sum(done => done.to_blame(@lots, now))
+
+    if lot.expires < restocked {
+      prove is_restocked(@lots[at + 1..], lot.expires, now)
+      prove is_restocked(@lots, lot.expires, now)
+      prove every rest in @lots[..at + 1] { rest.expires <= lot.expires }
+      prove every rest in @lots[..at + 1] { rest.to_blame(@lots, now) == 0 }
+      prove @lots[..at + 1].sum(rest => rest.to_blame(@lots, now)) == 0
+      break
+    }
+
+    prove not is_restocked(@lots[at + 1..], lot.expires, now)
+    prove not is_restocked(@lots, lot.expires, now)
+    if not lot.has_arrived(now) { continue }
+    if lot.expires < now.day { waste += lot.left }
+    if lot.arrives is some(first) and first.day <= lot.expires {
+      restocked = max(restocked, first.day)
+    }
+  }
+
+  waste
 }
 
 // True if this is `before` once a meal has eaten exactly this much of it.
