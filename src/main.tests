@@ -622,3 +622,131 @@ test "waste counts from the day of the last truck that brought some in date" wit
       """)
   })
 }
+
+// Ten guests stay until Friday. There's no beef, and chicken may stand in for it.
+fn write_beefless_week(chicken: Int, orders: [Str], menu: [Str]) {
+  write_sheets(
+    ["Beef,g", "Chicken,g"],
+    ["Chicken,{chicken},never"],
+    orders,
+    "2027-03-05,dinner",
+    menu,
+  )
+  write_sheet(
+    "substitutes",
+    "item,quantity,substitute,substitute quantity,suits",
+    "Beef,1,Chicken,1,standard",
+  )
+}
+
+const fridays_beef: Str = "Truck,2027-03-05,lunch,Beef,2500,2027-05-30"
+
+test "a short check doesn't serve the chicken that a later dinner needs" with scenarios {
+  with_camp(() => {
+    menu = ["Mon,dinner,standard,Beef,250", "Wed,dinner,standard,Chicken,250"]
+    write_beefless_week(2500, [fridays_beef], menu)
+    expect run_command("camp --from 2027-03-01 --to 2027-03-02") == CommandResult {
+      exit_code: 1,
+      stdout: """
+        Checked 6 meals from Mon 1 Mar 2027 to Tue 2 Mar 2027.
+        Diets: standard.
+        Left out 1 delivery due on other days.
+
+        Stock, with every delivery on time
+          Item     Unit  Opening  Delivered  Eaten  Spoiled   Left
+          Beef     g           0          0      0        0      0
+          Chicken  g       2,500          0      0        0  2,500
+
+        Meals that fail
+          Meal                   Item  Short by  For
+          Mon 1 Mar 2027 dinner  Beef   2,500 g  standard
+
+        First shortage of each item
+          Item  Meal                   Short by   In all  Cause
+          Beef  Mon 1 Mar 2027 dinner   2,500 g  2,500 g  ran out
+
+        The plan needs attention:
+          1 meal fails with every delivery on time.
+
+        """,
+    }
+  })
+}
+
+test "a short check counts on a later delivery, and reports nothing after its end" with scenarios {
+  with_camp(() => {
+    write_beefless_week(
+      2500,
+      ["Flight,2027-03-03,lunch,Chicken,2500,2027-04-30", fridays_beef],
+      [
+        "Mon,dinner,standard,Beef,250", "Wed,dinner,standard,Chicken,250",
+        "Thu,dinner,standard,Beef,250",
+      ],
+    )
+    expect run_command("camp --from 2027-03-01 --to 2027-03-02") == CommandResult {
+      stdout: """
+        Checked 6 meals from Mon 1 Mar 2027 to Tue 2 Mar 2027.
+        Diets: standard.
+        Left out 2 deliveries due on other days.
+
+        Stock, with every delivery on time
+          Item     Unit  Opening  Delivered  Eaten  Spoiled  Left
+          Beef     g           0          0      0        0     0
+          Chicken  g       2,500          0  2,500        0     0
+
+        Shortfalls that substitutes cover
+          Item  First needed            In all  Replaced by      For
+          Beef  Mon 1 Mar 2027 dinner  2,500 g  2,500 g Chicken  standard
+
+        The stores will last, even with any one delivery 3 days late.
+
+        """,
+    }
+  })
+}
+
+test "a longer delay still matters once a truck has missed the last day checked" with scenarios {
+  with_camp(() => {
+    write_beefless_week(
+      2500,
+      ["Flight,2027-03-02,lunch,Chicken,2500,2027-04-30", fridays_beef],
+      ["Tue,dinner,standard,Beef,250", "Thu,dinner,standard,Chicken,250"],
+    )
+    result = run_command("camp --from 2027-03-01 --to 2027-03-02")
+    expect result.exit_code == 1
+    expect result.stdout.ends_with("""
+        Chicken  g       2,500      2,500  2,500        0  2,500
+
+      Shortfalls that substitutes cover
+        Item  First needed            In all  Replaced by      For
+        Beef  Tue 2 Mar 2027 dinner  2,500 g  2,500 g Chicken  standard
+
+      If Flight, due Tue 2 Mar 2027, is late
+        Late by  What's new or worse
+        3 days   Tue 2 Mar 2027 dinner fails: Beef is short by 2,500 g for standard (its first shortage)
+
+      The plan needs attention:
+        1 delivery would fail a meal or overfill a store if up to 3 days late.
+
+      """)
+  })
+}
+
+test "food is kept back through the last delivery's day, and no further" with scenarios {
+  with_camp(() => {
+    write_beefless_week(
+      4000,
+      ["Truck,2027-03-03,breakfast,Beef,2500,2027-05-30"],
+      [
+        "Mon,dinner,standard,Beef,250",
+        "2027-03-03,dinner,standard,Chicken,250",
+        "2027-03-04,dinner,standard,Chicken,250",
+      ],
+    )
+    result = run_command("camp --from 2027-03-01 --to 2027-03-01")
+    expect result.exit_code == 1
+    expect result.stdout.contains("days.\nLeft out 2 menu rows dated on other days.\n\n")
+    expect result.stdout.contains("Chicken  g       4,000          0  1,500        0  2,500\n")
+    expect result.stdout.contains("Mon 1 Mar 2027 dinner  Beef   1,000 g  standard\n")
+  })
+}
