@@ -12,7 +12,7 @@ import ./kitchen
 import ./storage { Overflow }
 
 // The worlds are small, so that things collide: 4 items, 3 diets, 2 stores, and 12 meals over days
-// 0 to 3.
+// 0 to 3. A check may end on any of those days.
 const item_count = 4
 const diet_count = 3
 
@@ -20,6 +20,7 @@ type ItemNumber = Int where 0 <= it < item_count
 type DietNumber = Int where 0 <= it < diet_count
 type StoreNumber = Int where 0 <= it < 2
 type Diets = Int where 1 <= it <= 7  // There's a bit for each diet.
+type DayNumber = Int where 0 <= it < 4
 type Slot = Int where 0 <= it < 12
 type Few = Int where 0 <= it <= 12
 type Small = Int where 1 <= it <= 3
@@ -41,7 +42,17 @@ data World {
   stays: [Stay; 4],
   dishes: List<Dish>,
   rules: List<Rule>,
+  last_day: DayNumber,
 }
+
+fn World.until(self, last_day: DayNumber) -> World { World { ..self, last_day } }
+
+fn World.slots(self) -> Int { 3 * (@last_day + 1) }
+
+fn World.last_due(self) -> DayNumber { max(@trucks[0].due, @trucks[1].due) / 3 }
+
+// The days that food is kept back for. After those, the manager can still order.
+fn World.foreseen(self) -> World { @until(max(@last_day, @last_due())) }
 
 fn sitting(slot: Int) -> Sitting { Sitting { day: slot / 3, meal: Meal.all[slot % 3] } }
 
@@ -101,7 +112,7 @@ fn World.plan(self) -> Plan {
     substitutes: @rules.map(rule => rule.row()),
   }
 
-  Plan.new(camp, Period { first: 0, last: 3 }) catch _ { panic("the world is small") }
+  Plan.new(camp, Period { first: 0, last: @last_day }) catch _ { panic("the world is small") }
 }
 
 fn World.need(self, slot: Int, item: Int, diet: Int) -> Int {
@@ -207,7 +218,7 @@ fn later_meals(
     }
   }
 
-  for slot in now + 1..12 {
+  for slot in now + 1..world.foreseen().slots() {
     meals.push(eat(edit left, item, slot, world.wanted(slot, item)))
   }
 
@@ -248,7 +259,7 @@ fn waste_to_blame(food: [Unit], slot: Int) -> Int {
 fn live(world: World, delay: Delay?, cook: fn(Int, [Unit], [Int]) -> List<Cover>) -> Outcome {
   var outcome = Outcome {}
   unload(edit outcome.food, world.stock, -1)
-  for slot in 0..12 {
+  for slot in 0..world.slots() {
     var unloaded = List<Int>()
     for id, truck in world.trucks {
       if world.arrival(id, delay) != slot { continue }
@@ -335,8 +346,8 @@ fn expect_agreement(world: World, delay: Delay?, actual: Forecast) {
     expect balance.opening == food.count(unit => unit.arrived < 0)
     expect balance.delivered == food.count(unit => unit.arrived >= 0)
     expect balance.eaten == food.count(unit => unit.is_eaten)
-    expect balance.left == food.count(unit => not unit.is_eaten and unit.expires > 3)
-    for day in -1..=3 {
+    expect balance.left == food.count(unit => not unit.is_eaten and unit.expires > world.last_day)
+    for day in -1..=world.last_day {
       expect actual.waste
           .filter(lost => lost.item == item and lost.expires == day)
           .sum(lost => lost.units)
@@ -345,36 +356,41 @@ fn expect_agreement(world: World, delay: Delay?, actual: Forecast) {
   }
 
   expect actual.waste.map(lost => (lost.expires, lost.item)).is_sorted()
-  expect actual.waste.all(lost => lost.units > 0)
+  expect actual.waste.all(lost => lost.units > 0 and lost.expires <= world.last_day)
 
   // No substitute costs a meal any of its own menu, by the dates that the cook knew at the time.
-  expect model.from_menu == replay(world, delay, swaps_until_missed(world, delay)).from_menu
+  onward = replay(world.foreseen(), delay, actual.swaps)
+  expect onward.from_menu
+    == replay(world.foreseen(), delay, swaps_until_missed(world, delay)).from_menu
 
   // Nobody goes without while enough of a suitable substitute sits there, never to be eaten.
   for short in actual.shortages {
     slot = short.at.day * 3 + Int(short.at.meal)
     for rule in world.rules {
       if rule.item == short.item and short.diets.any(diet => has_bit(rule.suits, diet)) {
-        expect model.food.count(unit => unit.item == rule.substitute() and unit.is_edible(slot))
+        expect onward.food.count(unit => unit.item == rule.substitute() and unit.is_edible(slot))
           < rule.takes
       }
     }
   }
 }
 
-test "a forecast agrees with the model, on time or late" (world: World, days_late: Small) {
+test "a forecast agrees with the model, on time or late" (drawn: World, days_late: Small) {
+  world = drawn.until(each(0..4))
   delay: Delay? = if each(false, true) { Delay { delivery: 0, days: days_late } } else { none }
   expect_agreement(world, delay, forecast.run(world.plan(), delay))
 }
 
 test "a delivery's breaking point is the first delay at which the model is worse off" (
-  world: World,
+  drawn: World,
 ) {
+  world = drawn.until(each(0..4))
   plan = world.plan()
   on_time = forecast.run(plan)
   before = replay(world, none, on_time.swaps)
   trials = delays.try_each(plan, on_time, 5)
-  expect trials.map(trial => trial.delivery) == [0, 1]
+  expect trials.map(trial => Int(trial.delivery))
+    == [0, 1].filter(id => world.trucks[id].due < world.slots())
 
   for trial in trials {
     worse = [1, 2, 3, 4, 5].first_where(days => {
@@ -398,7 +414,7 @@ test "a delivery's breaking point is the first delay at which the model is worse
 }
 
 // Returns everything that a late delivery's table could mention, by name and with its amount.
-fn Outcome.troubles(self) -> List<(Text, Int)> {
+fn Outcome.troubles(self, last_day: Int) -> List<(Text, Int)> {
   var troubles = List<(Text, Int)>()
   for (at, item, units) in @shortages { troubles.push(("{at} lacks {item}", units)) }
 
@@ -419,7 +435,7 @@ fn Outcome.troubles(self) -> List<(Text, Int)> {
     troubles.push(
       (
         "{item} spoils",
-        @food.count(unit => unit.item == item and not unit.is_eaten and unit.expires <= 3),
+        @food.count(unit => unit.item == item and not unit.is_eaten and unit.expires <= last_day),
       )
     )
   }
@@ -436,15 +452,17 @@ fn as_trouble(problem: delays.Problem) -> (Text, Int) {
   }
 }
 
-// The model goes on past the end of the period, where the checker stops trying.
-test "a late delivery's table has just what's worse than with any shorter delay" (world: World) {
+// The model goes on past the last day that's foreseen, where the checker stops trying.
+test "a late delivery's table has just what's worse than with any shorter delay" (drawn: World) {
+  world = drawn.until(each(0..4))
   plan = world.plan()
   on_time = forecast.run(plan)
-  trial = delays.try_each(plan, on_time, 5)[each(0, 1)]
-  var seen = replay(world, none, on_time.swaps).troubles()
+  trials = delays.try_each(plan, on_time, 5)
+  trial = trials.get(each(0, 1)) else return
+  var seen = replay(world, none, on_time.swaps).troubles(world.last_day)
   for days in 1..=5 {
     late = replay_surprised(world, Delay { delivery: trial.delivery, days })
-    worse = late.troubles().filter(((name, units)) => {
+    worse = late.troubles(world.last_day).filter(((name, units)) => {
       units > 0 and not seen.any(earlier => earlier.0 == name and earlier.1 >= units)
     })
 
@@ -460,7 +478,8 @@ test "a late delivery's table has just what's worse than with any shorter delay"
   }
 }
 
-test "a late delivery never changes a meal that comes before it was due" (world: World) {
+test "a late delivery never changes a meal that comes before it was due" (drawn: World) {
+  world = drawn.until(each(0..4))
   delay = Delay { delivery: each(0, 1), days: each(1, 2, 4) }
   due = sitting(world.trucks[delay.delivery].due)
   on_time = forecast.run(world.plan())
@@ -471,12 +490,26 @@ test "a late delivery never changes a meal that comes before it was due" (world:
     == on_time.shortages.filter(short => short.at.is_before(due))
 }
 
+test "checks that end by the last delivery's day serve their common meals alike" (
+  world: World,
+  days_late: Small?,
+) {
+  delay = days_late.map(days => Delay { delivery: each(0, 1), days })
+  long = forecast.run(world.until(world.last_due()).plan(), delay)
+  for last_day in 0..world.last_due() {
+    short = forecast.run(world.until(last_day).plan(), delay)
+    expect short.swaps == long.swaps.filter(swap => swap.at.day <= last_day)
+    expect short.shortages == long.shortages.filter(shortage => shortage.at.day <= last_day)
+    expect short.overflows == long.overflows.filter(overflow => overflow.at.day <= last_day)
+  }
+}
+
 // With a row for each substitute at most, and all of them for everyone, there's only one way.
 test "substitutes that nobody competes for are the ones that the model chooses" (
   drawn: World,
   days_late: Small?,
 ) {
-  var world = World { ..drawn, rules: [] }
+  var world = World { ..drawn, rules: [], last_day: each(0..4) }
   for rule in drawn.rules {
     if world.rules.any(other => other.substitute() == rule.substitute()) { continue }
     world.rules.push(Rule { ..rule, suits: 7 })
@@ -561,7 +594,12 @@ test "one for one, each shortage and its diets are what the best cook would be l
   drawn: World,
   days_late: Small?,
 ) {
-  world = World { ..drawn, rules: drawn.rules.map(rule => Rule { ..rule, replaces: 1, takes: 1 }) }
+  world = World {
+    ..drawn,
+    rules: drawn.rules.map(rule => Rule { ..rule, replaces: 1, takes: 1 }),
+    last_day: each(0..4),
+  }
+
   delay = days_late.map(days => Delay { delivery: 0, days })
   actual = forecast.run(world.plan(), delay)
   _ = live(world, delay, (slot, food, missing) => {
