@@ -1,38 +1,27 @@
 # Notes
 
 ## Open questions
-In the first four, I can be told that the stores last when they might not.
-1. **Should substitutes be kept back for meals after `--to`?** They aren't, which is less than rule 5
-   says. The example's Thursday dinner is 90 g short of beef, but with `--to 2027-03-04` it passes, on
-   chicken that a later dinner needs. Keeping them back has a cost too: if bookings run further ahead
-   than orders, a staple that's on the menus would hardly ever count as a substitute.
-2. **Should a truck that comes after the last day be checked for space?** It isn't, which is less than
-   rule 6 says. Two trucks are due on the last day, each filling the freezer, and the first is eaten
-   before the second comes. If the first is late and tins stand in, the plan passes, though both can't fit.
-3. **Should the cook know how late a missed truck will be?** That's assumed, as you asked. A cook who
-   hopes for it tomorrow may use tomorrow's chicken today, and lose a meal that the check passed.
-4. **Should opening stock that overfills a store be reported?** It's ignored without a word.
-5. **Should the cook be cleverer with substitutes?** These fail a meal that could have been served:
-   - Monday's beef takes the chicken, though bream would do, and Tuesday's pork has only chicken.
-   - 300 g of beef and 100 g of pork share 200 g of chicken and one tin, which replaces 200 g of beef or
-     400 g of pork. The beef takes all the chicken and the tin, though half the chicken would do.
-   - Two rows for the same tin each open their own.
+1. **Should a booking on other days be counted too?** One with a mistyped year is left out without a
+   word if it's before `--from` or after `--to`, so I can be told that the stores last when they might
+   not. Deliveries and menu rows each get a line.
 
 ## Rules that must always hold
 1. No food appears or vanishes. For every item, opening stock plus deliveries equals what is eaten,
-   spoiled and left, in whole units.
+   spoiled and left, in whole units, in the days checked.
 2. No meal is covered by food that has expired, or that is still on the truck.
 3. The food that expires first is eaten first, and nobody goes short of an item while there's some
    that's fit to eat.
 4. Guests are never given a substitute that doesn't suit their diet.
 5. A substitute is never counted twice, and never taken from a meal that has it on the menu, whether
-   that's this meal or a later one. This goes by the delivery dates that the cook knows at the time.
-6. I'm never told that the stores last when a meal would fail or a delivery wouldn't fit, whether the
-   trucks are on time or one of them is late. That's for a cook who follows the on-time plan until a
-   delivery is missed.
+   that's this meal or a later one, up to the later of `--to` and the last delivery's day. This goes by
+   the delivery dates that the cook knows at the time.
+6. I'm never told that the stores last when a meal would fail or a delivery wouldn't fit in the days
+   checked, whether the trucks are on time or one of them is late. That's for a cook who follows the
+   on-time plan until a delivery is missed, and then knows how late it will be.
 7. A late delivery never changes a meal that comes before it was due.
 8. One row of substitutes never opens more whole units at a meal than the guests it feeds need between
    them.
+9. Any two checks from the same day that end by the last delivery's day serve their common meals alike.
 
 ## Other rules
 - Every booked diet needs a menu row at each of its meals, or the plan needs attention. A row with 0
@@ -45,7 +34,6 @@ In the first four, I can be told that the stores last when they might not.
 - When there isn't enough for everyone, the diets in later columns of bookings.csv are the ones named.
 - Substitutes are tried in the order listed. They go to the earliest meal that needs them, and aren't
   saved for a later shortfall. A substitute has no substitutes of its own.
-- Nothing is kept back for a meal after the last day checked.
 - Within a meal, food is shared so that as much as possible is covered. That's exact for one-for-one
   substitutes. At other rates, where several rows compete for one substitute, a cleverer sharing might
   save a meal or use less.
@@ -55,7 +43,8 @@ In the first four, I can be told that the stores last when they might not.
 - Orders with the same `delivery` and `due` date are one delivery. One that's due outside the days
   checked is left out, and the report says how many were.
 - A late delivery comes at the same time of day, and its food keeps its expiry dates. If it would come
-  after the last day checked, it never arrives, and isn't checked for space.
+  after the last day checked, it isn't counted as delivered or checked for space. The cook still counts
+  on it for later meals, if it comes by the last delivery's day.
 - What was eaten before a delivery was missed stays eaten. A later meal that's left short may use its
   own substitutes, and otherwise it's the one that fails.
 - A late delivery's table has only what's new or worse than on time, or with a shorter delay.
@@ -66,6 +55,7 @@ In the first four, I can be told that the stores last when they might not.
   where they're diets. A blank there is no guests, and any other blank that matters is refused.
 - No two columns may have the same heading, even if they're extra ones.
 - Cells may be separated by commas, semicolons, tabs or bars. The first row decides which.
-- A number in a sheet, or one diet's need for an item at one meal, can't be over a billion.
+- A number in a sheet, or one diet's need for an item at one meal, can't be over a billion. That goes
+  for a meal after `--to` as well, up to the last delivery's day.
 - It refuses to check days that have no guests at all, or more than five years unless `--to` is given,
   since either is likely to be a slip.

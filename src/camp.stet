@@ -53,6 +53,19 @@ pub data Period { first: Day, last: Day }
 
 pub fn Period.has(self, day: Day) -> Bool { @first <= day <= @last }
 
+// Returns the days whose meals have food kept back for them. Those are the days checked, and any
+// more up to the last delivery. The manager can still order for a meal after that.
+pub fn Camp.foreseen(self, checked: Period) -> Period {
+  claim result.first == checked.first and result.last >= checked.last
+  claim every delivery in @deliveries { delivery.due.day <= result.last }
+  claim result.last == checked.last
+    or any delivery in @deliveries { delivery.due.day == result.last }
+
+  var days = checked
+  for delivery in @deliveries { days.last = max(days.last, delivery.due.day) }
+  days
+}
+
 pub data Substitute { item: ItemId, substitute: ItemId, rate: Rate, suits: List<DietId> }
 
 // `takes` units of a substitute stand in for `replaces` units of an item.

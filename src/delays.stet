@@ -71,12 +71,12 @@ pub spec fn accounts_for(
     and every setback in setbacks { setback.days_late != days or setback.problem.is_real(late) }
 }
 
-// True for each delay up to `longest`, as far as the first that misses the whole period.
+// True for each delay up to `longest`, as far as the first that comes too late to be of use.
 pub spec fn is_tried(plan: Plan, delivery: Int, days: Int, longest: Int) -> Bool {
   plan.camp.deliveries.get(delivery) is some(planned)
     and plan.period.has(planned.due.day)
     and 1 <= days <= longest
-    and planned.due.day + days <= plan.period.last + 1
+    and planned.due.day + days <= plan.last_useful_day() + 1
 }
 
 // To a proof, this is none if the forecast doesn't return.
@@ -114,8 +114,9 @@ pub fn try_each(plan: Plan, on_time: Forecast, longest: Int) -> List<Trial> {
     if not plan.period.has(planned.due.day) { continue }
     var worst = copy baseline, setbacks = List<Setback>()
 
-    // Once it misses the whole period, a longer delay changes nothing.
-    for days_late in 1..min(longest, plan.period.last - planned.due.day + 1) + 1 {
+    // Once it misses the days checked and every meal that's foreseen, a longer delay changes
+    // nothing.
+    for days_late in 1..min(longest, plan.last_useful_day() - planned.due.day + 1) + 1 {
       invariant every problem: Problem {
         if worst.has_seen(problem) { problem.is_reported(on_time, setbacks, days_late - 1) }
       }

@@ -5,31 +5,49 @@ import ./calendar { Day, Sitting }
 import ./camp { Camp, Delivery, DeliveryId, Goods, ItemId, Period, Substitute }
 import ./demand { Service, needed }
 import ./kitchen { Kitchen, Shortage, Swap, opened, replaced, short_of, times_listed, times_used }
-import ./shelf { Balance, Lot, Shelf, Units, Use, edible }
+import ./shelf { Balance, Lot, Shelf, Units, Use, edible, still_to_come }
 import ./storage { Overflow }
 
-// A camp's plan for a period, which can be run with any timetable of deliveries. `uses` and `rules`
-// are by item, and are worked out here so that the runs can share them.
+// A camp's plan for a period, which can be run with any timetable of deliveries. Only the period's
+// meals are served, but the cook allows for every meal and delivery in the days that are
+// `foreseen`. `uses` and `rules` are by item, and are worked out here so that the runs can share
+// them.
 pub type Plan {
   pub readonly camp: Camp,
   pub readonly period: Period,
   pub readonly services: List<Service>,
+  pub readonly foreseen: Period,
+  pub readonly foreseen_services: List<Service>,
   pub readonly uses: List<List<Use>>,
   pub readonly rules: List<List<Substitute>>,
 }
   claim demand.are_meals_of(@services, @camp, @period)
+  claim @foreseen == @camp.foreseen(@period)
+  claim demand.are_meals_of(@foreseen_services, @camp, @foreseen)
   claim @uses.size == @camp.items.size and @rules.size == @camp.items.size
-  claim every item, uses in @uses { demand.are_uses_of(uses, @services, item) }
+  claim every item, uses in @uses { demand.are_uses_of(uses, @foreseen_services, item) }
   claim every item, rules in @rules { rules == @camp.substitutes.filter(rule => rule.item == item) }
 
 pub fn Plan.new(take camp: Camp, period: Period) -> Plan {
   claim if succeeds { result.camp == camp and result.period == period }
 
-  services = demand.services(camp, period)
-  uses = demand.uses_by_item(services, camp.items.size)
+  foreseen = camp.foreseen(period)
+  foreseen_services = demand.services(camp, foreseen)
+  services = copy foreseen_services[
+    ..foreseen_services.partition_point(service => service.at.day <= period.last)
+  ]
+  uses = demand.uses_by_item(foreseen_services, camp.items.size)
   var rules = List.filled(camp.items.size, List<Substitute>())
   for rule in camp.substitutes { rules[rule.item].push(rule) }
-  Plan { camp, period, services, uses, rules }
+  Plan { camp, period, services, foreseen, foreseen_services, uses, rules }
+}
+
+// Returns the last day on which food could come and make a difference to the days checked.
+pub fn Plan.last_useful_day(self) -> Day {
+  claim result >= @period.last and every service in @foreseen_services { service.at.day <= result }
+
+  last_meal = @foreseen_services.last() else return @period.last
+  max(last_meal.at.day, @period.last)
 }
 
 pub data Forecast {
@@ -48,7 +66,7 @@ pub data Delay { delivery: DeliveryId, days: Size }
 // What happens to a delivery, just before the meal `at`.
 data Event { delivery: DeliveryId, at: Sitting, news: News }
 
-// When a delivery is missed, the cook learns when it will come, if that's within the period.
+// When a delivery is missed, the cook learns when it will come, if that's in the days foreseen.
 type News = arrives | missed(until: Sitting?)
 
 // The first meal that a delivery can be used for, if it's due in the period and comes within it.
@@ -56,6 +74,19 @@ spec fn arrival(plan: Plan, id: Int, delay: Delay?) -> Sitting? {
   due = (try plan.camp.deliveries.get(id)).due
   days_late = if delay is some(late) and late.delivery == id { late.days } else { 0 }
   if due.day < plan.period.first or due.day + days_late > plan.period.last { return none }
+  Sitting { day: due.day + days_late, meal: due.meal }
+}
+
+// When the cook expects a delivery, by the end of the period, if that's in the days foreseen.
+spec fn expected(plan: Plan, id: Int, delay: Delay?) -> Sitting? {
+  due = (try plan.camp.deliveries.get(id)).due
+  days_late = if delay is some(late) and late.delivery == id and plan.period.has(due.day) {
+    late.days
+  } else {
+    0
+  }
+
+  if due.day < plan.foreseen.first or due.day + days_late > plan.foreseen.last { return none }
   Sitting { day: due.day + days_late, meal: due.meal }
 }
 
@@ -82,7 +113,7 @@ spec fn in_date(load: [Goods], item: Int, now: Sitting) -> Int {
 }
 
 spec fn unloaded(plan: Plan, id: Int, delay: Delay?, item: Int, now: Sitting) -> Int {
-  has_come = arrival(plan, id, delay) is some(first) and not now.is_before(first)
+  has_come = expected(plan, id, delay) is some(first) and not now.is_before(first)
   if has_come { in_date(plan.camp.deliveries[id].goods, item, now) } else { 0 }
 }
 
@@ -169,6 +200,9 @@ pub fn run(plan: Plan, delay: Delay? = none) -> Forecast {
       edible(shelf.lots, service.at) <= supplied(plan, delay, item, service.at)
     }
   }
+
+  // Substitutes are kept back for every meal that's foreseen, and not just for those checked.
+  claim before Kitchen.serve(cook, _) { cook.uses == plan.uses }
 
   // Each delivery that comes is checked for space, just before its first meal. Nothing found is
   // dropped, and nothing is made up.
@@ -264,6 +298,7 @@ pub fn run(plan: Plan, delay: Delay? = none) -> Forecast {
 
   proof if missed_at(plan, delay) is none { no_delivery_moves(plan, delay) }
   serve_meals(edit kitchen, plan, served, plan.services.size)
+  for edit shelf in kitchen.shelves { shelf.drop_after(plan.period.last) }
 
   Forecast {
     shortages: kitchen.shortages,
@@ -282,13 +317,14 @@ fn stocked_kitchen(plan: Plan) -> Kitchen {
 fn serve_meals(edit kitchen: Kitchen, plan: Plan, from: Int, to: Int) {
   proved require has_served(kitchen, plan, from) and from <= to <= plan.services.size
   proved require opening_kitchen(plan) is not none
-  claim has_served(kitchen, plan, to) and have_only_given(kitchen.shelves, old kitchen.shelves)
+  claim has_served(kitchen, plan, to)
+    and have_only_given(kitchen.shelves, old kitchen.shelves, plan.period.last)
   claim keeps_to_plan(kitchen, old kitchen, plan, from, to)
   claim Kitchen.serve.calls.size == to - from
 
   for meal in from..to {
     invariant has_served(kitchen, plan, meal)
-      and have_only_given(kitchen.shelves, old kitchen.shelves)
+      and have_only_given(kitchen.shelves, old kitchen.shelves, plan.period.last)
     invariant keeps_to_plan(kitchen, old kitchen, plan, from, meal)
     invariant Kitchen.serve.calls.size == meal - from
 
@@ -306,6 +342,17 @@ fn serve_meals(edit kitchen: Kitchen, plan: Plan, from: Int, to: Int) {
         before.shelves[item].lots,
         service.at,
         after.eaten - before.shelves[item].eaten,
+      )
+    }
+
+    prove every item, after in kitchen.shelves {
+      after.received(plan.period.last) == before.shelves[item].received(plan.period.last)
+    } by {
+      shelf.eating_leaves_later_lots(
+        before.shelves[item].lots,
+        service.at,
+        after.eaten - before.shelves[item].eaten,
+        plan.period.last,
       )
     }
 
@@ -359,9 +406,9 @@ fn timetable(plan: Plan, delay: Delay?) -> List<Event> {
     if not plan.period.has(at.day) { continue }
     if delay is some(late) and late.delivery == id {
       at.day += late.days
-      until: Sitting? = if plan.period.has(at.day) { at } else { none }
+      until: Sitting? = if plan.foreseen.has(at.day) { at } else { none }
       events.push(Event { delivery: id, at: delivery.due, news: :missed(until) })
-      if until is none { continue }
+      if not plan.period.has(at.day) { continue }
     }
 
     events.push(Event { delivery: id, at, news: :arrives })
@@ -371,7 +418,7 @@ fn timetable(plan: Plan, delay: Delay?) -> List<Event> {
   events.sorted_by(event => (event.at.day, Int(event.at.meal), event.news is :arrives))
 }
 
-// Returns a shelf for each item, with its opening stock and all that's due in the period.
+// Returns a shelf for each item, with its opening stock and all that's due in the days foreseen.
 fn stock_shelves(plan: Plan) -> List<Shelf> {
   claim are_stocked(result, plan, none) and every shelf in result { shelf.eaten == 0 }
 
@@ -381,7 +428,8 @@ fn stock_shelves(plan: Plan) -> List<Shelf> {
     invariant lots.size == plan.camp.items.size
     invariant every item, item_lots in lots {
       from_stock(item_lots) == units_of(plan.camp.stock, item)
-        and from_trucks(item_lots) == range_list(0, id).sum(done => brought(plan, done, none, item))
+        and from_trucks(item_lots) - still_to_come(item_lots, plan.period.last)
+          == range_list(0, id).sum(done => brought(plan, done, none, item))
     }
 
     invariant every item, item_lots in lots {
@@ -392,7 +440,7 @@ fn stock_shelves(plan: Plan) -> List<Shelf> {
       }
     }
 
-    if plan.period.has(delivery.due.day) { add_lots(edit lots, delivery.goods, delivery.due) }
+    if plan.foreseen.has(delivery.due.day) { add_lots(edit lots, delivery.goods, delivery.due) }
   }
 
   lots.map(item_lots => Shelf.new(item_lots))

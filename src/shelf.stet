@@ -66,6 +66,7 @@ pub type Shelf {
 pub fn Shelf.new(lots: [Lot]) -> Shelf {
   claim is_permutation(result.lots, lots) and result.eaten == 0
   claim every now: Sitting { edible(result.lots, now) == edible(lots, now) }
+  claim every day: Day { still_to_come(result.lots, day) == still_to_come(lots, day) }
   claim result.opening == lots.sum(lot => if lot.arrives is none { lot.left } else { 0 })
   claim result.delivered == lots.sum(lot => if lot.arrives is none { 0 } else { lot.left })
 
@@ -235,6 +236,13 @@ pub fn Shelf.postpone(edit self, expected: Lot, until: Sitting?) {
         }
   }
 
+  claim every day: Day {
+    still_to_come(@lots, day)
+      == still_to_come(old @lots, day)
+        - (if expected.comes_after(day) { expected.left } else { 0 })
+        + if until is some(first) and first.day > day { expected.left } else { 0 }
+  }
+
   at = @lots.find(expected) else panic("a lot is on the shelf, untouched, until it arrives")
   if until is none {
     @lots.remove(at)
@@ -243,6 +251,24 @@ pub fn Shelf.postpone(edit self, expected: Lot, until: Sitting?) {
     @lots[at].arrives = until
   }
 }
+
+// Forgets the lots that come after `day`, which are then neither delivered, spoiled nor left.
+pub fn Shelf.drop_after(edit self, day: Day) {
+  claim @opening == old @opening and @eaten == old @eaten and @delivered == (old self).received(day)
+  claim @lots == (old @lots).filter(lot => not lot.comes_after(day))
+
+  @delivered -= @lots.sum(lot => if lot.comes_after(day) { lot.left } else { 0 })
+  @lots.retain(lot => not lot.comes_after(day))
+}
+
+// How much of what's on order has come by the end of `day`.
+pub spec fn Shelf.received(self, day: Day) -> Int { @delivered - still_to_come(@lots, day) }
+
+pub spec fn still_to_come(lots: [Lot], day: Day) -> Int {
+  lots.sum(lot => if lot.comes_after(day) { lot.left } else { 0 })
+}
+
+fn Lot.comes_after(self, day: Day) -> Bool { @arrives is some(first) and first.day > day }
 
 // How much of an item is on the menu for one meal.
 pub data Use { at: Sitting, units: Units }

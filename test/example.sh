@@ -25,6 +25,12 @@ expect_line out '3 meals fail with every delivery on time.'
 expect_exit 0 "$example" --to 2027-03-03 --delay 5
 expect_line out 'The stores will last'
 
+# The full check keeps 90 g of this chicken back for 14 March, which is after the last delivery.
+for last_day in 2027-03-04 2027-03-11; do
+  expect_exit 1 "$example" --to $last_day
+  expect_line out 'Thu 4 Mar 2027 dinner   340 g  340 g Chicken'
+done
+
 cp -R "$example" tinned
 grep -v 'Tomatoes' "$example/orders.csv" > tinned/orders.csv
 grep -v 'Tomatoes' "$example/stock.csv" > tinned/stock.csv

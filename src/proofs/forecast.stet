@@ -22,7 +22,7 @@ spec fn has_served(kitchen: Kitchen, plan: Plan, count: Int) -> Bool {
 spec fn are_stocked(shelves: [Shelf], plan: Plan, known: Delay?) -> Bool {
   shelves.size == plan.camp.items.size and every item, shelf in shelves {
     shelf.opening == units_of(plan.camp.stock, item)
-      and shelf.delivered == delivered(plan, known, item)
+      and shelf.received(plan.period.last) == delivered(plan, known, item)
       and every now: Sitting { edible(shelf.lots, now) <= supplied(plan, known, item, now) }
   }
 }
@@ -35,10 +35,15 @@ spec fn come_by(load: [Goods], arrives: Sitting?, item: Int, now: Sitting) -> In
   if arrives is some(first) and now.is_before(first) { 0 } else { in_date(load, item, now) }
 }
 
-spec fn have_only_given(shelves: [Shelf], before: [Shelf]) -> Bool {
+spec fn come_by_day(load: [Goods], arrives: Sitting?, item: Int, day: Day) -> Int {
+  if arrives is some(first) and first.day <= day { units_of(load, item) } else { 0 }
+}
+
+spec fn have_only_given(shelves: [Shelf], before: [Shelf], last_day: Day) -> Bool {
   shelves.size == before.size and every item, shelf in shelves {
     shelf.opening == before[item].opening
       and shelf.delivered == before[item].delivered
+      and shelf.received(last_day) == before[item].received(last_day)
       and every now: Sitting { edible(shelf.lots, now) <= edible(before[item].lots, now) }
   }
 }
@@ -55,6 +60,12 @@ spec fn are_postponed(
       and shelf.eaten == before[item].eaten
       and shelf.delivered
         == before[item].delivered - if until is none { units_of(load, item) } else { 0 }
+      and (every day: Day {
+        shelf.received(day)
+          == before[item].received(day)
+            - come_by_day(load, due, item, day)
+            + come_by_day(load, until, item, day)
+      })
       and every now: Sitting {
         edible(shelf.lots, now)
           == edible(before[item].lots, now)
@@ -87,6 +98,11 @@ spec fn have_gained(
     from_stock(item_lots) == from_stock(before[item]) + (if arrives is none { units } else { 0 })
       and from_trucks(item_lots)
         == from_trucks(before[item]) + (if arrives is none { 0 } else { units })
+      and (every day: Day {
+        still_to_come(item_lots, day)
+          == still_to_come(before[item], day)
+            + if arrives is some(first) and first.day > day { units } else { 0 }
+      })
       and every now: Sitting {
         edible(item_lots, now) == edible(before[item], now) + come_by(load, arrives, item, now)
       }
@@ -98,7 +114,7 @@ spec fn Event.is_true(self, plan: Plan, delay: Delay?) -> Bool {
     :arrives => arrival(plan, @delivery, delay) == @at
     :missed(until) => delay?.delivery == @delivery
       and missed_at(plan, delay) == @at
-      and arrival(plan, @delivery, delay) == until
+      and expected(plan, @delivery, delay) == until
   }
 }
 
@@ -146,6 +162,7 @@ proof fn no_delivery_moves(plan: Plan, delay: Delay?) {
 
   prove every id in 0..plan.camp.deliveries.size {
     arrival(plan, id, delay) == arrival(plan, id, none)
+      and expected(plan, id, delay) == expected(plan, id, none)
   }
 }
 

@@ -26,6 +26,15 @@ pub proof fn eating_adds_nothing(lots: [Lot], now: Sitting, wanted: Int) {
   if not lots.is_empty() { eating_adds_nothing(lots[..lots.size - 1], now, wanted) }
 }
 
+pub proof fn eating_leaves_later_lots(lots: [Lot], now: Sitting, wanted: Int, day: Day) {
+  require now.day <= day
+  claim still_to_come(after_eating(lots, now, wanted), day) == still_to_come(lots, day)
+
+  if not lots.is_empty() {
+    eating_leaves_later_lots(lots[..lots.size - 1], now, wanted, day)
+  }
+}
+
 proof fn wanting_too_much(lots: [Lot], now: Sitting, wanted: Int, more: Int) {
   require edible(lots, now) <= wanted <= more
   claim after_eating(lots, now, more) == after_eating(lots, now, wanted)
