@@ -56,3 +56,12 @@ test "food keeps its expiry date on the road, and a substitute can save the meal
     == [:substituted(beef, 10), :waste(beef, 10)]
   expect trials[0].breaking_point() is none
 }
+
+test "a delivery in the far future doesn't make a check, or its delays, run on until then" {
+  far_off = truck(1_000_000_000_000, [goods(beef, 5)])
+  trials = trials_of(
+    Camp { deliveries: [truck(9, [goods(beef, 10)]), far_off], menu: [dish(9, beef, 10)] },
+    1_000_000_000,
+  )
+  expect trials == [Trial { delivery: 0, setbacks: [short_of_beef(1, 9, 10, true)] }]
+}

@@ -99,8 +99,10 @@ pub spec fn are_uses_of(uses: [Use], all: [Service], item: Int) -> Bool {
 pub fn services(camp: Camp, period: Period) -> List<Service> {
   claim if succeeds { are_meals_of(result, camp, period) }
 
+  // A mistyped delivery can make the period run for centuries after the last guest has gone.
+  last_booked = camp.bookings.map(booking => booking.last.day).max() else return []
   var all = List<Service>()
-  for day in period.first..=period.last {
+  for day in period.first..=min(period.last, last_booked) {
     for position, meal in Meal.all {
       invariant every done in all {
         period.has(done.at.day) and are_by_item(done.needs) and done.is_as_booked(camp)
