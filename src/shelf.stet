@@ -118,17 +118,14 @@ pub fn Shelf.recent_waste(self, now: Sitting) -> Units {
     invariant every day: Day { (day < restocked) == is_restocked(@lots[at..], day, now) }
     invariant waste == @lots[at..].sum(done => done.to_blame(@lots, now))
 
+    // The rest expire no later, so they're all older than that delivery.
     if lot.expires < restocked {
       prove is_restocked(@lots[at + 1..], lot.expires, now)
-      prove is_restocked(@lots, lot.expires, now)
-      prove every rest in @lots[..at + 1] { rest.expires <= lot.expires }
       prove every rest in @lots[..at + 1] { rest.to_blame(@lots, now) == 0 }
-      prove @lots[..at + 1].sum(rest => rest.to_blame(@lots, now)) == 0
       break
     }
 
     prove not is_restocked(@lots[at + 1..], lot.expires, now)
-    prove not is_restocked(@lots, lot.expires, now)
     if not lot.has_arrived(now) { continue }
     if lot.expires < now.day { waste += lot.left }
     if lot.arrives is some(first) and first.day <= lot.expires {
