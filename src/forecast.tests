@@ -67,3 +67,20 @@ test "a late truck takes no space or food from an identical one that's on time" 
   expect forecast.overflows == [] and forecast.shortages == []
   expect forecast.balances[beef].delivered == if days == 1 { 120 } else { 60 }
 }
+
+test "a need that's over the limit is refused as far as food is kept back, and no further" {
+  due = each(4, 5)
+  camp = Camp {
+    ..plan_of(Camp { deliveries: [truck(due, [])] }).camp,
+    menu: [dish(5, beef, 1_000_000_000), dish(5, beef, 1)],
+  }
+
+  if due == 4 {
+    expect run(Plan.new(camp, Period { first: 1, last: 2 })).shortages == []
+  } else {
+    expect Plan.new(camp, Period { first: 1, last: 2 }) fails demand.TooMuch {
+      at: dinner(5),
+      item: beef,
+    }
+  }
+}
