@@ -1,9 +1,9 @@
 # Notes
 
 ## Open questions
-1. **Should a booking on other days be counted too?** One with a mistyped year is left out without a
-   word if it's before `--from` or after `--to`, so I can be told that the stores last when they might
-   not. Deliveries and menu rows each get a line.
+1. **Should the table list open rows that are due after `--to`?** They're settled, and the cook counts on
+   them when keeping food back, so rule 12 needs their quantities too. The ticket lists only those due in
+   the days checked. To see the rest, I run it again with `--to` as the last delivery's day.
 
 ## Rules that must always hold
 1. No food appears or vanishes. For every item, opening stock plus deliveries equals what is eaten,
@@ -22,6 +22,12 @@
 8. One row of substitutes never opens more whole units at a meal than the guests it feeds need between
    them.
 9. Any two checks from the same day that end by the last delivery's day serve their common meals alike.
+10. With `--order`, and leaving substitutes aside, no meal that's ordered for lacks anything that larger
+    open rows could have supplied, in any timetable.
+11. No open row could be one pack smaller and still meet as much of its item's needs, on the menus and as
+    a substitute, in every timetable.
+12. Writing the quantities in place of each `?` gives the same exit code and report without `--order`,
+    less the table of what to order.
 
 ## Other rules
 - Every booked diet needs a menu row at each of its meals, or the plan needs attention. A row with 0
@@ -59,3 +65,19 @@
   for a meal after `--to` as well, up to the last delivery's day.
 - It refuses to check days that have no guests at all, or more than five years unless `--to` is given,
   since either is likely to be a slip.
+- Bookings on other days than those checked are normal, and the report doesn't count them.
+- An order whose `quantity` is `?` is an open row. `--order` changes no other row. Without `--order` a `?`
+  is refused, even in a past order. With it, an open row that's due before `--from` is left out.
+- An item's `pack` is only read with `--order`. A bad one is then refused, even if the item has no open row.
+- Orders are for the meals from `--from` to the later of the last day checked and the last delivery's day.
+  The timetables are all on time, and each one delivery in those days late by each number of days up to
+  `--delay`. That includes a delivery that's due after `--to`.
+- In each timetable, what a meal would lack with every open row unlimited and no substitutes goes to the
+  item's rows of substitutes, in the order listed. Each takes what's left, up to the need of the diets that
+  it's the first to suit. That's rounded up once and added to the substitute's need, and never passed on.
+- Open rows are settled in order of arrival, then of each delivery's first row, then of the sheet. With
+  earlier ones settled and later ones unlimited, each gets the fewest whole packs that leave no more of its
+  item's need unmet, in any timetable, than if it were unlimited.
+- An open row that comes to over a billion, once it's in whole packs, is refused, even if it's due after
+  `--to`. Orders are never cut to fit a store.
+- The table of what to order lists each open row that's due in the days checked, even if it's 0.
