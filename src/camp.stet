@@ -21,21 +21,23 @@ pub data Camp {
   diets: List<Text> = [],
   stores: List<Store> = [],
   stock: List<Goods> = [],
-  deliveries: List<Delivery> = [],
+  deliveries: List<Delivery> = [],  // These are in order of arrival.
   bookings: List<Booking> = [],
   menu: List<Portion> = [],
   substitutes: List<Substitute> = [],  // An item's earlier substitutes are preferred.
 }
 
-// An item has no `space` if there's always room for it.
-pub data Item { name: Text, unit: Text, space: Space? = none }
+// An item has no `space` if there's always room for it, and no `pack` if any quantity can be
+// ordered.
+pub data Item { name: Text, unit: Text, space: Space? = none, pack: PositiveCount? = none }
 
 pub data Space { store: StoreId, each_unit: UnitSize }
 
 // A freezer, a fridge or any other place that can fill up.
 pub data Store { name: Text, litres: Count }
 
-pub data Goods { item: ItemId, units: Count, expires: Day }
+// An open row is an order whose quantity is ours to work out. It's 0 until then.
+pub data Goods { item: ItemId, units: Count, expires: Day, is_open: Bool = false }
 
 // `due` is the first meal that the goods can be used for.
 pub data Delivery { name: Text, due: Sitting, goods: List<Goods> }

@@ -21,8 +21,9 @@ type Names {
   diets: List<Text> = [],
 }
 
-// `text_of` returns the contents of the file with that name.
-pub fn read_camp(text_of: fn(Str) -> Text fails Mistake) -> Camp {
+// `text_of` returns the contents of the file with that name. Packs and open rows are only read if
+// `is_ordering`.
+pub fn read_camp(is_ordering: Bool, text_of: fn(Str) -> Text fails Mistake) -> Camp {
   var camp = Camp {}, names = Names {}
   for row in open(text_of, "storage.csv", ["store", "litres"]).rows {
     if row.key("store") == "none" { fail row.mistake("a store can't be called \"none\"") }
@@ -30,9 +31,15 @@ pub fn read_camp(text_of: fn(Str) -> Text fails Mistake) -> Camp {
     camp.stores.push(Store { name, litres: row.count("litres") })
   }
 
-  for row in open(text_of, "items.csv", ["item", "unit", "store", "litres each"]).rows {
-    name = add_name(edit names.items, row, "item")
-    camp.items.push(Item { name, unit: row.name("unit"), space: read_space(row, names) })
+  items = open(text_of, "items.csv", ["item", "unit", "store", "litres each"])
+  reads_packs = is_ordering and items.columns.has("pack")
+  for row in items.rows {
+    camp.items.push(Item {
+      name: add_name(edit names.items, row, "item"),
+      unit: row.name("unit"),
+      space: read_space(row, names),
+      pack: if reads_packs { read_pack(row) } else { none },
+    })
   }
 
   bookings = open(text_of, "bookings.csv", booking_columns)
@@ -48,7 +55,7 @@ pub fn read_camp(text_of: fn(Str) -> Text fails Mistake) -> Camp {
 
   orders =
     open(text_of, "orders.csv", ["delivery", "due", "first meal", "item", "quantity", "expires"])
-  camp.deliveries = read_deliveries(orders, names)
+  camp.deliveries = read_deliveries(orders, names, is_ordering)
 
   for row in open(text_of, "menus.csv", ["day", "meal", "diets", "item", "per guest"]).rows {
     camp.menu.push(Portion {
@@ -91,6 +98,10 @@ fn read_space(row: Row, names: Names) -> Space? {
 }
 
 fn parse_size(text: Str) -> camp.UnitSize? { camp.UnitSize.of(try Litres.read(text)) }
+
+fn read_pack(row: Row) -> camp.PositiveCount? {
+  if row.cell("pack").is_empty() { none } else { row.count("pack", least: 1) }
+}
 
 fn Names.item(self, row: Row, column: Str) -> ItemId {
   @items.get(row.key(column)) else fail row.expected(column, "an item from items.csv")
@@ -151,7 +162,7 @@ fn read_bookings(row: Row, names: Names) -> List<Booking> {
 }
 
 // Rows with the same name and date are one delivery. The result is in order of arrival.
-fn read_deliveries(orders: Sheet, names: Names) -> List<Delivery> {
+fn read_deliveries(orders: Sheet, names: Names, is_ordering: Bool) -> List<Delivery> {
   var deliveries = Map<(Text, Day), Delivery>()
   for row in orders.rows {
     name = row.name("delivery")
@@ -168,10 +179,16 @@ fn read_deliveries(orders: Sheet, names: Names) -> List<Delivery> {
         "expires",
         "a date such as 2027-03-01, a time such as 5 days, or never",
       )
+    is_open = row.cell("quantity") == "?"
+    if is_open and not is_ordering {
+      fail row.mistake("\"quantity\" is \"?\". Give a number, or use --order to work it out")
+    }
+
     delivery.goods.push(Goods {
       item: names.item(row, "item"),
-      units: row.count("quantity"),
+      units: if is_open { 0 } else { row.count("quantity") },
       expires,
+      is_open,
     })
   }
 

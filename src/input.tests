@@ -19,16 +19,18 @@ const valid: List<(Str, Str)> = [
   ),
 ]
 
-// Reads the valid sheets, with more rows at the end of one.
-fn read_with(file: Str, rows: Str) -> Camp {
-  read_camp(name => {
-    (_, text) = valid.first_where(pair => pair.0 == name) else panic("every sheet is there")
-    if name == file { "{text}{rows}\n" } else { "{text}" }
-  })
+fn valid_sheet(name: Str) -> Text {
+  (_, text) = valid.first_where(pair => pair.0 == name) else panic("every sheet is there")
+  text
 }
 
-fn mistake_in(file: Str, rows: Str) -> Text {
-  _ = read_with(file, rows) catch e { return e.message }
+// Reads the valid sheets, with more rows at the end of one.
+fn read_with(file: Str, rows: Str, is_ordering: Bool = false) -> Camp {
+  read_camp(is_ordering, name => valid_sheet(name) + if name == file { "{rows}\n" } else { "" })
+}
+
+fn mistake_in(file: Str, rows: Str, is_ordering: Bool = false) -> Text {
+  _ = read_with(file, rows, is_ordering) catch e { return e.message }
   "none"
 }
 
@@ -114,4 +116,33 @@ test "a substitute has a rate, and has to say whom it suits" {
   expect mistake_in("substitutes.csv", "beans,{each("0,beef,1", "1,beef,0")},all")
     .ends_with(`not "0"`)
   expect mistake_in("substitutes.csv", "beef,1,beef,1,all").ends_with("its own substitute")
+}
+
+test "only an order may be left open, and only when ordering" {
+  row = "Truck,1970-01-09,lunch,beef, ? ,2 days"
+  expect read_with("orders.csv", row, is_ordering: true).deliveries[0].goods == [
+    Goods { item: 0, units: 1, expires: 13 },
+    Goods { item: 0, units: 0, expires: 10, is_open: true },
+  ]
+  expect mistake_in("orders.csv", row)
+    == `orders.csv, row 3: "quantity" is "?". Give a number, or use --order to work it out`
+  expect mistake_in("stock.csv", "beef,?,never", is_ordering: true).ends_with(`not "?"`)
+  expect mistake_in("orders.csv", "Truck,1970-01-09,lunch,beef,{each(",never", "?,")}", true)
+    .ends_with("but it's blank")
+}
+
+// Returns each item's pack, if this is what the sheet says for beef and it's blank for beans.
+fn packs(cell: Str, is_ordering: Bool) -> List<Int?> {
+  items = "item,unit,store,litres each,Pack\nBeef,g,none,,{cell}\nBeans,tin,none,,\n"
+  camp = read_camp(is_ordering, name => if name == "items.csv" { items } else { valid_sheet(name) })
+  camp.items.map(item => item.pack.map(units => Int(units)))
+}
+
+test "a pack is a whole number of at least 1, and is only read when ordering" {
+  expect packs("1", is_ordering: true) == [1, none]
+  expect read_with("", "", is_ordering: true) == read_with("", "")
+
+  bad = each("0", "-6", "1.5", "a box", "?", "1000000001")
+  expect packs(bad, is_ordering: false) == [none, none]
+  expect packs(bad, is_ordering: true) fails Mistake { .. }
 }

@@ -29,7 +29,7 @@ fn read_plan(options: Options) -> Plan {
   claim if succeeds { result.period.first == options.from.day_number() }
 
   folder = options.folder.path()
-  camp = input.read_camp(name => {
+  camp = input.read_camp(false, name => {
     io.read_text("{folder}/{name}") catch e { fail Mistake { message: "{e.unquoted()}" } }
   })
 
