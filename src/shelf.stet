@@ -279,6 +279,17 @@ pub spec fn helpings(lots: [Lot], uses: [Use]) -> List<Int> {
     + helpings(after_eating(lots, use.at, use.units), uses[1..])
 }
 
+// Returns what each of these meals would get from lots that are in order of expiry.
+pub fn try_serving(take lots: List<Lot>, uses: [Use]) -> List<Units> {
+  var served = List<Units>()
+  for use in uses {
+    drop_spent(edit lots, use.at)
+    served.push(eat_from(edit lots, use.at, use.units))
+  }
+
+  served
+}
+
 // True if eating this much now, or less, leaves each later meal with just what it would have had.
 pub spec fn can_spare(lots: [Lot], now: Sitting, later: [Use], units: Int) -> Bool {
   every taken in 0..=units {
