@@ -3,9 +3,11 @@ import cli
 import io
 import system
 import time
-import ./camp { Count }
+import ./calendar { day_label }
+import ./camp { Camp, Count, Period }
 import ./forecast { Plan }
 import ./input
+import ./ordering
 import ./period
 import ./report
 import ./sheet { Mistake }
@@ -18,6 +20,7 @@ data Options {
   from: time.Date,   // the morning that the stock was counted
   to: time.Date?,    // the last day to check (default: the last booking or delivery)
   delay: Count = 3,  // try each delivery up to this many days late
+  order: Bool,       // work out each order whose quantity is ?
 }
 
 Options is cli.Cli {
@@ -29,11 +32,27 @@ fn read_plan(options: Options) -> Plan {
   claim if succeeds { result.period.first == options.from.day_number() }
 
   folder = options.folder.path()
-  camp = input.read_camp(false, name => {
+  camp = input.read_camp(options.order, name => {
     io.read_text("{folder}/{name}") catch e { fail Mistake { message: "{e.unquoted()}" } }
   })
 
   days = period.choose(camp, options.from.day_number(), options.to?.day_number())
+  plan = make_plan(camp, days)
+  if not options.order { return plan }
+
+  filled = ordering.fill(plan, options.delay) catch e {
+    delivery = plan.camp.deliveries[e.delivery]
+    item = plan.camp.items[e.item]
+    fail Mistake {
+      message: "{delivery.name}, due {day_label(delivery.due.day)}, would have to bring"
+        + " more than a billion {item.unit} of {item.name}",
+    }
+  }
+
+  make_plan(filled, days)
+}
+
+fn make_plan(camp: Camp, days: Period) -> Plan {
   Plan.new(camp, days) catch e {
     item = camp.items[e.item]
     fail Mistake { message: "{e.at.label()} needs more than a billion {item.unit} of {item.name}" }

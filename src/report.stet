@@ -25,6 +25,7 @@ pub fn write(
     waste(camp, on_time),
     overflows(camp, on_time),
     trials.map(trial => late_delivery(camp, trial, longest_delay)).join("\n"),
+    orders(plan),
     conclusion(verdict, longest_delay),
   ]
   sections.filter(text => not text.is_empty()).join("\n")
@@ -205,6 +206,26 @@ fn describe(camp: Camp, problem: Problem) -> Text {
       "Substitutes cover {amount(camp, item, in_all)} of {camp.items[item].name} in all"
     :waste(item, in_all) => "Waste rises to {amount(camp, item, in_all)} of {camp.items[item].name}"
   }
+}
+
+fn orders(plan: Plan) -> Text {
+  var rows = List<List<Text>>()
+  for delivery in plan.camp.deliveries {
+    if not plan.period.has(delivery.due.day) { continue }
+    for at, goods in delivery.goods.filter(goods => goods.is_open) {
+      item = plan.camp.items[goods.item]
+      rows.push([
+        if at == 0 { delivery.name } else { "" },
+        if at == 0 { day_label(delivery.due.day) } else { "" },
+        item.name,
+        if item.pack is some(pack) { (goods.units / pack).with_commas() } else { "" },
+        amount(plan.camp, goods.item, goods.units),
+      ])
+    }
+  }
+
+  title = "What to order, for meals up to {day_label(plan.foreseen.last)}"
+  section(title, ["Delivery", "Due", "Item", "Packs", "Quantity"], rows, numbers: [3, 4])
 }
 
 fn conclusion(verdict: Verdict, longest_delay: Int) -> Text {
