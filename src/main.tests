@@ -1016,3 +1016,83 @@ test "a quantity over a billion is refused" with scenarios {
     }
   })
 }
+
+test "a diet's first substitute is ordered for the meals that the real thing can't reach"
+    with scenarios {
+  with_camp(() => {
+    write_sheet("stock", "item,quantity,expires", "")
+    write_packed_items([
+      "Tomatoes,g,none,,",
+      "Tinned tomatoes,tin,none,,3",
+      "Milk,ml,none,,",
+      "Milk powder,g,none,,",
+      "Soya milk,ml,none,,1000",
+    ])
+    write_sheet(
+      "orders",
+      "delivery,due,first meal,item,quantity,expires",
+      """
+        Maun truck,2027-03-01,breakfast,Tomatoes,?,2027-03-02
+        Maun truck,2027-03-01,breakfast,Tinned tomatoes,?,never
+        Maun truck,2027-03-01,breakfast,Milk,?,2027-03-02
+        Maun truck,2027-03-01,breakfast,Milk powder,?,never
+        Maun truck,2027-03-01,breakfast,Soya milk,?,never
+        """,
+    )
+    write_sheet(
+      "bookings",
+      "arrives,first meal,leaves,last meal,standard,vegetarian,vegan",
+      "2027-03-01,breakfast,2027-03-04,dinner,3,1,1",
+    )
+    write_sheet(
+      "menus",
+      "day,meal,diets,item,per guest",
+      """
+        daily,breakfast,standard / vegetarian,Milk,200
+        daily,breakfast,vegan,Soya milk,200
+        daily,lunch,standard / vegetarian / vegan,Tomatoes,100
+        daily,dinner,standard / vegetarian / vegan,Tomatoes,0
+        """,
+    )
+    write_sheet(
+      "substitutes",
+      "item,quantity,substitute,substitute quantity,suits",
+      """
+        Tomatoes,400,Tinned tomatoes,1,standard / vegetarian / vegan
+        Milk,1000,Milk powder,125,standard
+        Milk,1,Soya milk,1,standard / vegetarian / vegan
+        """,
+    )
+    expect run_command("camp --from 2027-03-01 --delay 0 --order") == CommandResult {
+      stdout: """
+        Checked 12 meals from Mon 1 Mar 2027 to Thu 4 Mar 2027.
+        Diets: standard, vegetarian, vegan.
+
+        Stock, with every delivery on time
+          Item             Unit  Opening  Delivered  Eaten  Spoiled  Left
+          Tomatoes         g           0      1,000  1,000        0     0
+          Tinned tomatoes  tin         0          6      4        0     2
+          Milk             ml          0      1,600  1,600        0     0
+          Milk powder      g           0        150    150        0     0
+          Soya milk        ml          0      2,000  1,200        0   800
+
+        Shortfalls that substitutes cover
+          Item      First needed                In all  Replaced by            For
+          Milk      Wed 3 Mar 2027 breakfast  1,200 ml  150 g Milk powder      standard
+          Milk      Wed 3 Mar 2027 breakfast    400 ml  400 ml Soya milk       vegetarian
+          Tomatoes  Wed 3 Mar 2027 lunch       1,000 g  4 tin Tinned tomatoes  standard, vegetarian, vegan
+
+        What to order, for meals up to Thu 4 Mar 2027
+          Delivery    Due             Item             Packs  Quantity
+          Maun truck  Mon 1 Mar 2027  Tomatoes                 1,000 g
+                                      Tinned tomatoes      2     6 tin
+                                      Milk                    1,600 ml
+                                      Milk powder                150 g
+                                      Soya milk            2  2,000 ml
+
+        The stores will last if every delivery is on time.
+
+        """,
+    }
+  })
+}

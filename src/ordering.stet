@@ -2,8 +2,9 @@
 import ./calendar { Sitting }
 import ./camp { Camp, Count, DeliveryId, Goods, ItemId }
 import ./forecast { Delay, Plan }
-import ./shelf { Units }
+import ./shelf { Units, Use }
 import ./sizing { Timetable, Window }
+import ./stand_ins { StandIn }
 
 // This delivery would have to bring more of the item, on one row, than a Count holds.
 pub data TooLarge { delivery: DeliveryId, item: ItemId }
@@ -22,12 +23,14 @@ fn Supply.units(self) -> Units {
 pub fn fill(plan: Plan, longest: Int) -> Camp {
   var camp = copy plan.camp
   delays = delays_to_allow_for(plan, longest)
-  for item, supplies in supplies_by_item(plan) {
+  by_item = supplies_by_item(plan)
+  for item, supplies in by_item {
     open = open_rows(supplies)
     if open.is_empty() { continue }
+    roles = stand_ins.of(plan, item)
     timetables = delays.map(delay => Timetable {
       windows: windows(plan.camp, supplies, delay),
-      needs: plan.uses[item],
+      needs: needs(plan, by_item, item, roles, delay),
     })
 
     given = supplies.map(supply => supply.units())
@@ -84,6 +87,35 @@ fn open_rows(supplies: [Supply]) -> List<Size> {
     .filled_by(supplies.size, row => Size(row))
     .filter(row => supplies[row].goods.is_open)
     .sorted_by(row => (supplies[row].order(), supplies[row].position))
+}
+
+// Returns an item's needs in one timetable, in order. Those are its own place on the menus, and
+// what it stands in for where no order of the real thing would do.
+fn needs(
+  plan: Plan,
+  by_item: [List<Supply>],
+  item: ItemId,
+  roles: [StandIn],
+  delay: Delay?,
+) -> List<Use> {
+  // A steep rate can ask for more than an Int holds. Any need above what all the item's rows could
+  // bring has the same effect: it's refused if an open row is in reach, or else empties the shelf.
+  too_much = by_item[item].size * camp.max_count + 1
+
+  var all = copy plan.uses[item]
+  for role in roles {
+    supplies = by_item[role.item]
+    menu = Timetable { windows: windows(plan.camp, supplies, delay), needs: plan.uses[role.item] }
+    for meal, served in menu.serve(supplies.map(supply => supply.units())) {
+      use = menu.needs[meal]
+      units = role.units(meal, use.units - served)
+      if units > 0 {
+        all.push(Use { at: use.at, units: Int(min(units, too_much)) })
+      }
+    }
+  }
+
+  all.sorted_by(use => (use.at.day, Int(use.at.meal)))
 }
 
 fn windows(camp: Camp, supplies: [Supply], delay: Delay?) -> List<Window> {
