@@ -1,5 +1,6 @@
 // These tests run the real main on a simulated machine.
 import server/scenarios { CommandResult, run_command, write_file }
+import ./order_model { World, date }
 
 // Two guests have three dinners of 200 g of beef each, and the truck comes in time for the third.
 const sheets: List<(Str, Str)> = [
@@ -1094,5 +1095,20 @@ test "a diet's first substitute is ordered for the meals that the real thing can
 
         """,
     }
+  })
+}
+
+test "writing the quantities in place of each ? changes nothing but the table" (world: World)
+    with scenarios {
+  with_camp(() => {
+    command = "camp --from {date(1)} --to {date(world.last_day)} --delay {world.delay}"
+    for name, text in world.sheets() { write_file("camp/{name}", text) }
+    ordered = run_command("{command} --order")
+    expect ordered.exit_code < 2
+
+    for name, text in world.sheets(world.settled()) { write_file("camp/{name}", text) }
+    sections =
+      ordered.stdout.split_text("\n\n").filter(text => not text.starts_with("What to order"))
+    expect run_command(command) == CommandResult { ..ordered, stdout: sections.join("\n\n") }
   })
 }
