@@ -36,3 +36,30 @@ test "a row may hold a billion, and no more once it's in whole packs" {
   expect settle([timetable], [unlimited], [0], 1000) == [camp.max_count]
   expect settle([timetable], [unlimited], [0], 3) fails TooLarge { row: 0 }
 }
+
+type Slot = Int where 0 <= it < 15
+type Few = Int where 0 <= it <= 9
+
+fn sitting(slot: Slot) -> Sitting { Sitting { day: slot / 3, meal: calendar.Meal.all[slot % 3] } }
+
+test "a shortened timetable meets as much as the whole one" (
+  rows: List<(Slot, Slot?, Few)>,
+  needs: List<(Slot, Few)>,
+) {
+  by_expiry = rows.sorted_by(row => row.0)
+  units = by_expiry.map(row => Units(row.2))
+  whole = Timetable {
+    windows: by_expiry.map(row => Window {
+      arrives: row.1.map(at => sitting(at)),
+      expires: row.0 / 3,
+    }),
+    needs: needs.sorted().map(need => Use { at: sitting(need.0), units: need.1 }),
+  }
+
+  expect whole.shortened().serve(units).sum() == whole.serve(units).sum()
+}
+
+test "needs are only kept apart where food arrives or expires" {
+  expect dinners([from_day(1, expires: 2), from_day(6)]).shortened().needs.map(use => use.units)
+    == [20, 30, 10]
+}
