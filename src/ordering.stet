@@ -18,6 +18,12 @@ fn Supply.units(self) -> Units {
   if @goods.is_open { sizing.unlimited } else { @goods.units }
 }
 
+spec fn are_by_expiry(supplies: [Supply]) -> Bool {
+  every i in 0..supplies.size {
+    every j in 0..i { supplies[j].goods.expires <= supplies[i].goods.expires }
+  }
+}
+
 // Returns the plan's camp, with a quantity in each open row that's due in the days foreseen. Those
 // allow for any one delivery being up to `longest` days late.
 pub fn fill(plan: Plan, longest: Int) -> Camp {
@@ -66,23 +72,29 @@ fn delays_to_allow_for(plan: Plan, longest: Int) -> List<Delay?> {
 
 // Returns each item's stock and its orders in the days foreseen, in order of expiry.
 fn supplies_by_item(plan: Plan) -> List<List<Supply>> {
-  var supplies = List.filled(plan.camp.items.size, List<Supply>())
+  claim every supplies in result { are_by_expiry(supplies) }
+
+  var by_item = List.filled(plan.camp.items.size, List<Supply>())
   for position, goods in plan.camp.stock {
-    supplies[goods.item].push(Supply { goods, delivery: none, position })
+    by_item[goods.item].push(Supply { goods, delivery: none, position })
   }
 
   for delivery, planned in plan.camp.deliveries {
     if not plan.foreseen.has(planned.due.day) { continue }
     for position, goods in planned.goods {
-      supplies[goods.item].push(Supply { goods, delivery, position })
+      by_item[goods.item].push(Supply { goods, delivery, position })
     }
   }
 
-  supplies.map(rows => rows.sorted_by(supply => supply.goods.expires))
+  by_item.map(supplies => supplies.sorted_by(supply => supply.goods.expires))
 }
 
 // Returns the positions of the open rows, in the order that they're settled.
 fn open_rows(supplies: [Supply]) -> List<Size> {
+  claim every at, row in result {
+    row < supplies.size and supplies[row].goods.is_open and not result[..at].has(row)
+  }
+
   List
     .filled_by(supplies.size, row => Size(row))
     .filter(row => supplies[row].goods.is_open)
@@ -98,6 +110,9 @@ fn needs(
   roles: [StandIn],
   delay: Delay?,
 ) -> List<Use> {
+  proved require every supplies in by_item { are_by_expiry(supplies) }
+  claim shelf.are_by_time(result)
+
   // A steep rate can ask for more than an Int holds. Any need above what all the item's rows could
   // bring has the same effect: it's refused if an open row is in reach, or else empties the shelf.
   too_much = by_item[item].size * camp.max_count + 1
@@ -119,6 +134,9 @@ fn needs(
 }
 
 fn windows(camp: Camp, supplies: [Supply], delay: Delay?) -> List<Window> {
+  claim result.size == supplies.size
+  claim every row, window in result { window.expires == supplies[row].goods.expires }
+
   supplies.map(supply => Window {
     arrives: supply.delivery.map(delivery => arrival(camp, delivery, delay)),
     expires: supply.goods.expires,

@@ -1,5 +1,5 @@
 // The stock of one item over time. Food is only ever eaten through `Shelf.eat`.
-part proofs/shelf
+part proofs/shelf, proofs/supply
 
 import ./calendar { Day, Sitting }
 
@@ -279,10 +279,22 @@ pub spec fn helpings(lots: [Lot], uses: [Use]) -> List<Int> {
     + helpings(after_eating(lots, use.at, use.units), uses[1..])
 }
 
+pub spec fn are_by_time(uses: [Use]) -> Bool {
+  every i in 0..uses.size {
+    every j in 0..i { not uses[i].at.is_before(uses[j].at) }
+  }
+}
+
 // Returns what each of these meals would get from lots that are in order of expiry.
 pub fn try_serving(take lots: List<Lot>, uses: [Use]) -> List<Units> {
+  proved require are_by_time(uses)
+  claim result == helpings(old lots, uses)
+
   var served = List<Units>()
-  for use in uses {
+  for done, use in uses {
+    invariant served + helpings(lots, uses[done..]) == helpings(old lots, uses)
+
+    prove are_in_order(use.at, uses[done..])
     drop_spent(edit lots, use.at)
     served.push(eat_from(edit lots, use.at, use.units))
   }

@@ -51,7 +51,7 @@ pub proof fn eating_twice(lots: [Lot], now: Sitting, first: Int, second: Int) {
   if not lots.is_empty() { eating_twice(lots[..lots.size - 1], now, first, second) }
 }
 
-spec fn is_by_expiry(lots: [Lot]) -> Bool {
+pub spec fn is_by_expiry(lots: [Lot]) -> Bool {
   every i in 0..lots.size {
     every j in 0..i { lots[j].expires <= lots[i].expires }
   }
