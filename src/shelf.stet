@@ -1,5 +1,5 @@
 // The stock of one item over time. Food is only ever eaten through `Shelf.eat`.
-part proofs/shelf, proofs/supply
+part proofs/shelf, proofs/supply, proofs/lighter
 
 import ./calendar { Day, Sitting }
 

@@ -156,6 +156,12 @@ pub fn settle(
     every timetable in timetables { timetable.helpings(result) == timetable.helpings(given) }
   }
 
+  // So it does if any of the needs are lowered, as they are by leaving substitutes aside. No
+  // quantities in between would do better.
+  claim if succeeds {
+    every timetable in timetables { timetable.gains_nothing(result, given) }
+  }
+
   claim if succeeds {
     every row in open { is_all_needed(timetables, given, result, row, pack) }
   }
@@ -202,8 +208,9 @@ pub fn settle(
   }
 
   prove every timetable in timetables {
-    timetable.helpings(units) == timetable.helpings(given)
+    timetable.helpings(units) == timetable.helpings(given) and timetable.gains_nothing(units, given)
   } by {
+    lighter_needs(timetable, units, given)
     fuller_rows(timetable, units, given)
   }
 
@@ -220,6 +227,20 @@ fn largest_loss(timetables: [Timetable], most: [Int], units: [Units]) -> Units {
   var lost = 0
   for at, timetable in timetables { lost = max(lost, most[at] - timetable.serve(units).sum()) }
   lost
+}
+
+// True if no rows from `units` up to `given` would give any need more than `units` does, however
+// far the needs were lowered.
+spec fn Timetable.gains_nothing(self, units: [Units], given: [Units]) -> Bool {
+  every larger: [Units] {
+    every lighter: [Use] {
+      if are_no_larger(units, larger)
+          and are_no_larger(larger, given)
+          and shelf.need_no_more(lighter, @needs) {
+        shelf.helpings(@lots(units), lighter) == shelf.helpings(@lots(larger), lighter)
+      }
+    }
+  }
 }
 
 // True if `units` is `given` with whole packs in the `open` rows, and nothing else changed.

@@ -47,3 +47,29 @@ proof fn still_needed(
     fuller_rows(timetable, after.with_item_at(row, fewer), before.with_item_at(row, fewer))
   }
 }
+
+proof fn lighter_needs(timetable: Timetable, units: [Units], given: [Units]) {
+  require timetable.is_for(given.size), are_no_larger(units, given)
+  require timetable.met(units) == timetable.met(given)
+  claim timetable.gains_nothing(units, given)
+
+  prove every larger: [Units] {
+    every lighter: [Use] {
+      if are_no_larger(units, larger)
+          and are_no_larger(larger, given)
+          and shelf.need_no_more(lighter, timetable.needs) {
+        shelf.helpings(timetable.lots(units), lighter)
+          == shelf.helpings(timetable.lots(larger), lighter)
+      }
+    }
+  } by {
+    fuller_rows(timetable, units, larger)
+    fuller_rows(timetable, larger, given)
+    shelf.enough_for_lighter_meals(
+      timetable.lots(units),
+      timetable.lots(larger),
+      lighter,
+      timetable.needs,
+    )
+  }
+}
