@@ -24,13 +24,47 @@ spec fn are_by_expiry(supplies: [Supply]) -> Bool {
   }
 }
 
+// True if it's a row that the plan draws on.
+spec fn Supply.is_in(self, plan: Plan) -> Bool {
+  id = @delivery else return plan.camp.stock.get(@position) == @goods
+  plan.camp.deliveries.get(id) is some(planned)
+    and plan.foreseen.has(planned.due.day)
+    and planned.goods.get(@position) == @goods
+}
+
+// True if this is the plan's camp, but for the quantities in open rows that are due in the days
+// foreseen.
+spec fn is_filled_in(camp: Camp, plan: Plan) -> Bool {
+  Camp { ..camp, deliveries: plan.camp.deliveries } == plan.camp
+    and camp.deliveries.size == plan.camp.deliveries.size
+    and every id, planned in plan.camp.deliveries {
+      filled = camp.deliveries[id]
+      filled.name == planned.name
+        and filled.due == planned.due
+        and filled.goods.size == planned.goods.size
+        and every position, goods in planned.goods {
+          may_change = goods.is_open and plan.foreseen.has(planned.due.day)
+          filled.goods[position]
+            == if may_change {
+              Goods { ..goods, units: filled.goods[position].units }
+            } else {
+              goods
+            }
+        }
+    }
+}
+
 // Returns the plan's camp, with a quantity in each open row that's due in the days foreseen. Those
 // allow for any one delivery being up to `longest` days late.
 pub fn fill(plan: Plan, longest: Int) -> Camp {
+  claim if succeeds { is_filled_in(result, plan) }
+
   var camp = copy plan.camp
   delays = delays_to_allow_for(plan, longest)
   by_item = supplies_by_item(plan)
   for item, supplies in by_item {
+    invariant is_filled_in(camp, plan)
+
     open = open_rows(supplies)
     if open.is_empty() { continue }
     roles = stand_ins.of(plan, item)
@@ -45,6 +79,8 @@ pub fn fill(plan: Plan, longest: Int) -> Camp {
     }
 
     for row in open {
+      invariant is_filled_in(camp, plan)
+
       camp.deliveries[supplies[row].order()].goods[supplies[row].position].units = Count(units[row])
     }
   }
@@ -54,15 +90,35 @@ pub fn fill(plan: Plan, longest: Int) -> Camp {
 
 fn Supply.order(self) -> DeliveryId { @delivery else panic("only an order can be open") }
 
+// True for each delay up to `longest`, as far as the first that misses every meal.
+spec fn is_allowed_for(plan: Plan, late: Delay, longest: Int) -> Bool {
+  plan.camp.deliveries.get(late.delivery) is some(planned)
+    and plan.foreseen.has(planned.due.day)
+    and 1 <= late.days <= longest
+    and planned.due.day + late.days <= plan.last_useful_day() + 1
+}
+
 // Returns the delay in each timetable. Unlike the check, this has the deliveries after the days
 // checked come late too.
 fn delays_to_allow_for(plan: Plan, longest: Int) -> List<Delay?> {
+  claim result.has(none)
+  claim every late: Delay { result.has(late) == is_allowed_for(plan, late, longest) }
+
   var delays: List<Delay?> = [none]
   for delivery, planned in plan.camp.deliveries {
+    invariant every late: Delay {
+      delays.has(late) == (late.delivery < delivery and is_allowed_for(plan, late, longest))
+    }
+
     if not plan.foreseen.has(planned.due.day) { continue }
 
     // Once it misses every meal, a longer delay changes nothing.
     for days in 1..min(longest, plan.last_useful_day() - planned.due.day + 1) + 1 {
+      invariant every late: Delay {
+        is_done = late.delivery < delivery or (late.delivery == delivery and late.days < days)
+        delays.has(late) == (is_done and is_allowed_for(plan, late, longest))
+      }
+
       delays.push(Delay { delivery, days })
     }
   }
@@ -73,6 +129,9 @@ fn delays_to_allow_for(plan: Plan, longest: Int) -> List<Delay?> {
 // Returns each item's stock and its orders in the days foreseen, in order of expiry.
 fn supplies_by_item(plan: Plan) -> List<List<Supply>> {
   claim every supplies in result { are_by_expiry(supplies) }
+  claim every item, supplies in result {
+    every supply in supplies { supply.goods.item == item and supply.is_in(plan) }
+  }
 
   var by_item = List.filled(plan.camp.items.size, List<Supply>())
   for position, goods in plan.camp.stock {
@@ -112,6 +171,7 @@ fn needs(
 ) -> List<Use> {
   proved require every supplies in by_item { are_by_expiry(supplies) }
   claim shelf.are_by_time(result)
+  claim every use in plan.uses[item] { result.has(use) }
 
   // A steep rate can ask for more than an Int holds. Any need above what all the item's rows could
   // bring has the same effect: it's refused if an open row is in reach, or else empties the shelf.
