@@ -38,6 +38,13 @@ echo 'Tinned tomatoes,100,never' >> tinned/stock.csv
 expect_exit 1 tinned
 expect_line out ' 46 tin Tinned tomatoes'
 
+cp -R "$example" open
+sed -E 's/(Eggs|Lettuce),[0-9]+/\1,?/' "$example/orders.csv" > open/orders.csv
+expect_exit 1 open --order
+expect_line out 'Maun truck     Fri 5 Mar 2027   Eggs         5   150 egg'
+expect_line out '                                Lettuce          3,200 g'
+expect_line out 'Supply flight  Thu 11 Mar 2027  Lettuce          2,400 g'
+
 cp -R "$example" camp
 echo 'Impala,4000,never' >> camp/stock.csv
 expect_exit 2 camp
