@@ -254,6 +254,7 @@ pub fn run(plan: Plan, delay: Delay? = none) -> Forecast {
       }
     }
 
+    // So the meals that were served before the miss are the on-time ones, and stay so.
     invariant every meal in 0..served {
       if is_before_any_miss(plan, delay, plan.services[meal].at) {
         is_as_planned(kitchen.swaps, kitchen.shortages, plan, meal)

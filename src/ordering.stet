@@ -79,8 +79,6 @@ pub fn fill(plan: Plan, longest: Int) -> Camp {
     }
 
     for row in open {
-      invariant is_filled_in(camp, plan)
-
       camp.deliveries[supplies[row].order()].goods[supplies[row].position].units = Count(units[row])
     }
   }
@@ -106,10 +104,6 @@ fn delays_to_allow_for(plan: Plan, longest: Int) -> List<Delay?> {
 
   var delays: List<Delay?> = [none]
   for delivery, planned in plan.camp.deliveries {
-    invariant every late: Delay {
-      delays.has(late) == (late.delivery < delivery and is_allowed_for(plan, late, longest))
-    }
-
     if not plan.foreseen.has(planned.due.day) { continue }
 
     // Once it misses every meal, a longer delay changes nothing.

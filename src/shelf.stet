@@ -116,6 +116,8 @@ pub fn Shelf.recent_waste(self, now: Sitting) -> Units {
   var waste = 0, restocked = Int.min_value()
   for at, lot in reverse @lots {
     invariant every day: Day { (day < restocked) == is_restocked(@lots[at..], day, now) }
+
+    // So the lots seen so far have been blamed just as the whole shelf would blame them.
     invariant waste == @lots[at..].sum(done => done.to_blame(@lots, now))
 
     // The rest expire no later, so they're all older than that delivery.

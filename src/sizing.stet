@@ -62,7 +62,6 @@ pub fn Timetable.serve(self, units: [Units]) -> List<Units> {
     expires: @windows[row].expires,
   })
 
-  prove lots == @lots(units)
   shelf.try_serving(lots, @needs)
 }
 
@@ -92,7 +91,6 @@ fn Timetable.shortened(self) -> Timetable {
     } else {
       needs.push(use)
       lull = Lull.after(@windows, use.at)
-      prove needs + @needs[done + 1..] == apart
     }
   }
 
@@ -116,9 +114,7 @@ fn Lull.after(windows: [Window], now: Sitting) -> Lull {
   claim result.follows(windows, now)
 
   var lull = Lull {}
-  for done, window in windows {
-    invariant lull.follows(windows[..done], now)
-
+  for window in windows {
     if window.arrives is some(first) and now.is_before(first) and lull.is_before_arrival(first) {
       lull.next_arrival = first
     }

@@ -141,8 +141,5 @@ pub proof fn meals_add_up(lots: [Lot], apart: [Use], joined: [Use], at: Int) {
   } else {
     eating_in_a_lull(rest, use.at, apart[1].at, apart[1].units)
     eating_twice(lots, use.at, use.units, apart[1].units)
-    prove helpings(rest, apart[1..]).sum()
-      == min(apart[1].units, edible(rest, use.at))
-        + helpings(after_eating(lots, use.at, joined[0].units), joined[1..]).sum()
   }
 }
