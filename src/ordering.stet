@@ -65,25 +65,36 @@ pub fn fill(plan: Plan, longest: Int) -> Camp {
   for item, supplies in by_item {
     invariant is_filled_in(camp, plan)
 
-    open = open_rows(supplies)
-    if open.is_empty() { continue }
-    roles = stand_ins.of(plan, item)
-    timetables = delays.map(delay => Timetable {
-      windows: windows(plan.camp, supplies, delay),
-      needs: needs(plan, by_item, item, roles, delay),
-    })
+    if not supplies.any(supply => supply.goods.is_open) { continue }
+    units = settle(plan, by_item, item, delays)
+    for row, supply in supplies {
+      // Each quantity goes to the row that its supply came from, and only if that's open.
+      invariant is_filled_in(camp, plan)
 
-    given = supplies.map(supply => supply.units())
-    units = sizing.settle(timetables, given, open, plan.camp.items[item].pack else 1) catch e {
-      fail TooLarge { delivery: supplies[e.row].order(), item }
-    }
-
-    for row in open {
-      camp.deliveries[supplies[row].order()].goods[supplies[row].position].units = Count(units[row])
+      if supply.goods.is_open {
+        camp.deliveries[supply.order()].goods[supply.position].units = Count(units[row])
+      }
     }
   }
 
   camp
+}
+
+// Returns what each of an item's supplies holds, once the open ones are settled.
+fn settle(plan: Plan, by_item: [List<Supply>], item: ItemId, delays: [Delay?]) -> List<Units> {
+  proved require every supplies in by_item { are_by_expiry(supplies) }
+
+  supplies = by_item[item]
+  roles = stand_ins.of(plan, item)
+  timetables = delays.map(delay => Timetable {
+    windows: windows(plan.camp, supplies, delay),
+    needs: needs(plan, by_item, item, roles, delay),
+  })
+
+  given = supplies.map(supply => supply.units())
+  sizing.settle(timetables, given, open_rows(supplies), plan.camp.items[item].pack else 1) catch e {
+    fail TooLarge { delivery: supplies[e.row].order(), item }
+  }
 }
 
 fn Supply.order(self) -> DeliveryId { @delivery else panic("only an order can be open") }
