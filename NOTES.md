@@ -1,9 +1,12 @@
 # Notes
 
 ## Open questions
-1. **Should the table list open rows that are due after `--to`?** They're settled, and the cook counts on
-   them when keeping food back, so rule 12 needs their quantities too. The ticket lists only those due in
-   the days checked. To see the rest, I run it again with `--to` as the last delivery's day.
+1. **Should an extra fit an overflow store that's already in use?** The ticket compares it with all of that
+   store's `litres`. That would pass 5 extra litres for a 10-litre chest freezer with 8 of ice cream in it,
+   against rule 6. So the rule wins: the store's own food and other stores' extras take up room there, and
+   a later delivery for it has to fit beside them. The ticket decides wherever there really is room.
+2. **May an overflow store's own food move on to its overflow, to make room for another store's extra?**
+   For now it may not, since that comes to the same as passing the extra on. The delivery won't fit.
 
 ## Rules that must always hold
 1. No food appears or vanishes. For every item, opening stock plus deliveries equals what is eaten,
@@ -28,6 +31,8 @@
     a substitute, in every timetable.
 12. Writing the quantities in place of each `?` gives the same exit code and report without `--order`,
     less the table of what to order.
+13. Naming an overflow store changes no meal, substitute, waste or quantity to order.
+14. Where no store names an overflow store, no report or exit code depends on the rules for one.
 
 ## Other rules
 - Every booked diet needs a menu row at each of its meals, or the plan needs attention. A row with 0
@@ -57,6 +62,17 @@
 - A delivery has to fit before its first meal is eaten, once expired food is thrown out. It's only
   checked against the stores that it brings something for. The opening stock is taken to fit.
 - Food that won't fit fails the check, and still counts towards meals.
+- A store's `overflow` is another store on any row, or blank or `none`. Anything else is refused.
+- A store's extra is the litres that its own food needs, rounded up, less its `litres`. If its overflow
+  store has room for that, the delivery fits, on time or late. Otherwise it's reported with its own
+  store's figures. An extra is never passed on, or split between fitting and not.
+- Room in an overflow store is worked out before rounding. If one delivery's extras don't all fit there,
+  none does.
+- An extra takes up room until its own store could hold it again. That goes for the opening stock too. But
+  a delivery's extra that's more than the whole overflow store holds takes up none.
+- A delivery won't fit a store if that leaves no room for the extras that are already in it. If the store's
+  own food would have fitted, the litres needed include those extras.
+- Extras that fit are listed only with every delivery on time, by delivery and then by store.
 - Names and headings ignore case and outer spaces. Extra columns are ignored, except in bookings.csv,
   where they're diets. A blank there is no guests, and any other blank that matters is refused.
 - No two columns may have the same heading, even if they're extra ones.
@@ -80,4 +96,5 @@
   item's need unmet, in any timetable, than if it were unlimited.
 - An open row that comes to over a billion, once it's in whole packs, is refused, even if it's due after
   `--to`. Orders are never cut to fit a store.
-- The table of what to order lists each open row that's due in the days checked, even if it's 0.
+- The table of what to order lists each open row that's due in the days checked, even if it's 0, and
+  no other.
