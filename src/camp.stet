@@ -33,8 +33,8 @@ pub data Item { name: Text, unit: Text, space: Space? = none, pack: PositiveCoun
 
 pub data Space { store: StoreId, each_unit: UnitSize }
 
-// A freezer, a fridge or any other place that can fill up.
-pub data Store { name: Text, litres: Count }
+// A freezer, a fridge or any other place that can fill up. What it can't hold goes in `overflow`.
+pub data Store { name: Text, litres: Count, overflow: StoreId? = none }
 
 // An open row is an order whose quantity is ours to work out. It's 0 until then.
 pub data Goods { item: ItemId, units: Count, expires: Day, is_open: Bool = false }

@@ -25,10 +25,16 @@ type Names {
 // `is_ordering`.
 pub fn read_camp(is_ordering: Bool, text_of: fn(Str) -> Text fails Mistake) -> Camp {
   var camp = Camp {}, names = Names {}
-  for row in open(text_of, "storage.csv", ["store", "litres"]).rows {
+  stores = open(text_of, "storage.csv", ["store", "litres"])
+  for row in stores.rows {
     if row.key("store") == "none" { fail row.mistake("a store can't be called \"none\"") }
     name = add_name(edit names.stores, row, "store")
     camp.stores.push(Store { name, litres: row.count("litres") })
+  }
+
+  // An overflow store may be on a later row, so these wait until every store has its id.
+  if stores.columns.has("overflow") {
+    for store, row in stores.rows { camp.stores[store].overflow = read_overflow(row, names) }
   }
 
   items = open(text_of, "items.csv", ["item", "unit", "store", "litres each"])
@@ -86,6 +92,13 @@ fn add_name(edit ids: Map<Text, Size>, row: Row, column: Str) -> Text {
   id = ids.size
   ids[row.key(column)] = id
   name
+}
+
+fn read_overflow(row: Row, names: Names) -> StoreId? {
+  name = row.key("overflow")
+  if row.cell("overflow").is_empty() or name == "none" { return none }
+  if name != row.key("store") and names.stores.get(name) is some(store) { return store }
+  fail row.expected("overflow", "another store from storage.csv, or none")
 }
 
 fn read_space(row: Row, names: Names) -> Space? {

@@ -109,6 +109,22 @@ test "an item takes space in a listed store, or says that it takes none" {
   expect mistake_in("storage.csv", "None,1").ends_with(`can't be called "none"`)
 }
 
+// Returns each store's overflow, if this is what the sheet says for the second of three.
+fn overflow_stores(cell: Str) -> List<StoreId?> {
+  stores = "store,litres,Overflow\nShed,9,\nFreezer,40,{cell}\nChest freezer,10,freezer\n"
+  camp = read_camp(false, name => if name == "storage.csv" { stores } else { valid_sheet(name) })
+  camp.stores.map(store => store.overflow)
+}
+
+test "an overflow store is another store, on any row" {
+  expect overflow_stores("Shed") == [none, 0, 1]
+  expect overflow_stores(" CHEST freezer ") == [none, 2, 1]
+  expect overflow_stores(each("", " ", "none", "None")) == [none, none, 1]
+
+  bad = each("Deep freeze", "Freezer", " FREEZER")
+  expect overflow_stores(bad) fails Mistake { .. }
+}
+
 test "a substitute has a rate, and has to say whom it suits" {
   expect read_with("", "").substitutes
     == [Substitute { item: 0, substitute: 1, rate: Rate { replaces: 400, takes: 1 }, suits: [1] }]

@@ -1112,3 +1112,15 @@ test "writing the quantities in place of each ? changes nothing but the table" (
     expect run_command(command) == CommandResult { ..ordered, stdout: sections.join("\n\n") }
   })
 }
+
+test "an overflow store that's unknown, or the store itself, is refused" with scenarios {
+  with_camp(() => {
+    name = each("Deep freeze", "Freezer")
+    write_sheet("storage", "store,litres,overflow", "Freezer,40,{name}\nChest freezer,10,")
+    expect run_command("camp --from 2027-03-01 --delay 0") == CommandResult {
+      exit_code: 2,
+      stderr: `stores: storage.csv, row 2: "overflow" should be another store from storage.csv,`
+        + " or none, not \"{name}\"\n",
+    }
+  })
+}
