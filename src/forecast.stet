@@ -6,7 +6,7 @@ import ./camp { Camp, Delivery, DeliveryId, Goods, ItemId, Period, Substitute }
 import ./demand { Service, needed }
 import ./kitchen { Kitchen, Shortage, Swap, opened, replaced, short_of, times_listed, times_used }
 import ./shelf { Balance, Lot, Shelf, Units, Use, edible, still_to_come }
-import ./storage { Overflow }
+import ./storage { Extra, Overflow }
 
 // A camp's plan for a period, which can be run with any timetable of deliveries. Only the period's
 // meals are served, but the cook allows for every meal and delivery in the days that are
@@ -55,6 +55,7 @@ pub data Forecast {
   swaps: List<Swap>,          // So are these.
   waste: List<Waste>,         // This is in order of day and then item.
   overflows: List<Overflow>,  // These are in order of arrival.
+  extras: List<Extra>,        // So are these.
   balances: List<Balance>,    // There's one for each item.
 }
 
@@ -208,41 +209,41 @@ pub fn run(plan: Plan, delay: Delay? = none) -> Forecast {
   // dropped, and nothing is made up.
   claim every id in 0..plan.camp.deliveries.size {
     arrival(plan, id, delay) is none
-      or any storage.overflows(_, _, checked, _) returned _ { checked == id }
+      or any storage.unload(_, _, checked, _) returned _ { checked == id }
   }
 
-  claim before storage.overflows(camp, _, id, at) {
+  claim before storage.unload(camp, _, id, at) {
     camp == plan.camp
       and arrival(plan, id, delay) == at
       and is_next_meal(plan, Kitchen.serve.calls.size, at)
   }
 
-  claim every storage.overflows(_, _, _, _) returned found {
-    every overflow in found { result.overflows.has(overflow) }
+  claim every storage.unload(_, _, _, _) returned found {
+    every overflow in found.overflows { result.overflows.has(overflow) }
   }
 
   claim every overflow in result.overflows {
-    any storage.overflows(_, _, _, _) returned found { found.has(overflow) }
+    any storage.unload(_, _, _, _) returned found { found.overflows.has(overflow) }
   }
 
   var kitchen = stocked_kitchen(plan)
   prove opening_kitchen(plan) == kitchen
-  var overflows = List<Overflow>(), served = 0
+  var overflows = List<Overflow>(), extras = List<Extra>(), served = 0
   events = timetable(plan, delay)
   for done, event in events {
     invariant has_served(kitchen, plan, served) and Kitchen.serve.calls.size == served
     invariant every overflow in overflows { overflow.litres > 0 }
-    invariant every storage.overflows(_, _, _, _) returned found {
-      every overflow in found { overflows.has(overflow) }
+    invariant every storage.unload(_, _, _, _) returned found {
+      every overflow in found.overflows { overflows.has(overflow) }
     }
 
     invariant every overflow in overflows {
-      any storage.overflows(_, _, _, _) returned found { found.has(overflow) }
+      any storage.unload(_, _, _, _) returned found { found.overflows.has(overflow) }
     }
 
     invariant every past in events[..done] {
       past.news is not :arrives
-        or any storage.overflows(_, _, checked, _) returned _ { checked == past.delivery }
+        or any storage.unload(_, _, checked, _) returned _ { checked == past.delivery }
     }
 
     // Until the miss, the kitchen is the on-time one. By then every earlier meal has been served.
@@ -287,8 +288,11 @@ pub fn run(plan: Plan, delay: Delay? = none) -> Forecast {
     serve_meals(edit kitchen, plan, served, earlier)
     served = earlier
     match event.news {
-      :arrives =>
-        overflows.append(storage.overflows(plan.camp, kitchen.shelves, event.delivery, event.at))
+      :arrives => {
+        found = storage.unload(plan.camp, kitchen.shelves, event.delivery, event.at)
+        overflows.append(found.overflows)
+        extras.append(found.extras)
+      }
       :missed(until) => {
         prove misses(events[..done]) == 0
         proof if delay is some(late) { one_delivery_moves(plan, late) }
@@ -306,6 +310,7 @@ pub fn run(plan: Plan, delay: Delay? = none) -> Forecast {
     swaps: kitchen.swaps,
     waste: find_waste(kitchen.shelves, plan.period.last),
     overflows,
+    extras,
     balances: kitchen.shelves.map(shelf => shelf.balance(plan.period.last)),
   }
 }

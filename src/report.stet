@@ -24,6 +24,7 @@ pub fn write(
     substitutes(camp, on_time),
     waste(camp, on_time),
     overflows(camp, on_time),
+    extras(camp, on_time),
     trials.map(trial => late_delivery(camp, trial, longest_delay)).join("\n"),
     orders(plan),
     conclusion(verdict, longest_delay),
@@ -168,6 +169,22 @@ fn overflows(camp: Camp, on_time: Forecast) -> Text {
 
   headings = ["Delivery", "Due", "Store", "Litres needed", "Litres it holds"]
   section("Deliveries that won't fit", headings, rows, numbers: [3, 4])
+}
+
+fn extras(camp: Camp, on_time: Forecast) -> Text {
+  var rows = List<List<Text>>()
+  for extra in on_time.extras {
+    rows.push([
+      camp.deliveries[extra.delivery].name,
+      day_label(extra.at.day),
+      camp.stores[extra.store].name,
+      "{extra.litres}",
+      camp.stores[extra.put_in].name,
+    ])
+  }
+
+  headings = ["Delivery", "Due", "Store", "Extra litres", "Put in"]
+  section("Deliveries that need an overflow store", headings, rows, numbers: [3])
 }
 
 fn late_delivery(camp: Camp, trial: Trial, longest_delay: Int) -> Text {

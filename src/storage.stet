@@ -6,6 +6,12 @@ import ./shelf { Shelf, edible }
 // `litres` is what the store would have to hold, rounded up.
 pub data Overflow { delivery: DeliveryId, at: Sitting, store: StoreId, litres: i128 }
 
+// `litres` is how much a store can't hold, rounded up, and is put in its overflow store.
+pub data Extra { delivery: DeliveryId, at: Sitting, store: StoreId, litres: i128, put_in: StoreId }
+
+// The stores that a delivery won't fit, and those that it only fits with their overflow stores.
+pub data Unloading { overflows: List<Overflow> = [], extras: List<Extra> = [] }
+
 // How many millionths of a litre the food that's in date takes up in a store.
 spec fn microlitres(items: [Item], shelves: [Shelf], store: Int, at: Sitting) -> Int {
   range_list(0, items.size).sum(id => {
@@ -36,20 +42,23 @@ spec fn overfills(
     }
 }
 
+// True if a store names an overflow store that can hold its extra.
+spec fn has_room(camp: Camp, shelves: [Shelf], at: Sitting, store: Int) -> Bool {
+  camp.stores.get(store) is some(limit)
+    and limit.overflow is some(put_in)
+    and camp.stores.get(put_in) is some(other)
+    and microlitres(camp.items, shelves, store, at) <= 1_000_000 * (limit.litres + other.litres)
+}
+
 // The delivery is unloaded before the meal `at`, and after what has expired is thrown out. A store
 // that it brings nothing for isn't held against it.
-pub fn overflows(
-  camp: Camp,
-  shelves: [Shelf],
-  delivery: DeliveryId,
-  at: Sitting,
-) -> List<Overflow> {
+pub fn unload(camp: Camp, shelves: [Shelf], delivery: DeliveryId, at: Sitting) -> Unloading {
   claim every store in 0..camp.stores.size {
-    (any overflow in result { overflow.store == store })
-      == overfills(camp, shelves, delivery, at, store)
+    (any overflow in result.overflows { overflow.store == store })
+      == (overfills(camp, shelves, delivery, at, store) and not has_room(camp, shelves, at, store))
   }
 
-  claim every overflow in result {
+  claim every overflow in result.overflows {
     overflow.delivery == delivery
       and overflow.at == at
       and overflow.litres > 0
@@ -57,9 +66,9 @@ pub fn overflows(
         == microlitres(camp.items, shelves, overflow.store, at).ceil_div(1_000_000)
   }
 
-  var found = List<Overflow>()
+  var found = Unloading {}
   for store, limit in camp.stores {
-    invariant every overflow in found {
+    invariant every overflow in found.overflows {
       overflow.store < store and overfills(camp, shelves, delivery, at, overflow.store)
     }
 
@@ -70,7 +79,13 @@ pub fn overflows(
     if not adds_to_it { continue }
 
     litres = litres_held(camp, shelves, store, at)
-    if litres > limit.litres { found.push(Overflow { delivery, at, store, litres }) }
+    extra = litres - limit.litres
+    if extra <= 0 { continue }
+    if limit.overflow is some(put_in) and extra <= camp.stores[put_in].litres {
+      found.extras.push(Extra { delivery, at, store, litres: extra, put_in })
+    } else {
+      found.overflows.push(Overflow { delivery, at, store, litres })
+    }
   }
 
   found
