@@ -1336,3 +1336,141 @@ test "extras are listed by store, as on the sheet, and include what's ordered" w
     }
   })
 }
+
+// Returns the exit code, and what the report says after the stock. Ice cream goes in the chest
+// freezer and milk in the cold room, by the millilitre, and neither is eaten.
+fn check_space(stores: [Str], stock: [Str], orders: [Str], delay: Int = 0) -> (Int, Text) {
+  write_freezers(
+    stores + ["Cold room,20,Chest freezer"],
+    stock,
+    [orders.map(order => "{order},never").join("\n")],
+    ["Ice cream,ml,Chest freezer,0.001", "Milk,ml,Cold room,0.001"],
+  )
+  result = run_command("camp --from 2027-03-01 --delay {delay}")
+  (result.exit_code, result.stdout.split_text("\n\n").list()[2..].join("\n\n"))
+}
+
+// With 10,000 g in stock, this makes 44.25 litres. That's down to 41.25 a day later.
+const extra_beef: Str = "Truck,2027-03-03,lunch,Beef,23500"
+
+const beef_wont_fit: Str = """
+  Deliveries that won't fit
+    Delivery  Due             Store    Litres needed  Litres it holds
+    Truck     Wed 3 Mar 2027  Freezer             45               40
+
+  The plan needs attention:
+    1 delivery won't fit.
+
+  """
+
+const beef_goes_in_chest: Str = """
+  Deliveries that need an overflow store
+    Delivery  Due             Store    Extra litres  Put in
+    Truck     Wed 3 Mar 2027  Freezer             5  Chest freezer
+
+  The stores will last if every delivery is on time.
+
+  """
+
+test "an extra has to fit beside the overflow store's own food, before rounding" with scenarios {
+  with_camp(() => {
+    (ice_cream, expected) = each((5750, (0, beef_goes_in_chest)), (5751, (1, beef_wont_fit)))
+    (code, text) = if each(true, false) {
+      check_space(two_freezers, ["Beef,10000,never", "Ice cream,{ice_cream},never"], [extra_beef])
+    } else {
+      same_truck = "Truck,2027-03-03,lunch,Ice cream,{ice_cream}"
+      check_space(two_freezers, ["Beef,10000,never"], [extra_beef, same_truck])
+    }
+
+    expect code == expected.0 and text == expected.1
+  })
+}
+
+test "two extras can't have the same room, unless one could never have gone there" with scenarios {
+  with_camp(() => {
+    stock: List<Str> = ["Beef,10000,never"]
+    (code, text) =
+      check_space(two_freezers, stock, [extra_beef, "Truck,2027-03-03,lunch,Milk,25750"])
+    expect code == 0 and text.contains("""
+        Truck     Wed 3 Mar 2027  Freezer               5  Chest freezer
+        Truck     Wed 3 Mar 2027  Cold room             6  Chest freezer
+      """)
+
+    expect check_space(two_freezers, stock, [extra_beef, "Truck,2027-03-03,lunch,Milk,25751"]).1
+      .starts_with("""
+        Deliveries that won't fit
+          Delivery  Due             Store      Litres needed  Litres it holds
+          Truck     Wed 3 Mar 2027  Freezer               45               40
+          Truck     Wed 3 Mar 2027  Cold room             26               20
+
+        The plan
+        """)
+
+    expect check_space(two_freezers, stock, [extra_beef, "Truck,2027-03-03,lunch,Milk,30001"]).1
+      .starts_with("""
+        Deliveries that won't fit
+          Delivery  Due             Store      Litres needed  Litres it holds
+          Truck     Wed 3 Mar 2027  Cold room             31               20
+
+        Deliveries that need an overflow store
+          Delivery  Due             Store    Extra litres  Put in
+          Truck     Wed 3 Mar 2027  Freezer             5  Chest freezer
+        """)
+
+    expect check_space(two_freezers, stock, [extra_beef, "Van,2027-03-02,lunch,Milk,25751"]).1
+      .starts_with(beef_wont_fit.cut_text("The plan").0)
+  })
+}
+
+test "a later delivery has to fit beside an extra, until that's eaten" with scenarios {
+  with_camp(() => {
+    stock: List<Str> = ["Beef,10000,never"]
+    (code, text) =
+      check_space(two_freezers, stock, [extra_beef, "Van,2027-03-04,lunch,Ice cream,8751"])
+    expect code == 1 and text.starts_with("""
+      Deliveries that won't fit
+        Delivery  Due             Store          Litres needed  Litres it holds
+        Van       Thu 4 Mar 2027  Chest freezer             11               10
+      """)
+
+    van = each("Van,2027-03-04,lunch,Ice cream,8750", "Van,2027-03-05,lunch,Ice cream,10000")
+    expect check_space(two_freezers, stock, [extra_beef, van]) == (0, beef_goes_in_chest)
+  })
+}
+
+test "a late truck's extra is still there for longer, if it misses a meal" with scenarios {
+  with_camp(() => {
+    orders: List<Str> = [
+      "Truck,2027-03-03,lunch,Beef,29500",
+      "Van,2027-03-05,lunch,Ice cream,10000",
+    ]
+    (code, text) = check_space(two_freezers, ["Beef,4000,never"], orders, delay: 1)
+    expect code == 1 and text.starts_with("Deliveries that need an overflow store")
+    expect text.contains(
+      "Van won't fit on Fri 5 Mar 2027: Chest freezer needs 12 litres and holds 10"
+    )
+  })
+}
+
+test "the opening stock's extra takes up room, however large it is" with scenarios {
+  with_camp(() => {
+    (milk, needed) = each((25000, 11), (31000, 17))
+    stock: List<Str> = ["Beef,14000,never", "Milk,{milk},never"]
+    expect check_space(two_freezers, stock, []).0 == 0
+
+    (code, text) = check_space(two_freezers, stock, ["Van,2027-03-04,lunch,Ice cream,6000"])
+    expect code == 1 and text.contains("Chest freezer             {needed}               10\n")
+  })
+}
+
+test "no room is made for an extra by moving food on to a third store" with scenarios {
+  with_camp(() => {
+    stores: List<Str> = ["Freezer,40,Chest freezer", "Chest freezer,10,Lodge", "Lodge,100,"]
+    expect check_space(stores, ["Beef,10000,never", "Ice cream,8000,never"], [extra_beef])
+      == (1, beef_wont_fit)
+
+    van = "Van,2027-03-04,lunch,Ice cream,{each(9000, 11000)}"
+    (code, text) = check_space(stores, ["Beef,10000,never"], [extra_beef, van])
+    expect code == 1 and text.contains("Chest freezer             11               10\n")
+  })
+}

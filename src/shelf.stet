@@ -18,6 +18,11 @@ pub fn Lot.has_arrived(self, now: Sitting) -> Bool {
   not (@arrives is some(first) and now.is_before(first))
 }
 
+// True if a delivery has brought it by this meal, and it hadn't expired on the way.
+pub fn Lot.came_in_date(self, now: Sitting) -> Bool {
+  @has_arrived(now) and @arrives is some(first) and first.day <= @expires
+}
+
 // Returns how much of the lot can be eaten at this meal.
 fn Lot.usable(self, now: Sitting) -> Units {
   spec is_on_the_road = @arrives is some(first) and now.is_before(first)

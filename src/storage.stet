@@ -1,7 +1,9 @@
 // Checks that a delivery fits the freezers, and any other store whose space is limited.
 import ./calendar { Sitting }
-import ./camp { Camp, DeliveryId, Item, Litres, StoreId }
+import ./camp { Camp, DeliveryId, Item, Litres, Store, StoreId }
 import ./shelf { Shelf, edible }
+
+const one_litre: Litres = 1
 
 // `litres` is what the store would have to hold, rounded up.
 pub data Overflow { delivery: DeliveryId, at: Sitting, store: StoreId, litres: i128 }
@@ -23,78 +25,114 @@ spec fn microlitres(items: [Item], shelves: [Shelf], store: Int, at: Sitting) ->
   })
 }
 
-spec fn overfills(
-  camp: Camp,
-  shelves: [Shelf],
-  delivery: DeliveryId,
-  at: Sitting,
-  store: Int,
-) -> Bool {
-  camp.stores.get(store) is some(limit)
-    and microlitres(camp.items, shelves, store, at) > 1_000_000 * limit.litres
-    and camp.deliveries.get(delivery) is some(truck)
-    and any goods in truck.goods {
-      goods.units > 0
-        and goods.expires >= at.day
-        and camp.items.get(goods.item) is some(item)
-        and item.space is some(space)
-        and space.store == store
-    }
-}
-
-// True if a store names an overflow store that can hold its extra.
-spec fn has_room(camp: Camp, shelves: [Shelf], at: Sitting, store: Int) -> Bool {
-  camp.stores.get(store) is some(limit)
-    and limit.overflow is some(put_in)
-    and camp.stores.get(put_in) is some(other)
-    and microlitres(camp.items, shelves, store, at) <= 1_000_000 * (limit.litres + other.litres)
+spec fn is_added_to(camp: Camp, delivery: DeliveryId, at: Sitting, store: Int) -> Bool {
+  camp.deliveries.get(delivery) is some(truck) and any goods in truck.goods {
+    goods.units > 0
+      and goods.expires >= at.day
+      and camp.items.get(goods.item) is some(item)
+      and item.space is some(space)
+      and space.store == store
+  }
 }
 
 // The delivery is unloaded before the meal `at`, and after what has expired is thrown out. A store
 // that it brings nothing for isn't held against it.
 pub fn unload(camp: Camp, shelves: [Shelf], delivery: DeliveryId, at: Sitting) -> Unloading {
-  claim every store in 0..camp.stores.size {
-    (any overflow in result.overflows { overflow.store == store })
-      == (overfills(camp, shelves, delivery, at, store) and not has_room(camp, shelves, at, store))
-  }
-
   claim every overflow in result.overflows {
     overflow.delivery == delivery
       and overflow.at == at
       and overflow.litres > 0
-      and overflow.litres
-        == microlitres(camp.items, shelves, overflow.store, at).ceil_div(1_000_000)
+      and is_added_to(camp, delivery, at, overflow.store)
   }
 
+  gets_some = List.filled_by(camp.stores.size, store => brings_some(camp, delivery, at, store))
+  spills = List.filled_by(camp.stores.size, store => spill(camp, shelves, at, store))
+
+  // If there's no room for this delivery's own extras, that's held against the stores they're from.
+  earlier = List.filled_by(spills.size, store => if gets_some[store] { 0 } else { spills[store] })
+
   var found = Unloading {}
-  for store, limit in camp.stores {
-    invariant every overflow in found.overflows {
-      overflow.store < store and overfills(camp, shelves, delivery, at, overflow.store)
-    }
-
-    adds_to_it = camp.deliveries[delivery].goods.any(goods => {
-      goods.units > 0 and goods.expires >= at.day and camp.items[goods.item].space?.store == store
-    })
-
-    if not adds_to_it { continue }
-
-    litres = litres_held(camp, shelves, store, at)
-    extra = litres - limit.litres
-    if extra <= 0 { continue }
-    if limit.overflow is some(put_in) and extra <= camp.stores[put_in].litres {
-      found.extras.push(Extra { delivery, at, store, litres: extra, put_in })
-    } else {
-      found.overflows.push(Overflow { delivery, at, store, litres })
+  for store in 0..camp.stores.size {
+    if not gets_some[store] { continue }
+    match fit(camp, shelves, at, store, spills, taken_in(camp.stores, earlier, store)) {
+      :fits => {}
+      :spills(litres, put_in) => found.extras.push(Extra { delivery, at, store, litres, put_in })
+      :too_full(litres) => found.overflows.push(Overflow { delivery, at, store, litres })
     }
   }
 
   found
 }
 
-fn litres_held(camp: Camp, shelves: [Shelf], store: StoreId, at: Sitting) -> i128 {
-  claim result == microlitres(camp.items, shelves, store, at).ceil_div(1_000_000)
+fn brings_some(camp: Camp, delivery: DeliveryId, at: Sitting, store: StoreId) -> Bool {
+  camp.deliveries[delivery].goods.any(goods => {
+    goods.units > 0 and goods.expires >= at.day and camp.items[goods.item].space?.store == store
+  })
+}
 
-  one_litre: Litres = 1
+type Fit = fits | spills(litres: i128, put_in: StoreId) | too_full(litres: i128)
+
+// `lodged` is the microlitres of other stores' extras that are already in this one. They stay
+// there, since an extra is never passed on.
+fn fit(
+  camp: Camp,
+  shelves: [Shelf],
+  at: Sitting,
+  store: StoreId,
+  spills: [i128],
+  lodged: i128,
+) -> Fit {
+  limit = camp.stores[store]
+  own = microlitres_held(camp, shelves, at, store)
+  if whole_litres(own + lodged) <= limit.litres { return :fits }
+
+  litres = whole_litres(own)
+  extra = litres - limit.litres
+  if extra <= 0 { return :too_full(whole_litres(own + lodged)) }
+
+  put_in = limit.overflow else return :too_full(litres)
+  room = camp.stores[put_in].litres
+  if extra > room or lodged > 0 { return :too_full(litres) }
+
+  in_all = microlitres_held(camp, shelves, at, put_in) + taken_in(camp.stores, spills, put_in)
+  if whole_litres(in_all) <= room { :spills(extra, put_in) } else { :too_full(litres) }
+}
+
+// Returns how many microlitres of a store's food are in its overflow store. An extra that could
+// never go there was reported with its delivery, and isn't held against any other store. But nobody
+// is told about the opening stock, so that always counts.
+fn spill(camp: Camp, shelves: [Shelf], at: Sitting, store: StoreId) -> i128 {
+  limit = camp.stores[store]
+  put_in = limit.overflow else return 0
+  extra = max(microlitres_held(camp, shelves, at, store) - i128(limit.litres) * one_litre.units, 0)
+  was_reported =
+    whole_litres(extra) > camp.stores[put_in].litres and has_had_delivery(camp, shelves, at, store)
+  if was_reported { 0 } else { extra }
+}
+
+fn has_had_delivery(camp: Camp, shelves: [Shelf], at: Sitting, store: StoreId) -> Bool {
+  for id, item in camp.items {
+    if item.space?.store == store and shelves[id].lots.any(lot => lot.came_in_date(at)) {
+      return true
+    }
+  }
+
+  false
+}
+
+// Adds up the spills of the stores that overflow into `host`.
+fn taken_in(stores: [Store], spills: [i128], host: StoreId) -> i128 {
+  var total: i128 = 0
+  for store, limit in stores {
+    if limit.overflow == host { total += spills[store] }
+  }
+
+  total
+}
+
+fn microlitres_held(camp: Camp, shelves: [Shelf], at: Sitting, store: StoreId) -> i128 {
+  claim result >= 0 and result == microlitres(camp.items, shelves, store, at)
+
   var total: i128 = 0
   for id, item in camp.items {
     invariant total >= 0 and total == microlitres(camp.items[..id], shelves, store, at)
@@ -104,5 +142,7 @@ fn litres_held(camp: Camp, shelves: [Shelf], store: StoreId, at: Sitting) -> i12
     }
   }
 
-  (total + one_litre.units - 1) / one_litre.units
+  total
 }
+
+fn whole_litres(amount: i128) -> i128 { (amount + one_litre.units - 1) / one_litre.units }
