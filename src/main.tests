@@ -1474,3 +1474,25 @@ test "no room is made for an extra by moving food on to a third store" with scen
     expect code == 1 and text.contains("Chest freezer             11               10\n")
   })
 }
+
+test "a roomy overflow store gives the same report and orders as a roomy store" (world: World)
+    with scenarios {
+  with_camp(() => {
+    command = "camp --from {date(1)} --to {date(world.last_day)} --delay {world.delay} --order"
+    for name, text in world.sheets() { write_file("camp/{name}", text) }
+    roomy = run_with_stores(command, "shed,1000000,")
+    expect roomy.exit_code < 2
+
+    split = run_with_stores(command, "shed,5,barn\nbarn,1000000,")
+    sections = split.stdout.split_text("\n\n").filter(text => {
+      not text.starts_with("Deliveries that need an overflow store")
+    })
+
+    expect roomy == CommandResult { ..split, stdout: sections.join("\n\n") }
+  })
+}
+
+fn run_with_stores(command: Str, stores: Str) -> CommandResult {
+  write_sheet("storage", "store,litres,overflow", stores)
+  run_command(command)
+}

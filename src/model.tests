@@ -9,16 +9,17 @@ import ./delays
 import ./demand { Need }
 import ./forecast { Delay, Forecast, Plan }
 import ./kitchen
-import ./storage { Overflow }
+import ./storage { Extra, Overflow }
 
-// The worlds are small, so that things collide: 4 items, 3 diets, 2 stores, and 12 meals over days
+// The worlds are small, so that things collide: 4 items, 3 diets, 3 stores, and 12 meals over days
 // 0 to 3. A check may end on any of those days.
 const item_count = 4
 const diet_count = 3
+const store_count = 3
 
 type ItemNumber = Int where 0 <= it < item_count
 type DietNumber = Int where 0 <= it < diet_count
-type StoreNumber = Int where 0 <= it < 2
+type StoreNumber = Int where 0 <= it < store_count
 type Diets = Int where 1 <= it <= 7  // There's a bit for each diet.
 type DayNumber = Int where 0 <= it < 4
 type Slot = Int where 0 <= it < 12
@@ -36,7 +37,8 @@ data Rule { item: ItemNumber, step: Small, suits: Diets, replaces: Small, takes:
 
 data World {
   packing: [Packing; item_count],
-  litres: [Few; 2],
+  litres: [Few; store_count],
+  overflow: [StoreNumber; store_count],  // A store's own number means that it has none.
   stock: [Crate; 6],
   trucks: [Truck; 2],
   stays: [Stay; 4],
@@ -46,6 +48,8 @@ data World {
 }
 
 fn World.until(self, last_day: DayNumber) -> World { World { ..self, last_day } }
+
+fn World.has_overflow(self, store: Int) -> Bool { @overflow[store] != store }
 
 fn World.slots(self) -> Int { 3 * (@last_day + 1) }
 
@@ -85,7 +89,11 @@ fn World.plan(self) -> Plan {
   camp = Camp {
     items: @packing.map(packing => packing.item()),
     diets: ["a", "b", "c"],
-    stores: @litres.map(litres => Store { name: "", litres }),
+    stores: List.filled_by(store_count, store => Store {
+      name: "",
+      litres: @litres[store],
+      overflow: if @has_overflow(store) { Size(@overflow[store]) } else { none },
+    }),
     stock: @stock.map(crate => crate.goods()),
     deliveries: @trucks.map(truck => Delivery {
       name: "",
@@ -178,25 +186,89 @@ data Outcome {
   spoiled: List<Int> = [],  // For each shortage, how much waste it can be put down to.
   covers: List<Cover> = [],
   overflows: List<Overflow> = [],
+  extras: List<Extra> = [],
+  has_homeless_food: Bool = false,  // True if a truck ever brought food that had nowhere to go.
 }
 
-// Returns the stores that a truck overfills, once all that comes for this meal is unloaded.
-fn World.overflows(self, food: [Unit], truck: Size, slot: Int) -> List<Overflow> {
-  var found = List<Overflow>()
-  for store, litres in @litres {
-    brings_some = @trucks[truck].crates.any(
-      crate => @packing[crate.item].store == store and crate.units > 0 and crate.expires >= slot / 3
-    )
+fn World.brings_some(self, truck: Int, slot: Int, store: Int) -> Bool {
+  @trucks[truck].crates.any(
+    crate => @packing[crate.item].store == store and crate.units > 0 and crate.expires >= slot / 3
+  )
+}
 
-    quarters = food
-      .filter(unit => @packing[unit.item].store == store and unit.is_edible(slot))
-      .sum(unit => @packing[unit.item].quarter_litres)
-    if brings_some and quarters > 4 * litres {
-      found.push(Overflow { delivery: truck, at: sitting(slot), store, litres: (quarters + 3) / 4 })
+// Returns how many quarter litres of food belong in a store.
+fn World.quarters(self, food: [Unit], slot: Int, store: Int) -> Int {
+  food
+    .filter(unit => @packing[unit.item].store == store and unit.is_edible(slot))
+    .sum(unit => @packing[unit.item].quarter_litres)
+}
+
+// Puts the food away, a quarter litre at a time. For each store, it returns whose each of those is.
+// An extra that's too large for its overflow store is left outside if `may_refuse`, unless it's the
+// opening stock's.
+fn World.put_away(self, food: [Unit], slot: Int, may_refuse: Bool) -> List<List<Int>> {
+  var inside = List.filled(store_count, List<Int>())
+  for store, litres in @litres {
+    quarters = @quarters(food, slot, store)
+    is_refused = may_refuse
+      and quarters > 4 * (litres + @litres[@overflow[store]])
+      and food.any(unit => {
+        @packing[unit.item].store == store
+          and unit.arrived >= 0
+          and unit.expires >= unit.arrived / 3
+      })
+
+    for quarter in 0..quarters {
+      inside[if quarter < 4 * litres or is_refused { store } else { Int(@overflow[store]) }].push(
+        store
+      )
     }
   }
 
-  found
+  inside
+}
+
+// Checks a truck against each store, once all that comes for this meal is unloaded.
+fn World.check_space(self, edit outcome: Outcome, truck: Size, slot: Int) {
+  inside = @put_away(outcome.food, slot, may_refuse: true)
+  for store, holds in @litres {
+    if not @brings_some(truck, slot, store) { continue }
+    own = @quarters(outcome.food, slot, store)
+    lodged = inside[store].count(from => not @brings_some(truck, slot, from))
+    litres = (own + 3) / 4
+    put_in = @overflow[store]
+    at = sitting(slot)
+    if litres <= holds {
+      if own + lodged > 4 * holds {
+        outcome.overflows.push(Overflow {
+          delivery: truck,
+          at,
+          store,
+          litres: (own + lodged + 3) / 4,
+        })
+      }
+    } else if put_in != store
+        and inside[put_in].has(store)
+        and lodged == 0
+        and inside[put_in].size <= 4 * @litres[put_in]
+        and @quarters(outcome.food, slot, put_in) <= 4 * @litres[put_in] {
+      outcome.extras.push(Extra { delivery: truck, at, store, litres: litres - holds, put_in })
+    } else {
+      outcome.overflows.push(Overflow { delivery: truck, at, store, litres })
+    }
+  }
+}
+
+// True if a store that this truck's food belongs in, or has gone to, is over its limit. This knows
+// nothing of what's reported.
+fn World.is_crammed(self, food: [Unit], truck: Int, slot: Int) -> Bool {
+  for store, inside in @put_away(food, slot, may_refuse: false) {
+    is_used =
+      @brings_some(truck, slot, store) or inside.any(from => @brings_some(truck, slot, from))
+    if is_used and inside.size > 4 * @litres[store] { return true }
+  }
+
+  false
 }
 
 // Returns what each meal after `now` would get of an item, if `taken` were eaten now. The cook
@@ -268,7 +340,8 @@ fn live(world: World, delay: Delay?, cook: fn(Int, [Unit], [Int]) -> List<Cover>
     }
 
     for id in unloaded {
-      outcome.overflows.append(world.overflows(outcome.food, id, slot))
+      world.check_space(edit outcome, id, slot)
+      if world.is_crammed(outcome.food, id, slot) { outcome.has_homeless_food = true }
     }
 
     var missing = List<Int>()
@@ -339,7 +412,8 @@ fn expect_agreement(world: World, delay: Delay?, actual: Forecast) {
   expect actual.shortages.map(short => (short.at, Int(short.item), Int(short.units)))
     == model.shortages
   expect actual.shortages.map(short => Int(short.spoiled)) == model.spoiled
-  expect actual.overflows == model.overflows
+  expect actual.overflows == model.overflows and actual.extras == model.extras
+  expect actual.overflows.is_empty() == not model.has_homeless_food
 
   for item, balance in actual.balances {
     food = model.food.filter(unit => unit.item == item)
@@ -379,6 +453,31 @@ test "a forecast agrees with the model, on time or late" (drawn: World, days_lat
   world = drawn.until(each(0..4))
   delay: Delay? = if each(false, true) { Delay { delivery: 0, days: days_late } } else { none }
   expect_agreement(world, delay, forecast.run(world.plan(), delay))
+}
+
+// Most worlds have a store that's far too small, so here each is within 3 litres of enough.
+test "with little room to spare, a delivery fails just when some food has nowhere to go" (
+  drawn: World,
+  days_late: Small?,
+) {
+  var world = World { ..drawn, last_day: 3 }, food = List<Unit>()
+  unload(edit food, world.stock, -1)
+  for truck in world.trucks { unload(edit food, truck.crates, truck.due) }
+  for store, edit litres in world.litres {
+    most = drawn.trucks.map(truck => drawn.quarters(food, truck.due, store)).max() else 0
+    litres = (most / 4 + litres % 7 - 3).clamp(0, 12)
+  }
+
+  delay = days_late.map(days => Delay { delivery: 0, days })
+  expect_agreement(world, delay, forecast.run(world.plan(), delay))
+}
+
+test "naming overflow stores changes nothing but what fits" (world: World, days_late: Small?) {
+  delay = days_late.map(days => Delay { delivery: 0, days })
+  plain = forecast.run(World { ..world, overflow: [0, 1, 2] }.plan(), delay)
+  expect plain.extras == []
+  expect plain
+    == Forecast { ..forecast.run(world.plan(), delay), overflows: plain.overflows, extras: [] }
 }
 
 test "a delivery's breaking point is the first delay at which the model is worse off" (
@@ -501,6 +600,7 @@ test "checks that end by the last delivery's day serve their common meals alike"
     expect short.swaps == long.swaps.filter(swap => swap.at.day <= last_day)
     expect short.shortages == long.shortages.filter(shortage => shortage.at.day <= last_day)
     expect short.overflows == long.overflows.filter(overflow => overflow.at.day <= last_day)
+    expect short.extras == long.extras.filter(extra => extra.at.day <= last_day)
   }
 }
 
