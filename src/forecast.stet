@@ -226,6 +226,15 @@ pub fn run(plan: Plan, delay: Delay? = none) -> Forecast {
     any storage.unload(_, _, _, _) returned found { found.overflows.has(overflow) }
   }
 
+  // The same goes for the extras that are put in overflow stores.
+  claim every storage.unload(_, _, _, _) returned found {
+    every extra in found.extras { result.extras.has(extra) }
+  }
+
+  claim every extra in result.extras {
+    any storage.unload(_, _, _, _) returned found { found.extras.has(extra) }
+  }
+
   var kitchen = stocked_kitchen(plan)
   prove opening_kitchen(plan) == kitchen
   var overflows = List<Overflow>(), extras = List<Extra>(), served = 0
@@ -239,6 +248,14 @@ pub fn run(plan: Plan, delay: Delay? = none) -> Forecast {
 
     invariant every overflow in overflows {
       any storage.unload(_, _, _, _) returned found { found.overflows.has(overflow) }
+    }
+
+    invariant every storage.unload(_, _, _, _) returned found {
+      every extra in found.extras { extras.has(extra) }
+    }
+
+    invariant every extra in extras {
+      any storage.unload(_, _, _, _) returned found { found.extras.has(extra) }
     }
 
     invariant every past in events[..done] {
@@ -289,9 +306,9 @@ pub fn run(plan: Plan, delay: Delay? = none) -> Forecast {
     served = earlier
     match event.news {
       :arrives => {
-        found = storage.unload(plan.camp, kitchen.shelves, event.delivery, event.at)
-        overflows.append(found.overflows)
-        extras.append(found.extras)
+        unloading = storage.unload(plan.camp, kitchen.shelves, event.delivery, event.at)
+        overflows.append(unloading.overflows)
+        extras.append(unloading.extras)
       }
       :missed(until) => {
         prove misses(events[..done]) == 0

@@ -1,4 +1,6 @@
 // Checks that a delivery fits the freezers, and any other store whose space is limited.
+part proofs/storage
+
 import ./calendar { Sitting }
 import ./camp { Camp, DeliveryId, Item, Litres, Store, StoreId }
 import ./shelf { Shelf, edible }
@@ -14,27 +16,6 @@ pub data Extra { delivery: DeliveryId, at: Sitting, store: StoreId, litres: i128
 // The stores that a delivery won't fit, and those that it only fits with their overflow stores.
 pub data Unloading { overflows: List<Overflow> = [], extras: List<Extra> = [] }
 
-// How many millionths of a litre the food that's in date takes up in a store.
-spec fn microlitres(items: [Item], shelves: [Shelf], store: Int, at: Sitting) -> Int {
-  range_list(0, items.size).sum(id => {
-    if items[id].space is some(space) and space.store == store and shelves.get(id) is some(shelf) {
-      edible(shelf.lots, at) * space.each_unit.units
-    } else {
-      0
-    }
-  })
-}
-
-spec fn is_added_to(camp: Camp, delivery: DeliveryId, at: Sitting, store: Int) -> Bool {
-  camp.deliveries.get(delivery) is some(truck) and any goods in truck.goods {
-    goods.units > 0
-      and goods.expires >= at.day
-      and camp.items.get(goods.item) is some(item)
-      and item.space is some(space)
-      and space.store == store
-  }
-}
-
 // The delivery is unloaded before the meal `at`, and after what has expired is thrown out. A store
 // that it brings nothing for isn't held against it.
 pub fn unload(camp: Camp, shelves: [Shelf], delivery: DeliveryId, at: Sitting) -> Unloading {
@@ -42,7 +23,19 @@ pub fn unload(camp: Camp, shelves: [Shelf], delivery: DeliveryId, at: Sitting) -
     overflow.delivery == delivery
       and overflow.at == at
       and overflow.litres > 0
-      and is_added_to(camp, delivery, at, overflow.store)
+      and is_judged(camp, shelves, delivery, at, overflow.store, :too_full(overflow.litres))
+  }
+
+  claim every extra in result.extras {
+    extra.delivery == delivery
+      and extra.at == at
+      and is_judged(camp, shelves, delivery, at, extra.store, :spills(extra.litres, extra.put_in))
+  }
+
+  claim every store in 0..camp.stores.size {
+    not is_added_to(camp, delivery, at, store)
+      or is_judged(camp, shelves, delivery, at, store, :fits)
+      or result.mentions(store)
   }
 
   gets_some = List.filled_by(camp.stores.size, store => brings_some(camp, delivery, at, store))
@@ -53,8 +46,16 @@ pub fn unload(camp: Camp, shelves: [Shelf], delivery: DeliveryId, at: Sitting) -
 
   var found = Unloading {}
   for store in 0..camp.stores.size {
+    invariant every done in 0..store {
+      not is_added_to(camp, delivery, at, done)
+        or is_judged(camp, shelves, delivery, at, done, :fits)
+        or found.mentions(done)
+    }
+
     if not gets_some[store] { continue }
-    match fit(camp, shelves, at, store, spills, taken_in(camp.stores, earlier, store)) {
+    lodged = taken_in(camp.stores, earlier, store)
+    prove lodged == lodgers(camp, shelves, delivery, at, store)
+    match fit(camp, shelves, at, store, spills, lodged) {
       :fits => {}
       :spills(litres, put_in) => found.extras.push(Extra { delivery, at, store, litres, put_in })
       :too_full(litres) => found.overflows.push(Overflow { delivery, at, store, litres })
@@ -65,6 +66,8 @@ pub fn unload(camp: Camp, shelves: [Shelf], delivery: DeliveryId, at: Sitting) -
 }
 
 fn brings_some(camp: Camp, delivery: DeliveryId, at: Sitting, store: StoreId) -> Bool {
+  claim result == is_added_to(camp, delivery, at, store)
+
   camp.deliveries[delivery].goods.any(goods => {
     goods.units > 0 and goods.expires >= at.day and camp.items[goods.item].space?.store == store
   })
@@ -82,6 +85,10 @@ fn fit(
   spills: [i128],
   lodged: i128,
 ) -> Fit {
+  proved require lodged >= 0 and spills.size == camp.stores.size
+  proved require every from, amount in spills { is_spill(camp, shelves, at, from, amount) }
+  claim result.is_right(camp, shelves, at, store, lodged)
+
   limit = camp.stores[store]
   own = microlitres_held(camp, shelves, at, store)
   if whole_litres(own + lodged) <= limit.litres { return :fits }
@@ -102,6 +109,8 @@ fn fit(
 // never go there was reported with its delivery, and isn't held against any other store. But nobody
 // is told about the opening stock, so that always counts.
 fn spill(camp: Camp, shelves: [Shelf], at: Sitting, store: StoreId) -> i128 {
+  claim is_spill(camp, shelves, at, store, result)
+
   limit = camp.stores[store]
   put_in = limit.overflow else return 0
   extra = max(microlitres_held(camp, shelves, at, store) - i128(limit.litres) * one_litre.units, 0)
@@ -111,6 +120,8 @@ fn spill(camp: Camp, shelves: [Shelf], at: Sitting, store: StoreId) -> i128 {
 }
 
 fn has_had_delivery(camp: Camp, shelves: [Shelf], at: Sitting, store: StoreId) -> Bool {
+  claim result == is_restocked(camp, shelves, at, store)
+
   for id, item in camp.items {
     if item.space?.store == store and shelves[id].lots.any(lot => lot.came_in_date(at)) {
       return true
@@ -122,8 +133,17 @@ fn has_had_delivery(camp: Camp, shelves: [Shelf], at: Sitting, store: StoreId) -
 
 // Adds up the spills of the stores that overflow into `host`.
 fn taken_in(stores: [Store], spills: [i128], host: StoreId) -> i128 {
+  proved require spills.size == stores.size
+  claim result == range_list(0, stores.size).sum(from => {
+    if stores[from].overflow == host { spills[from] } else { 0 }
+  })
+
   var total: i128 = 0
   for store, limit in stores {
+    invariant total == range_list(0, store).sum(from => {
+      if stores[from].overflow == host { spills[from] } else { 0 }
+    })
+
     if limit.overflow == host { total += spills[store] }
   }
 
