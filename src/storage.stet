@@ -38,6 +38,27 @@ pub fn unload(camp: Camp, shelves: [Shelf], delivery: DeliveryId, at: Sitting) -
       or result.mentions(store)
   }
 
+  // No overflow store is given more than it can hold beside its own food.
+  claim every extra in result.extras {
+    microlitres(camp.items, shelves, extra.put_in, at)
+        + result.sent(camp, shelves, at, extra.put_in)
+      <= capacity(camp, extra.put_in)
+  } by {
+    listed_extras_take_room(result, camp, shelves, at, extra.put_in)
+  }
+
+  // Where no store names an overflow store, each is judged by its own food alone.
+  claim if camp.stores.all(store => store.overflow is none) {
+    result.extras.is_empty()
+      and (every store in 0..camp.stores.size {
+        (any overflow in result.overflows { overflow.store == store })
+          == (is_added_to(camp, delivery, at, store) and excess(camp, shelves, at, store) > 0)
+      })
+      and every overflow in result.overflows {
+        overflow.litres == microlitres(camp.items, shelves, overflow.store, at).ceil_div(1_000_000)
+      }
+  }
+
   gets_some = List.filled_by(camp.stores.size, store => brings_some(camp, delivery, at, store))
   spills = List.filled_by(camp.stores.size, store => spill(camp, shelves, at, store))
 

@@ -126,3 +126,30 @@ spec fn Unloading.mentions(self, store: Int) -> Bool {
   (any overflow in @overflows { overflow.store == store })
     or any extra in @extras { extra.store == store }
 }
+
+spec fn Unloading.sends(self, from: Int, to: Int) -> Bool {
+  any extra in @extras { extra.store == from and extra.put_in == to }
+}
+
+// How many microlitres the listed extras put in a store.
+spec fn Unloading.sent(self, camp: Camp, shelves: [Shelf], at: Sitting, to: Int) -> Int {
+  range_list(0, camp.stores.size).sum(from => {
+    if @sends(from, to) { excess(camp, shelves, at, from) } else { 0 }
+  })
+}
+
+proof fn listed_extras_take_room(
+  found: Unloading,
+  camp: Camp,
+  shelves: [Shelf],
+  at: Sitting,
+  to: Int,
+) {
+  require every extra in found.extras { can_spill(camp, shelves, at, extra.store, extra.put_in) }
+  claim found.sent(camp, shelves, at, to) <= moved_in(camp, shelves, at, to)
+
+  prove every from in 0..camp.stores.size {
+    (if found.sends(from, to) { excess(camp, shelves, at, from) } else { 0 })
+      <= moved(camp, shelves, at, from, to)
+  }
+}
