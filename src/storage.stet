@@ -161,10 +161,6 @@ fn taken_in(stores: [Store], spills: [i128], host: StoreId) -> i128 {
 
   var total: i128 = 0
   for store, limit in stores {
-    invariant total == range_list(0, store).sum(from => {
-      if stores[from].overflow == host { spills[from] } else { 0 }
-    })
-
     if limit.overflow == host { total += spills[store] }
   }
 

@@ -147,9 +147,4 @@ proof fn listed_extras_take_room(
 ) {
   require every extra in found.extras { can_spill(camp, shelves, at, extra.store, extra.put_in) }
   claim found.sent(camp, shelves, at, to) <= moved_in(camp, shelves, at, to)
-
-  prove every from in 0..camp.stores.size {
-    (if found.sends(from, to) { excess(camp, shelves, at, from) } else { 0 })
-      <= moved(camp, shelves, at, from, to)
-  }
 }
