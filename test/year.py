@@ -59,3 +59,16 @@ for item, line in enumerate(stock):
 all_short = sum(int(re.search(r"([\d,]+) g", line)[1].replace(",", ""))
                 for line in sections["Meals that fail"])
 assert all_eaten + all_short == DAYS * 3 * DISHES * PORTION * sum(GUESTS)
+
+# Ten small freezers overflow into a container that has food of its own. Only what fits may change.
+write("storage", "store,litres,overflow",
+      [*((f"freezer {n}", 1, "container") for n in range(10)), ("container", 1_000_000, "")])
+write("items", "item,unit,store,litres each",
+      [(item, "g", f"freezer {item % 10}" if item % 3 else "container", 0.001) for item in range(ITEMS)])
+spilled = subprocess.run(run.args, capture_output=True, text=True, timeout=300)
+assert spilled.returncode == 1 and "won't fit" not in spilled.stdout, spilled.stderr
+after = {part.split("\n")[0]: part.splitlines()[2:] for part in spilled.stdout.split("\n\n")}
+assert len(after["Deliveries that need an overflow store"]) == 52 * 10
+for title in ("Stock, with every delivery on time", "Meals that fail",
+              "Shortfalls that substitutes cover", "Likely waste"):
+    assert after[title] == sections[title], title
