@@ -68,8 +68,8 @@
   store's figures. An extra is never passed on, or split between fitting and not.
 - Room in an overflow store is worked out before rounding. If one delivery's extras don't all fit there,
   none does.
-- An extra takes up room until its own store could hold it again. That goes for the opening stock too. But
-  a delivery's extra that's more than the whole overflow store holds takes up none.
+- An extra takes up room until its own store could hold it again, even if it didn't fit. That goes for the
+  opening stock too. But a delivery's extra takes up none while it's more than the whole overflow store holds.
 - A delivery won't fit a store if that leaves no room for the extras that are already in it. If the store's
   own food would have fitted, the litres needed include those extras.
 - Extras that fit are listed only with every delivery on time, by delivery and then by store.

@@ -45,6 +45,12 @@ expect_line out 'Maun truck     Fri 5 Mar 2027   Eggs         5   150 egg'
 expect_line out '                                Lettuce          3,200 g'
 expect_line out 'Supply flight  Thu 11 Mar 2027  Lettuce          2,400 g'
 
+cp -R "$example" chest
+printf 'store,litres,overflow\nFreezer,40,Chest freezer\nCold room,120,\nChest freezer,10,\n' > chest/storage.csv
+expect_exit 1 chest
+expect_line out 'Maun truck  Fri 5 Mar 2027  Freezer             4  Chest freezer'
+if grep -q "won't fit" out; then echo "expected everything to fit in: $(cat out)"; exit 1; fi
+
 cp -R "$example" camp
 echo 'Impala,4000,never' >> camp/stock.csv
 expect_exit 2 camp
