@@ -90,3 +90,55 @@ These were settled by earlier tickets, and can still end in "The stores will las
   on the last day passed for a 40-litre freezer. With a later `--to`, the first won't fit if it's a day late.
 - With no truck after `--to`, a substitute may use up the next day's dinner.
 - A booking of 12 guests that's mistyped as last year is left out without a word.
+
+## 2027-01-09, a second look, at 500c859
+No new bug. The code is the same as at 274959c, so the two bugs and five questions above are still open.
+
+### What I tried
+That review's model had no substitutes and compared only totals, so I started there.
+- 40,000 random camps with substitutes that don't compete, against a model of my own. Half had `--order`, and
+  some had `--to`. What's eaten, spoiled and left, each shortage and its cause, what won't fit, each late
+  delivery's table, each quantity to order and the exit code all agreed. They had no overflow stores.
+- 40,000 meals with one item, up to five diets and four substitutes at mixed rates. The shortage and the diets
+  named were always right, and no substitute was used ahead of an earlier one that could have done more.
+- 100,000 meals where rows may compete at mixed rates, against every possible sharing. Nobody went short while a
+  suitable substitute could have covered more. 16 failed that could have been served: see the last list.
+- 40,000 camps with `--order` and substitutes for only some diets. 72 failed where huge orders passed. The eight
+  that I read all needed a diet's second substitute to be ordered.
+- For panics and hangs: 20,000 copies of example/ with odd cells or a file cut short, 20,000 camps with numbers and
+  rates of up to a billion, and 6,000 meals with up to 25 items short. There were none.
+- A year of 300 items with 22,000 dated menu rows, 1,500 bookings, 15,000 rows of stock, five trucks a week or
+  `--delay 14`. The slowest took 17 s, for five trucks a week with `--order`.
+- By hand: options in other orders or given twice, links, a pipe or a folder in place of a sheet, one camp's folder
+  inside another's, rows pasted twice, other time zones, and a full disk for the report.
+
+### For the owner to decide
+I saw each of these, with `--from 2027-03-01`. They follow NOTES.md or README.md, but could hurt. The first two
+can hide a shortage.
+1. **Should two deliveries on one day with nearly the same name be refused?** Dinner needs 1 kg of beef, chicken
+   may replace it, and both come that day on the Maun truck. That rightly needs attention. Write one row's
+   `Maun truck` with two spaces, or a no-break space, and it's two trucks that are never late together:
+   "The stores will last, even with any one delivery 3 days late." The only sign is a second table for a truck
+   whose name looks the same.
+2. **Should a row that's there twice be mentioned?** Repeat the beef row in the example's stock.csv. The opening
+   stock is then 9,000 g, and Thursday's dinner no longer fails. Two equal lots could be meant, but nothing says
+   that there were two.
+3. **Should one far-off delivery stretch this week's order?** In the example, book the staff to 2027-12-31, add
+   an open row of rice that never expires to the Maun truck, and use `--order --to 2027-03-14`. It orders no rice.
+   Add `Christmas,2027-12-20,lunch,Beef,5000,never`, and it orders 247,980 g, "for meals up to Mon 20 Dec 2027".
+   Chicken is kept back until then too, so Thursday's dinner is short of 340 g of beef instead of 90.
+4. **Should the cook use the substitute that `--order` bought?** One standard and one halal guest each need 1 kg
+   of beef at lunch and 1 kg of fish at dinner. There's 1 kg of beef and no fish. Beef's substitutes are pork for
+   standard, and then lentils for all. Fish's is lentils. With open rows of both and `--delay 0`, it orders 1 kg of
+   pork and 2 of lentils, which is enough. But the cook gives lentils to the halal guest at lunch, leaves the pork,
+   and dinner fails. Swap the two diets' columns in bookings.csv, and the stores last.
+5. **Should a `total` column in bookings.csv be refused?** It's taken for a diet, and fed by every `all` row. That
+   doubles the lettuce in README.md's example of `--order`. The report does list `total` among the diets.
+6. **Should a sheet be allowed to be a link to a file outside the folder,** such as one items.csv for two plans?
+   It's refused with exit 2 and "access is denied", after advice about package.stet that a manager can't use.
+
+These were settled by earlier tickets, and can fail a meal that could have been served:
+- Lunch lacks 200 g of beef and 800 g of pork, with two tins of stew and one of beans. Beef's rows are beans
+  (100 g a tin) and then stew (300 g). Pork's are stew (600 g) and then beans (200 g). The beef takes a tin of each,
+  and the pork is 200 g short. Without beef's row for beans, the stores last.
+- If a diet's first substitute runs out and can't be ordered, the second one's open row gets 0, and meals fail.
