@@ -1496,3 +1496,99 @@ fn run_with_stores(command: Str, stores: Str) -> CommandResult {
   write_sheet("storage", "store,litres,overflow", stores)
   run_command(command)
 }
+
+// Returns rows of menus.csv that serve nothing, on purpose, at each of these meals.
+fn nothing_for(meals: [Str], diets: Str, item: Str) -> Text {
+  meals.map(meal => "daily,{meal},{diets},{item},0\n").join("")
+}
+
+test "a truck is one delivery, however its name is spaced, and is printed as on its first row"
+    with scenarios {
+  with_camp(() => {
+    (first, second) = each(("Maun truck", "Maun  truck"), ("Maun  truck", "Maun truck"))
+    write_sheets(
+      items: ["Beef,kg", "Chicken,kg", "Sea bream,kg"],
+      stock: [],
+      orders: [
+        "{first},2027-03-01,lunch,Beef,1,never",
+        "{second},2027-03-01,lunch,Chicken,1,never",
+        "Maun\u{a0}truck,2027-03-01,lunch,Sea bream,1,never",
+      ],
+      leaves: "2027-03-07,dinner",
+      menu: ["Mon,dinner,standard,Beef,1"],
+    )
+    write_guests("standard", "2027-03-01,breakfast,2027-03-07,dinner,1")
+    write_substitutes(["Beef,1,Chicken,1,standard", "Beef,1,Sea bream,1,standard"])
+    expect run_command("camp --from 2027-03-01") == CommandResult {
+      exit_code: 1,
+      stdout: """
+        Checked 21 meals from Mon 1 Mar 2027 to Sun 7 Mar 2027.
+        Diets: standard.
+
+        Stock, with every delivery on time
+          Item       Unit  Opening  Delivered  Eaten  Spoiled  Left
+          Beef       kg          0          1      1        0     0
+          Chicken    kg          0          1      0        0     1
+          Sea bream  kg          0          1      0        0     1
+
+        If {first}, due Mon 1 Mar 2027, is late
+          Late by  What's new or worse
+          1 day    Mon 1 Mar 2027 dinner fails: Beef is short by 1 kg for standard (its first shortage)
+
+        The plan needs attention:
+          1 delivery would fail a meal or overfill a store if up to 3 days late.
+
+        """,
+    }
+  })
+}
+
+fn write_guests(diets: Str, booking: Str) {
+  write_sheet("bookings", "arrives,first meal,leaves,last meal,{diets}", booking)
+}
+
+fn write_substitutes(rows: [Str]) {
+  write_sheet("substitutes", "item,quantity,substitute,substitute quantity,suits", rows.join("\n"))
+}
+
+test "stores, items, diets and headings match however they're spaced" with scenarios {
+  with_camp(() => {
+    diets = "standard / teetotal / gluten free"
+    write_sheet("storage", "store,litres", "Dry store,5")
+    write_sheet(
+      "items",
+      "item,unit,store,litres each",
+      "Tomatoes,g,none,\nTinned tomatoes,tin,Dry\u{a0}store,0.5",
+    )
+    write_sheet("stock", "item,quantity,expires", "Tinned  tomatoes,3,never")
+    write_sheet("orders", "delivery,due,first meal,item,quantity,expires", "")
+    write_guests("standard,teetotal,gluten free", "2027-03-01,lunch,2027-03-01,lunch,2,1,1")
+    write_sheet(
+      "menus",
+      "day,meal,diets,item,per  guest",
+      nothing_for(["breakfast", "dinner"], diets, "Tomatoes") + "daily,lunch,{diets},Tomatoes,100",
+    )
+    write_substitutes([
+      "Tomatoes,400,Tinned tomatoes,1,standard / teetotal",
+      "Tomatoes,400,Tinned tomatoes,1,gluten  free",
+    ])
+    expect run_command("camp --from 2027-03-01 --delay 0") == CommandResult {
+      stdout: """
+        Checked 1 meal from Mon 1 Mar 2027 to Mon 1 Mar 2027.
+        Diets: standard, teetotal, gluten free.
+
+        Stock, with every delivery on time
+          Item             Unit  Opening  Delivered  Eaten  Spoiled  Left
+          Tomatoes         g           0          0      0        0     0
+          Tinned tomatoes  tin         3          0      2        0     1
+
+        Shortfalls that substitutes cover
+          Item      First needed          In all  Replaced by            For
+          Tomatoes  Mon 1 Mar 2027 lunch   400 g  2 tin Tinned tomatoes  standard, teetotal, gluten free
+
+        The stores will last if every delivery is on time.
+
+        """,
+    }
+  })
+}
