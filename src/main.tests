@@ -1,4 +1,5 @@
 // These tests run the real main on a simulated machine.
+import unicode
 import server/scenarios { CommandResult, run_command, write_file }
 import ./order_model { World, date }
 
@@ -1590,5 +1591,106 @@ test "stores, items, diets and headings match however they're spaced" with scena
 
         """,
     }
+  })
+}
+
+// Unicode has these 17 kinds of space.
+const spaces: List<Str> = [
+  " ",
+  "\u{a0}",
+  "\u{202f}",
+  "\u{2007}",
+  "\u{1680}",
+  "\u{2000}",
+  "\u{2001}",
+  "\u{2002}",
+  "\u{2003}",
+  "\u{2004}",
+  "\u{2005}",
+  "\u{2006}",
+  "\u{2008}",
+  "\u{2009}",
+  "\u{200a}",
+  "\u{205f}",
+  "\u{3000}",
+]
+
+type SpaceKind = Int where 0 <= it < 17
+data Gap { first: SpaceKind, more: List<SpaceKind> }
+
+fn Gap.text(self) -> Text { spaces[@first] + @more.map(kind => spaces[kind]).join("") }
+
+// Every kind of name has two words here, and is used on more than one row.
+const wordy_sheets: List<(Str, Str)> = [
+  ("storage", "store;litres;overflow\nBig freezer;4;Chest freezer\nChest freezer;9;"),
+  (
+    "items",
+    """
+      item;unit;store;litres each;pack
+      Beef mince;kg;Big freezer;1;
+      Sea bream;kg;Chest freezer;1;2
+      """,
+  ),
+  ("stock", "item;quantity;expires\nBeef mince;2;never\nSea bream;1;never"),
+  (
+    "orders",
+    """
+      delivery;due;first meal;item;quantity;expires
+      Maun truck;2027-03-02;lunch;Beef mince;6;never
+      Maun truck;2027-03-02;lunch;Sea bream;?;never
+      """,
+  ),
+  (
+    "bookings",
+    """
+      arrives;first meal;leaves;last meal;no pork;gluten free
+      2027-03-01;dinner;2027-03-05;dinner;1;1
+      """,
+  ),
+  (
+    "menus",
+    """
+      day;meal;diets;item;per guest
+      daily;breakfast;all;Sea bream;0
+      daily;lunch;all;Sea bream;0
+      daily;dinner;no pork / gluten free;Beef mince;1
+      """,
+  ),
+  (
+    "substitutes",
+    """
+      item;quantity;substitute;substitute quantity;suits
+      Beef mince;1;Sea bream;1;no pork / gluten free
+      """,
+  ),
+]
+
+// Checks the wordy sheets, with each space in turn replaced by the next of these.
+fn check_spaced(gaps: [Text]) -> CommandResult {
+  var used = 0
+  for (name, text) in wordy_sheets {
+    var spaced = ""
+    for word in text.split(' ') {
+      if not spaced.is_empty() {
+        spaced.add(gaps[used % gaps.size])
+        used += 1
+      }
+
+      spaced.add(word)
+    }
+
+    write_file("camp/{name}.csv", spaced)
+  }
+
+  run_command("camp --from 2027-03-01 --order")
+}
+
+test "the spaces between words change no word or number of the report" (gaps: [Gap; 7])
+    with scenarios {
+  with_camp(() => {
+    plain = check_spaced([" "])
+    spaced = check_spaced(gaps.map(gap => gap.text()))
+    expect plain.exit_code == 1 and spaced.exit_code == 1
+    expect unicode.words(spaced.stdout) == unicode.words(plain.stdout)
   })
 }
