@@ -33,6 +33,7 @@
     less the table of what to order.
 13. Naming an overflow store changes no meal, substitute, waste or quantity to order.
 14. Where no store names an overflow store, no report or exit code depends on the rules for one.
+15. The number or kind of spaces between a name's words never changes a quantity or the verdict.
 
 ## Other rules
 - Every booked diet needs a menu row at each of its meals, or the plan needs attention. A row with 0
@@ -73,8 +74,11 @@
 - A delivery won't fit a store if that leaves no room for the extras that are already in it. If the store's
   own food would have fitted, the litres needed include those extras.
 - Extras that fit are listed only with every delivery on time, by delivery and then by store.
-- Names and headings ignore case and outer spaces. Extra columns are ignored, except in bookings.csv,
-  where they're diets. A blank there is no guests, and any other blank that matters is refused.
+- Names, headings and a time such as `5 days` ignore case and outer spaces, and any run of spaces in them
+  matches one ordinary space. A tab, a line break or a character with no width doesn't count as a space there.
+- A delivery is printed as its first row has it, and a diet in lower case with single spaces.
+- Extra columns are ignored, except in bookings.csv, where they're diets. A blank there is no guests, and
+  any other blank that matters is refused.
 - No two columns may have the same heading, even if they're extra ones.
 - Cells may be separated by commas, semicolons, tabs or bars. The first row decides which.
 - A number in a sheet, or one diet's need for an item at one meal, can't be over a billion. That goes

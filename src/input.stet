@@ -1,5 +1,4 @@
 // Reads the manager's sheets into a Camp. README.md describes them.
-import unicode
 import ./calendar { Day }
 import ./camp {
   Booking, Camp, Count, Delivery, DietId, Goods, Item, ItemId, Litres, MenuDays, Portion, Rate,
@@ -14,7 +13,7 @@ const weekdays: List<Str> = [
   "monday", "tuesday", "wednesday", "thursday", "friday", "saturday", "sunday",
 ]
 
-// What the sheets call things, by `unicode.name_key`.
+// What the sheets call things, by `sheet.name_key`.
 type Names {
   stores: Map<Text, StoreId> = Map(),
   items: Map<Text, ItemId> = Map(),
@@ -125,7 +124,7 @@ fn Names.diets_in(self, row: Row, column: Str) -> List<DietId> {
   if row.key(column) == "all" { return List.filled_by(@diets.size, diet => diet) }
   var diets = List<DietId>()
   for name in row.cell(column).split('/') {
-    diet = @diets.find(unicode.name_key(name))
+    diet = @diets.find(sheet.name_key(name))
       else fail row.expected(column, "all, or some of {@diets.join(" / ")}")
     diets.push_unique(diet)
   }

@@ -60,6 +60,13 @@ test "orders are grouped by name and date, in order of arrival" {
   expect camp.deliveries[1].goods.map(goods => goods.expires) == [13, 9]
 }
 
+test "a delivery that's spelled differently, other than in case and spacing, is another" {
+  other = each("Mauntruck", "Maun-truck", "Maun truck.")
+  rows = ["Maun truck", other].map(name => "{name},1970-01-02,lunch,beef,1,never")
+  expect read_with("orders.csv", rows.join("\n")).deliveries.map(delivery => delivery.name)
+    == ["Maun truck", other, "Truck"]
+}
+
 test "a menu row is for a weekday or a date, and counts each diet once" {
   menu = read_with(
     "menus.csv",
@@ -71,6 +78,7 @@ test "a menu row is for a weekday or a date, and counts each diet once" {
 
 test "a slip is refused, and never guessed at" {
   expect mistake_in("items.csv", "beef,kg,none,") == `items.csv, row 4: "beef" is listed twice`
+  expect mistake_in("items.csv", "sea bream,g,none,\nsea  bream,g,none,").ends_with("listed twice")
   expect mistake_in("stock.csv", "bef,1,never")
     == `stock.csv, row 4: "item" should be an item from items.csv, not "bef"`
   expect mistake_in("stock.csv", "beef,1,").ends_with("or never, but it's blank")

@@ -15,7 +15,7 @@ pub type Row { file: Text, number: Int, cells: Map<Text, Text> }
 // Which of these a spreadsheet puts between cells depends on the computer.
 const separators: List<csv.Separator> = [',', ';', '\t', '|']
 
-// Headings are put in lower case, cells are trimmed, and blank rows are skipped.
+// Headings become their `name_key`, cells are trimmed, and blank rows are skipped.
 pub fn parse(file: Str, text: Str, required: [Str]) -> Sheet {
   separator = separators.max_by(separator => columns_found(text, separator, required))
     else panic("there are separators")
@@ -34,12 +34,12 @@ pub fn parse(file: Str, text: Str, required: [Str]) -> Sheet {
 fn columns_found(text: Str, separator: csv.Separator, required: [Str]) -> Size {
   var reader = csv.reader(text, separator)
   _ = reader.next() catch _ { return 0 }  // A quoted heading only parses with the right separator.
-  required.count(column => reader.row.any(heading => unicode.name_key(heading) == column))
+  required.count(column => reader.row.any(heading => name_key(heading) == column))
 }
 
 fn split(file: Str, text: Str, separator: csv.Separator) -> Sheet {
   var reader = csv.named_reader(text, separator), rows = List<Row>()
-  reader.rename_columns(name => unicode.name_key(name))
+  reader.rename_columns(name => name_key(name))
   while reader.next() {
     if reader.row.all(cell => unicode.trim(cell).is_empty()) { continue }
     var cells = Map<Text, Text>()
@@ -52,6 +52,15 @@ fn split(file: Str, text: Str, separator: csv.Separator) -> Sheet {
   }
 
   Sheet { columns: reader.names, rows }
+}
+
+// Every name and heading is compared by this. It's in lower case, with no outer spaces, and with
+// one ordinary space for each run of spaces of any kind. A tab or a line break isn't such a space.
+pub fn name_key(name: Str) -> Text {
+  unicode
+    .split_where(unicode.name_key(name), char => unicode.category(char) is :space_separator)
+    .filter(word => not word.is_empty())
+    .join(" ")
 }
 
 pub fn Row.mistake(self, problem: Str) -> Mistake {
@@ -68,8 +77,8 @@ pub fn Row.cell(self, column: Str) -> Str {
   @cells.get(column) else panic("parse was told to require the column")
 }
 
-// Returns a cell in lower case, to compare with a keyword or a name.
-pub fn Row.key(self, column: Str) -> Text { unicode.name_key(@cell(column)) }
+// Returns a cell in the form to compare with a keyword or a name.
+pub fn Row.key(self, column: Str) -> Text { name_key(@cell(column)) }
 
 pub fn Row.name(self, column: Str) -> Text {
   name = @cell(column)

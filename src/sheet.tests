@@ -18,6 +18,10 @@ test "a missing column or a ragged row is refused" {
   expect parse("a.csv", "x,y\n1,200,3\n", ["x"]) fails Mistake { .. }
 }
 
+test "headings that differ only in their spaces are the same heading twice" {
+  expect parse("a.csv", "x,no pork,no\u{a0} pork\n", ["x"]) fails Mistake { .. }
+}
+
 test "the column that's missing is the one named, whatever the separator" {
   expect parse("a.csv", "x{each(",", ";", "\t", "|")}z\n", ["x", "y"]) fails Mistake {
     message: `a.csv: the first row has no column called "y"`,
