@@ -1694,3 +1694,28 @@ test "the spaces between words change no word or number of the report" (gaps: [G
     expect unicode.words(spaced.stdout) == unicode.words(plain.stdout)
   })
 }
+
+// Orders a week's lettuce for 6 standard and 2 vegan guests, whose booking has one more column.
+fn order_lettuce(heading: Str) -> CommandResult {
+  write_sheets(
+    items: ["Lettuce,g"],
+    stock: [],
+    orders: ["Maun truck,2027-03-01,breakfast,Lettuce,?,never"],
+    leaves: "2027-03-07,dinner",
+    menu: [nothing_for(["breakfast", "dinner"], "all", "Lettuce"), "daily,lunch,all,Lettuce,50"],
+  )
+  write_guests("standard,vegan,{heading}", "2027-03-01,breakfast,2027-03-07,dinner,6,2,8")
+  run_command("camp --from 2027-03-01 --delay 0 --order")
+}
+
+test "a total of the guests is refused, and isn't fed" with scenarios {
+  with_camp(() => {
+    expect order_lettuce("Total guests") == CommandResult {
+      exit_code: 2,
+      stderr: `stores: bookings.csv: "total guests" is a total and not a diet,`
+        + " so remove the column\n",
+    }
+
+    expect order_lettuce("notes").stdout.contains(" 2,800 g\n")
+  })
+}
