@@ -1719,3 +1719,27 @@ test "a total of the guests is refused, and isn't fed" with scenarios {
     expect order_lettuce("notes").stdout.contains(" 2,800 g\n")
   })
 }
+
+table Word    | text: Str  | is_total: Bool {
+  total       | "total"    | true
+  capitalized | "Total"    | true
+  shouted     | "TOTAL"    | true
+  guests      | "guests"   | false
+  teetotal    | "teetotal" | false
+  totally     | "Totally"  | false
+}
+
+test "a column of guests is fed unless one of its words is total" (
+  first: Word,
+  rest: List<(Gap, Word)>,
+) with scenarios {
+  with_camp(() => {
+    result = order_lettuce(first.text + rest.map(((gap, word)) => gap.text() + word.text).join(""))
+    if first.is_total or rest.any(((_, word)) => word.is_total) {
+      expect result.exit_code == 2 and result.stdout == ""
+      expect result.stderr.ends_with("is a total and not a diet, so remove the column\n")
+    } else {
+      expect result.exit_code == 0 and result.stdout.contains(" 5,600 g\n")
+    }
+  })
+}
