@@ -79,6 +79,8 @@
 - A delivery is printed as its first row has it, and a diet in lower case with single spaces.
 - Extra columns are ignored, except in bookings.csv, where they're diets. A blank there is no guests, and
   any other blank that matters is refused.
+- A heading of bookings.csv that has `total` as one of its words is refused, even if the column is empty.
+  Only white space separates words, so `teetotal` and `total:` are diets.
 - No two columns may have the same heading, even if they're extra ones.
 - Cells may be separated by commas, semicolons, tabs or bars. The first row decides which.
 - A number in a sheet, or one diet's need for an item at one meal, can't be over a billion. That goes

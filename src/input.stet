@@ -1,4 +1,5 @@
 // Reads the manager's sheets into a Camp. README.md describes them.
+import unicode
 import ./calendar { Day }
 import ./camp {
   Booking, Camp, Count, Delivery, DietId, Goods, Item, ItemId, Litres, MenuDays, Portion, Rate,
@@ -140,6 +141,10 @@ fn diet_columns(bookings: Sheet) -> List<Text> {
     if column.is_empty() {
       if bookings.rows.first_where(row => not row.cell("").is_empty()) is some(row) {
         fail row.mistake("\"{row.cell("")}\" is in a column that has no heading")
+      }
+    } else if unicode.words(column).has("total") {
+      fail Mistake {
+        message: "bookings.csv: \"{column}\" is a total and not a diet, so remove the column",
       }
     } else if column == "all" or column.has('/') or not sheet.is_name(column) {
       fail Mistake { message: "bookings.csv: a diet can't be called \"{column}\"" }
