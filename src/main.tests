@@ -1743,3 +1743,101 @@ test "a column of guests is fed unless one of its words is total" (
     }
   })
 }
+
+// One guest stays a week, and eats only `dinner`. A kg of beef takes a litre of the 40-litre
+// freezer, and a tub of ice cream takes one of the 10-litre chest that it overflows into.
+fn check_chest(stock: [Str], orders: [Str], dinner: Str, delay: Int) -> CommandResult {
+  write_sheets(
+    items: ["Beef,kg"],
+    stock: [stock.map(row => "{row},never").join("\n")],
+    orders: [orders.map(row => "{row},never").join("\n")],
+    leaves: "2027-03-07,dinner",
+    menu: ["daily,dinner,standard,{dinner}"],
+  )
+  write_sheet("storage", "store,litres,overflow", "Freezer,40,Chest\nChest,10,")
+  write_sheet("items", "item,unit,store,litres each", "Beef,kg,Freezer,1\nIce cream,tub,Chest,1")
+  write_guests("standard", "2027-03-01,breakfast,2027-03-07,dinner,1")
+  run_command("camp --from 2027-03-01 --delay {delay}")
+}
+
+test "a late delivery that leaves the chest fuller is worse" with scenarios {
+  with_camp(() => {
+    orders: List<Str> = [
+      "Meat,2027-03-01,lunch,Beef,45",
+      "Dairy,2027-03-03,lunch,Ice cream,8",
+      "Flight,2027-03-04,breakfast,Ice cream,3",
+    ]
+    expect check_chest([], orders, dinner: "Beef,0", delay: 1) == CommandResult {
+      exit_code: 1,
+      stdout: """
+        Checked 21 meals from Mon 1 Mar 2027 to Sun 7 Mar 2027.
+        Diets: standard.
+
+        Stock, with every delivery on time
+          Item       Unit  Opening  Delivered  Eaten  Spoiled  Left
+          Beef       kg          0         45      0        0    45
+          Ice cream  tub         0         11      0        0    11
+
+        Deliveries that won't fit
+          Delivery  Due             Store  Litres needed  Litres it holds
+          Dairy     Wed 3 Mar 2027  Chest             13               10
+          Flight    Thu 4 Mar 2027  Chest             16               10
+
+        Deliveries that need an overflow store
+          Delivery  Due             Store    Extra litres  Put in
+          Meat      Mon 1 Mar 2027  Freezer             5  Chest
+
+        If Meat, due Mon 1 Mar 2027, is late
+          Up to 1 day late, nothing gets worse.
+
+        If Dairy, due Wed 3 Mar 2027, is late
+          Late by  What's new or worse
+          1 day    Dairy won't fit on Thu 4 Mar 2027: Chest needs 16 litres and holds 10
+
+        If Flight, due Thu 4 Mar 2027, is late
+          Up to 1 day late, nothing gets worse.
+
+        The plan needs attention:
+          2 deliveries won't fit.
+          1 delivery would fail a meal or overfill a store if up to 1 day late.
+
+        """,
+    }
+  })
+}
+
+test "a late delivery that leaves the chest emptier is no worse" with scenarios {
+  with_camp(() => {
+    orders: List<Str> = ["Meat,2027-03-01,lunch,Beef,45", "Dairy,2027-03-03,lunch,Ice cream,8"]
+    expect check_chest(["Ice cream,5"], orders, dinner: "Ice cream,1", delay: 1) == CommandResult {
+      exit_code: 1,
+      stdout: """
+        Checked 21 meals from Mon 1 Mar 2027 to Sun 7 Mar 2027.
+        Diets: standard.
+
+        Stock, with every delivery on time
+          Item       Unit  Opening  Delivered  Eaten  Spoiled  Left
+          Beef       kg          0         45      0        0    45
+          Ice cream  tub         5          8      7        0     6
+
+        Deliveries that won't fit
+          Delivery  Due             Store  Litres needed  Litres it holds
+          Dairy     Wed 3 Mar 2027  Chest             16               10
+
+        Deliveries that need an overflow store
+          Delivery  Due             Store    Extra litres  Put in
+          Meat      Mon 1 Mar 2027  Freezer             5  Chest
+
+        If Meat, due Mon 1 Mar 2027, is late
+          Up to 1 day late, nothing gets worse.
+
+        If Dairy, due Wed 3 Mar 2027, is late
+          Up to 1 day late, nothing gets worse.
+
+        The plan needs attention:
+          1 delivery won't fit.
+
+        """,
+    }
+  })
+}
