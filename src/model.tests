@@ -235,19 +235,12 @@ fn World.check_space(self, edit outcome: Outcome, truck: Size, slot: Int) {
     if not @brings_some(truck, slot, store) { continue }
     own = @quarters(outcome.food, slot, store)
     lodged = inside[store].count(from => not @brings_some(truck, slot, from))
-    litres = (own + 3) / 4
+    if own + lodged <= 4 * holds { continue }
+
     put_in = @overflow[store]
     at = sitting(slot)
-    if litres <= holds {
-      if own + lodged > 4 * holds {
-        outcome.overflows.push(Overflow {
-          delivery: truck,
-          at,
-          store,
-          litres: (own + lodged + 3) / 4,
-        })
-      }
-    } else if put_in != store
+    litres = (own + lodged + 3) / 4
+    if put_in != store
         and inside[put_in].has(store)
         and lodged == 0
         and inside[put_in].size <= 4 * @litres[put_in]

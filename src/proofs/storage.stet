@@ -101,7 +101,7 @@ spec fn Fit.is_right(
       and can_spill(camp, shelves, at, store, put_in)
       and litres == extra.ceil_div(1_000_000)
     :too_full(litres) => own + lodged > capacity(camp, store)
-      and litres == (if extra > 0 { own } else { own + lodged }).ceil_div(1_000_000)
+      and litres == (own + lodged).ceil_div(1_000_000)
       and not (lodged == 0
         and camp.stores.get(store)?.overflow is some(put_in)
         and can_spill(camp, shelves, at, store, put_in))
