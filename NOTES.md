@@ -34,6 +34,8 @@
 13. Naming an overflow store changes no meal, substitute, waste or quantity to order.
 14. Where no store names an overflow store, no report or exit code depends on the rules for one.
 15. The number or kind of spaces between a name's words never changes a quantity or the verdict.
+16. A store's litres needed count its own food and every extra that's already there, added before rounding
+    up. The extra of a store that the same delivery supplies is held against that store instead.
 
 ## Other rules
 - Every booked diet needs a menu row at each of its meals, or the plan needs attention. A row with 0
@@ -71,8 +73,7 @@
   none does.
 - An extra takes up room until its own store could hold it again, even if it didn't fit. That goes for the
   opening stock too. But a delivery's extra takes up none while it's more than the whole overflow store holds.
-- A delivery won't fit a store if that leaves no room for the extras that are already in it. If the store's
-  own food would have fitted, the litres needed include those extras.
+- A delivery won't fit a store if that leaves no room for the extras that are already in it.
 - Extras that fit are listed only with every delivery on time, by delivery and then by store.
 - Names, headings and a time such as `5 days` ignore case and outer spaces, and any run of spaces in them
   matches one ordinary space. A tab, a line break or a character with no width doesn't count as a space there.

@@ -1470,9 +1470,10 @@ test "no room is made for an extra by moving food on to a third store" with scen
     expect check_space(stores, ["Beef,10000,never", "Ice cream,8000,never"], [extra_beef])
       == (1, beef_wont_fit)
 
-    van = "Van,2027-03-04,lunch,Ice cream,{each(9000, 11000)}"
+    (ice_cream, needed) = each((9000, 11), (10750, 12), (11000, 13))
+    van = "Van,2027-03-04,lunch,Ice cream,{ice_cream}"
     (code, text) = check_space(stores, ["Beef,10000,never"], [extra_beef, van])
-    expect code == 1 and text.contains("Chest freezer             11               10\n")
+    expect code == 1 and text.contains("Chest freezer             {needed}               10\n")
   })
 }
 

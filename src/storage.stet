@@ -7,7 +7,8 @@ import ./shelf { Shelf, edible }
 
 const one_litre: Litres = 1
 
-// `litres` is what the store would have to hold, rounded up.
+// `litres` is what the store would have to hold, with the extras that are already in it, rounded
+// up.
 pub data Overflow { delivery: DeliveryId, at: Sitting, store: StoreId, litres: i128 }
 
 // `litres` is how much a store can't hold, rounded up, and is put in its overflow store.
@@ -111,16 +112,13 @@ fn fit(
   claim result.is_right(camp, shelves, at, store, lodged)
 
   limit = camp.stores[store]
-  own = microlitres_held(camp, shelves, at, store)
-  if whole_litres(own + lodged) <= limit.litres { return :fits }
-
-  litres = whole_litres(own)
-  extra = litres - limit.litres
-  if extra <= 0 { return :too_full(whole_litres(own + lodged)) }
+  litres = whole_litres(microlitres_held(camp, shelves, at, store) + lodged)
+  if litres <= limit.litres { return :fits }
 
   put_in = limit.overflow else return :too_full(litres)
   room = camp.stores[put_in].litres
-  if extra > room or lodged > 0 { return :too_full(litres) }
+  extra = litres - limit.litres
+  if lodged > 0 or extra > room { return :too_full(litres) }
 
   in_all = microlitres_held(camp, shelves, at, put_in) + taken_in(camp.stores, spills, put_in)
   if whole_litres(in_all) <= room { :spills(extra, put_in) } else { :too_full(litres) }
