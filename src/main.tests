@@ -1842,3 +1842,74 @@ test "a late delivery that leaves the chest emptier is no worse" with scenarios 
     }
   })
 }
+
+const too_much_beef: Str = "Meat,2027-03-01,lunch,Beef,55"
+
+test "a refused extra doesn't turn up in the chest once some is eaten" with scenarios {
+  with_camp(() => {
+    orders: List<Str> = [too_much_beef, "Dairy,2027-03-03,lunch,Ice cream,2"]
+    expect check_chest([], orders, dinner: "Beef,3", delay: 1) == CommandResult {
+      exit_code: 1,
+      stdout: """
+        Checked 21 meals from Mon 1 Mar 2027 to Sun 7 Mar 2027.
+        Diets: standard.
+
+        Stock, with every delivery on time
+          Item       Unit  Opening  Delivered  Eaten  Spoiled  Left
+          Beef       kg          0         55     21        0    34
+          Ice cream  tub         0          2      0        0     2
+
+        Deliveries that won't fit
+          Delivery  Due             Store    Litres needed  Litres it holds
+          Meat      Mon 1 Mar 2027  Freezer             55               40
+
+        If Meat, due Mon 1 Mar 2027, is late
+          Late by  What's new or worse
+          1 day    Mon 1 Mar 2027 dinner fails: Beef is short by 3 kg for standard (its first shortage)
+
+        If Dairy, due Wed 3 Mar 2027, is late
+          Up to 1 day late, nothing gets worse.
+
+        The plan needs attention:
+          1 delivery won't fit.
+          1 delivery would fail a meal or overfill a store if up to 1 day late.
+
+        """,
+    }
+  })
+}
+
+test "the next delivery for a store has its extra judged afresh" with scenarios {
+  with_camp(() => {
+    orders: List<Str> = [
+      too_much_beef,
+      "Top-up,2027-03-04,lunch,Beef,2",
+      "Dairy,2027-03-05,lunch,Ice cream,6",
+    ]
+    expect check_chest([], orders, dinner: "Beef,3", delay: 0) == CommandResult {
+      exit_code: 1,
+      stdout: """
+        Checked 21 meals from Mon 1 Mar 2027 to Sun 7 Mar 2027.
+        Diets: standard.
+
+        Stock, with every delivery on time
+          Item       Unit  Opening  Delivered  Eaten  Spoiled  Left
+          Beef       kg          0         57     21        0    36
+          Ice cream  tub         0          6      0        0     6
+
+        Deliveries that won't fit
+          Delivery  Due             Store    Litres needed  Litres it holds
+          Meat      Mon 1 Mar 2027  Freezer             55               40
+          Dairy     Fri 5 Mar 2027  Chest               11               10
+
+        Deliveries that need an overflow store
+          Delivery  Due             Store    Extra litres  Put in
+          Top-up    Thu 4 Mar 2027  Freezer             8  Chest
+
+        The plan needs attention:
+          2 deliveries won't fit.
+
+        """,
+    }
+  })
+}
