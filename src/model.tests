@@ -31,6 +31,7 @@ type Repeat = daily | weekly | once
 data Packing { store: StoreNumber?, quarter_litres: Small }
 data Crate { item: ItemNumber, units: Few, expires: Expiry }
 data Truck { due: Slot, crates: [Crate; 3] }
+type Trucks = List<Truck> where 2 <= it.size <= 5
 data Stay { ends: [Slot; 2], diet: DietNumber, guests: Small }
 data Dish { slot: Slot, repeat: Repeat, diets: Diets, item: ItemNumber, units: Small }
 data Rule { item: ItemNumber, step: Small, suits: Diets, replaces: Small, takes: Small }
@@ -40,7 +41,7 @@ data World {
   litres: [Few; store_count],
   overflow: [StoreNumber; store_count],  // A store's own number means that it has none.
   stock: [Crate; 6],
-  trucks: [Truck; 2],
+  trucks: Trucks,
   stays: [Stay; 4],
   dishes: List<Dish>,
   rules: List<Rule>,
@@ -53,7 +54,9 @@ fn World.has_overflow(self, store: Int) -> Bool { @overflow[store] != store }
 
 fn World.slots(self) -> Int { 3 * (@last_day + 1) }
 
-fn World.last_due(self) -> DayNumber { max(@trucks[0].due, @trucks[1].due) / 3 }
+fn World.last_due(self) -> DayNumber {
+  (@trucks.map(truck => truck.due).max() else panic("there are trucks")) / 3
+}
 
 // The days that food is kept back for. After those, the manager can still order.
 fn World.foreseen(self) -> World { @until(max(@last_day, @last_due())) }
@@ -187,6 +190,7 @@ data Outcome {
   covers: List<Cover> = [],
   overflows: List<Overflow> = [],
   extras: List<Extra> = [],
+  refused: [Bool; store_count] = [false; store_count],  // By store, as its last truck left it.
   has_homeless_food: Bool = false,  // True if a truck ever brought food that had nowhere to go.
 }
 
@@ -204,33 +208,32 @@ fn World.quarters(self, food: [Unit], slot: Int, store: Int) -> Int {
 }
 
 // Puts the food away, a quarter litre at a time. For each store, it returns whose each of those is.
-// An extra that's too large for its overflow store is left outside if `may_refuse`, unless it's the
-// opening stock's.
-fn World.put_away(self, food: [Unit], slot: Int, may_refuse: Bool) -> List<List<Int>> {
+// An extra that's `refused` is left outside its overflow store.
+fn World.put_away(self, food: [Unit], slot: Int, refused: [Bool]) -> List<List<Int>> {
   var inside = List.filled(store_count, List<Int>())
   for store, litres in @litres {
-    quarters = @quarters(food, slot, store)
-    is_refused = may_refuse
-      and quarters > 4 * (litres + @litres[@overflow[store]])
-      and food.any(unit => {
-        @packing[unit.item].store == store
-          and unit.arrived >= 0
-          and unit.expires >= unit.arrived / 3
-      })
-
-    for quarter in 0..quarters {
-      inside[if quarter < 4 * litres or is_refused { store } else { Int(@overflow[store]) }].push(
-        store
-      )
+    for quarter in 0..@quarters(food, slot, store) {
+      stays = quarter < 4 * litres or refused[store]
+      inside[if stays { store } else { Int(@overflow[store]) }].push(store)
     }
   }
 
   inside
 }
 
+// Each store that a truck supplies has its extra refused if that's more than its whole overflow
+// store holds, and accepted if not.
+fn World.judge_extras(self, edit outcome: Outcome, truck: Int, slot: Int) {
+  for store, litres in @litres {
+    if not @brings_some(truck, slot, store) { continue }
+    extra = @quarters(outcome.food, slot, store) - 4 * litres
+    outcome.refused[store] = extra > 4 * @litres[@overflow[store]]
+  }
+}
+
 // Checks a truck against each store, once all that comes for this meal is unloaded.
 fn World.check_space(self, edit outcome: Outcome, truck: Size, slot: Int) {
-  inside = @put_away(outcome.food, slot, may_refuse: true)
+  inside = @put_away(outcome.food, slot, outcome.refused)
   for store, holds in @litres {
     if not @brings_some(truck, slot, store) { continue }
     own = @quarters(outcome.food, slot, store)
@@ -255,7 +258,7 @@ fn World.check_space(self, edit outcome: Outcome, truck: Size, slot: Int) {
 // True if a store that this truck's food belongs in, or has gone to, is over its limit. This knows
 // nothing of what's reported.
 fn World.is_crammed(self, food: [Unit], truck: Int, slot: Int) -> Bool {
-  for store, inside in @put_away(food, slot, may_refuse: false) {
+  for store, inside in @put_away(food, slot, refused: [false; store_count]) {
     is_used =
       @brings_some(truck, slot, store) or inside.any(from => @brings_some(truck, slot, from))
     if is_used and inside.size > 4 * @litres[store] { return true }
@@ -331,6 +334,8 @@ fn live(world: World, delay: Delay?, cook: fn(Int, [Unit], [Int]) -> List<Cover>
       unload(edit outcome.food, truck.crates, slot)
       unloaded.push(id)
     }
+
+    for id in unloaded { world.judge_extras(edit outcome, id, slot) }
 
     for id in unloaded {
       world.check_space(edit outcome, id, slot)
@@ -465,6 +470,44 @@ test "with little room to spare, a delivery fails just when some food has nowher
   expect_agreement(world, delay, forecast.run(world.plan(), delay))
 }
 
+data Load { day: DayNumber, store: StoreNumber, units: Few }
+
+// Two stores overflow into a third. Their food is eaten daily, and the trucks all come for
+// breakfast, so an extra often shrinks between two trucks, and two often come together.
+test "an extra that's refused takes no room until its store's next delivery" (
+  drawn: World,
+  loads: [Load; 5],
+  litres: [Small; store_count],
+  portion: Small,
+  days_late: Small?,
+) {
+  nothing = Crate { item: 0, units: 0, expires: 5 }
+  guest = Stay { ends: [0, 11], diet: 0, guests: 1 }
+  others = Stay { ..guest, diet: 1 }
+  world = World {
+    ..drawn,
+    packing: [
+      Packing { store: 0, quarter_litres: 3 },
+      Packing { store: 1, quarter_litres: 2 },
+      Packing { store: 2, quarter_litres: 1 },
+      drawn.packing[3],
+    ],
+    litres: [litres[0], litres[1], litres[2]],
+    overflow: [2, 2, 2],
+    stock: [drawn.stock[0], nothing, nothing, nothing, nothing, nothing],
+    trucks: loads.map(load => Truck {
+      due: 3 * load.day,
+      crates: [Crate { item: load.store, units: load.units, expires: 5 }, nothing, nothing],
+    }),
+    stays: [guest, others, others, others],
+    dishes: [Dish { slot: 2, repeat: :daily, diets: 1, item: each(0, 1), units: portion }],
+    last_day: 3,
+  }
+
+  delay = days_late.map(days => Delay { delivery: 0, days })
+  expect_agreement(world, delay, forecast.run(world.plan(), delay))
+}
+
 test "naming overflow stores changes nothing but what fits" (world: World, days_late: Small?) {
   delay = days_late.map(days => Delay { delivery: 0, days })
   plain = forecast.run(World { ..world, overflow: [0, 1, 2] }.plan(), delay)
@@ -482,7 +525,9 @@ test "a delivery's breaking point is the first delay at which the model is worse
   before = replay(world, none, on_time.swaps)
   trials = delays.try_each(plan, on_time, 5)
   expect trials.map(trial => Int(trial.delivery))
-    == [0, 1].filter(id => world.trucks[id].due < world.slots())
+    == List
+      .filled_by(world.trucks.size, id => Int(id))
+      .filter(id => world.trucks[id].due < world.slots())
 
   for trial in trials {
     worse = [1, 2, 3, 4, 5].first_where(days => {
