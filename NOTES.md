@@ -72,7 +72,10 @@
 - Room in an overflow store is worked out before rounding. If one delivery's extras don't all fit there,
   none does.
 - An extra takes up room until its own store could hold it again, even if it didn't fit. That goes for the
-  opening stock too. But a delivery's extra takes up none while it's more than the whole overflow store holds.
+  opening stock too. But one that's more than the whole overflow store holds when a delivery supplies its
+  store takes up none, however much is eaten, until the next such delivery has it judged afresh.
+- A delivery supplies a store if it brings more than 0 of an item that's kept there, in date. All the
+  deliveries for one meal are put away before any is checked, so their order on the sheet doesn't matter.
 - A delivery won't fit a store if that leaves no room for the extras that are already in it.
 - Extras that fit are listed only with every delivery on time, by delivery and then by store.
 - Names, headings and a time such as `5 days` ignore case and outer spaces, and any run of spaces in them

@@ -133,6 +133,11 @@ spec fn is_next_meal(plan: Plan, count: Int, at: Sitting) -> Bool {
   every meal, service in plan.services { service.at.is_before(at) == (meal < count) }
 }
 
+spec fn are_last_refusals(refused: [Bool]) -> Bool {
+  (storage.unload never called and not refused.has(true))
+    or (last storage.unload returned found and found.refused == refused)
+}
+
 spec fn swaps_at(swaps: [Swap], at: Sitting) -> List<Swap> { swaps.filter(swap => swap.at == at) }
 
 spec fn shortages_at(shortages: [Shortage], at: Sitting) -> List<Shortage> {
@@ -218,6 +223,9 @@ pub fn run(plan: Plan, delay: Delay? = none) -> Forecast {
       and is_next_meal(plan, Kitchen.serve.calls.size, at)
   }
 
+  // No extra is refused at first, and each check takes up the refusals that the last one left.
+  claim before storage.unload(was_refused: refused) { are_last_refusals(refused) }
+
   claim every storage.unload(_, _, _, _) returned found {
     every overflow in found.overflows { result.overflows.has(overflow) }
   }
@@ -238,9 +246,11 @@ pub fn run(plan: Plan, delay: Delay? = none) -> Forecast {
   var kitchen = stocked_kitchen(plan)
   prove opening_kitchen(plan) == kitchen
   var overflows = List<Overflow>(), extras = List<Extra>(), served = 0
+  var refused = List.filled(plan.camp.stores.size, false)
   events = timetable(plan, delay)
   for done, event in events {
     invariant has_served(kitchen, plan, served) and Kitchen.serve.calls.size == served
+    invariant are_last_refusals(refused)
     invariant every overflow in overflows { overflow.litres > 0 }
     invariant every storage.unload(_, _, _, _) returned found {
       every overflow in found.overflows { overflows.has(overflow) }
@@ -306,7 +316,8 @@ pub fn run(plan: Plan, delay: Delay? = none) -> Forecast {
     served = earlier
     match event.news {
       :arrives => {
-        unloading = storage.unload(plan.camp, kitchen.shelves, event.delivery, event.at)
+        unloading = storage.unload(plan.camp, kitchen.shelves, event.delivery, event.at, refused)
+        refused = unloading.refused
         overflows.append(unloading.overflows)
         extras.append(unloading.extras)
       }

@@ -1913,3 +1913,20 @@ test "the next delivery for a store has its extra judged afresh" with scenarios 
     }
   })
 }
+
+test "deliveries for one meal see each other's extras, whichever is first on the sheet"
+    with scenarios {
+  with_camp(() => {
+    is_beef_first = each(true, false)
+    dairy = "Dairy,2027-03-04,lunch,Ice cream,6"
+
+    // There are 46 litres of beef by then, so 2 more have an extra of 8, and 5 more have one of 11.
+    (beef, is_chest_full) = each((2, true), (5, false))
+    top_up = "Top-up,2027-03-04,lunch,Beef,{beef}"
+    together: List<Str> = if is_beef_first { [top_up, dairy] } else { [dairy, top_up] }
+    report = check_chest([], [too_much_beef] + together, dinner: "Beef,3", delay: 0).stdout
+    expect report.contains("Top-up    Thu 4 Mar 2027  Freezer             {46 + beef} ")
+    expect report.contains("Dairy     Thu 4 Mar 2027  Chest               14 ") == is_chest_full
+    expect report.ends_with("{if is_chest_full { 3 } else { 2 }} deliveries won't fit.\n")
+  })
+}

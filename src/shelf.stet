@@ -18,10 +18,8 @@ pub fn Lot.has_arrived(self, now: Sitting) -> Bool {
   not (@arrives is some(first) and now.is_before(first))
 }
 
-// True if a delivery has brought it by this meal, and it hadn't expired on the way.
-pub fn Lot.came_in_date(self, now: Sitting) -> Bool {
-  @has_arrived(now) and @arrives is some(first) and first.day <= @expires
-}
+// True if a delivery brings it for this very meal, and it hasn't expired on the way.
+pub fn Lot.comes_in_date(self, now: Sitting) -> Bool { @arrives == now and now.day <= @expires }
 
 // Returns how much of the lot can be eaten at this meal.
 fn Lot.usable(self, now: Sitting) -> Units {

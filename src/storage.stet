@@ -15,27 +15,63 @@ pub data Overflow { delivery: DeliveryId, at: Sitting, store: StoreId, litres: i
 pub data Extra { delivery: DeliveryId, at: Sitting, store: StoreId, litres: i128, put_in: StoreId }
 
 // The stores that a delivery won't fit, and those that it only fits with their overflow stores.
-pub data Unloading { overflows: List<Overflow> = [], extras: List<Extra> = [] }
+// `refused` says of each store whether its extra is now kept out of its overflow store.
+pub data Unloading { overflows: List<Overflow> = [], extras: List<Extra> = [], refused: List<Bool> }
 
 // The delivery is unloaded before the meal `at`, and after what has expired is thrown out. A store
-// that it brings nothing for isn't held against it.
-pub fn unload(camp: Camp, shelves: [Shelf], delivery: DeliveryId, at: Sitting) -> Unloading {
+// that it brings nothing for isn't held against it. `was_refused` is as the last delivery left it.
+pub fn unload(
+  camp: Camp,
+  shelves: [Shelf],
+  delivery: DeliveryId,
+  at: Sitting,
+  was_refused: [Bool],
+) -> Unloading {
+  require was_refused.size == camp.stores.size
+  claim result.refused.size == camp.stores.size
+  claim every store in 0..camp.stores.size {
+    result.refused[store] == should_refuse(camp, shelves, delivery, at, store, was_refused[store])
+  }
+
+  // A delivery can't have its extra left out of account, and pass.
+  claim every store in 0..camp.stores.size {
+    if result.refused[store] and is_added_to(camp, delivery, at, store) {
+      any overflow in result.overflows { overflow.store == store }
+    }
+  }
+
   claim every overflow in result.overflows {
     overflow.delivery == delivery
       and overflow.at == at
       and overflow.litres > 0
-      and is_judged(camp, shelves, delivery, at, overflow.store, :too_full(overflow.litres))
+      and is_judged(
+        camp,
+        shelves,
+        result.refused,
+        delivery,
+        at,
+        overflow.store,
+        :too_full(overflow.litres),
+      )
   }
 
   claim every extra in result.extras {
     extra.delivery == delivery
       and extra.at == at
-      and is_judged(camp, shelves, delivery, at, extra.store, :spills(extra.litres, extra.put_in))
+      and is_judged(
+        camp,
+        shelves,
+        result.refused,
+        delivery,
+        at,
+        extra.store,
+        :spills(extra.litres, extra.put_in),
+      )
   }
 
   claim every store in 0..camp.stores.size {
     not is_added_to(camp, delivery, at, store)
-      or is_judged(camp, shelves, delivery, at, store, :fits)
+      or is_judged(camp, shelves, result.refused, delivery, at, store, :fits)
       or result.mentions(store)
   }
 
@@ -61,23 +97,29 @@ pub fn unload(camp: Camp, shelves: [Shelf], delivery: DeliveryId, at: Sitting) -
   }
 
   gets_some = List.filled_by(camp.stores.size, store => brings_some(camp, delivery, at, store))
-  spills = List.filled_by(camp.stores.size, store => spill(camp, shelves, at, store))
+  refused = List.filled_by(camp.stores.size, store => {
+    is_refused(camp, shelves, delivery, at, store, was_refused[store])
+  })
+
+  spills = List.filled_by(camp.stores.size, store => {
+    if refused[store] { 0 } else { spill(camp, shelves, at, store) }
+  })
 
   // If there's no room for this delivery's own extras, that's held against the stores they're from.
   earlier = List.filled_by(spills.size, store => if gets_some[store] { 0 } else { spills[store] })
 
-  var found = Unloading {}
+  var found = Unloading { refused }
   for store in 0..camp.stores.size {
     invariant every done in 0..store {
       not is_added_to(camp, delivery, at, done)
-        or is_judged(camp, shelves, delivery, at, done, :fits)
+        or is_judged(camp, shelves, found.refused, delivery, at, done, :fits)
         or found.mentions(done)
     }
 
     if not gets_some[store] { continue }
     lodged = taken_in(camp.stores, earlier, store)
-    prove lodged == lodgers(camp, shelves, delivery, at, store)
-    match fit(camp, shelves, at, store, spills, lodged) {
+    prove lodged == lodgers(camp, shelves, found.refused, delivery, at, store)
+    match fit(camp, shelves, proof_only(found.refused), at, store, spills, lodged) {
       :fits => {}
       :spills(litres, put_in) => found.extras.push(Extra { delivery, at, store, litres, put_in })
       :too_full(litres) => found.overflows.push(Overflow { delivery, at, store, litres })
@@ -102,14 +144,15 @@ type Fit = fits | spills(litres: i128, put_in: StoreId) | too_full(litres: i128)
 fn fit(
   camp: Camp,
   shelves: [Shelf],
+  refused: ProofOnly<List<Bool>>,
   at: Sitting,
   store: StoreId,
   spills: [i128],
   lodged: i128,
 ) -> Fit {
   proved require lodged >= 0 and spills.size == camp.stores.size
-  proved require every from, amount in spills { is_spill(camp, shelves, at, from, amount) }
-  claim result.is_right(camp, shelves, at, store, lodged)
+  proved require every from, amount in spills { is_spill(camp, shelves, refused, at, from, amount) }
+  claim result.is_right(camp, shelves, refused, at, store, lodged)
 
   limit = camp.stores[store]
   litres = whole_litres(microlitres_held(camp, shelves, at, store) + lodged)
@@ -124,25 +167,43 @@ fn fit(
   if whole_litres(in_all) <= room { :spills(extra, put_in) } else { :too_full(litres) }
 }
 
-// Returns how many microlitres of a store's food are in its overflow store. An extra that could
-// never go there was reported with its delivery, and isn't held against any other store. But nobody
-// is told about the opening stock, so that always counts.
+// Returns how many microlitres of its own food a store has for its overflow store.
 fn spill(camp: Camp, shelves: [Shelf], at: Sitting, store: StoreId) -> i128 {
-  claim is_spill(camp, shelves, at, store, result)
+  claim result
+    == if camp.stores[store].overflow is none { 0 } else { excess(camp, shelves, at, store) }
 
   limit = camp.stores[store]
-  put_in = limit.overflow else return 0
-  extra = max(microlitres_held(camp, shelves, at, store) - i128(limit.litres) * one_litre.units, 0)
-  was_reported =
-    whole_litres(extra) > camp.stores[put_in].litres and has_had_delivery(camp, shelves, at, store)
-  if was_reported { 0 } else { extra }
+  if limit.overflow is none { return 0 }
+  max(microlitres_held(camp, shelves, at, store) - i128(limit.litres) * one_litre.units, 0)
 }
 
-fn has_had_delivery(camp: Camp, shelves: [Shelf], at: Sitting, store: StoreId) -> Bool {
+// An extra that's more than the whole overflow store holds is reported with its delivery, and takes
+// no room there until its store is next supplied. That may be by another delivery for this meal,
+// since they're all on the shelves together. Nobody is told about the opening stock, so that's
+// never refused.
+fn is_refused(
+  camp: Camp,
+  shelves: [Shelf],
+  delivery: DeliveryId,
+  at: Sitting,
+  store: StoreId,
+  was_refused: Bool,
+) -> Bool {
+  claim result == should_refuse(camp, shelves, delivery, at, store, was_refused)
+
+  put_in = camp.stores[store].overflow else return false
+  if not brings_some(camp, delivery, at, store) and not has_new_lot(camp, shelves, at, store) {
+    return was_refused
+  }
+
+  whole_litres(spill(camp, shelves, at, store)) > camp.stores[put_in].litres
+}
+
+fn has_new_lot(camp: Camp, shelves: [Shelf], at: Sitting, store: StoreId) -> Bool {
   claim result == is_restocked(camp, shelves, at, store)
 
   for id, item in camp.items {
-    if item.space?.store == store and shelves[id].lots.any(lot => lot.came_in_date(at)) {
+    if item.space?.store == store and shelves[id].lots.any(lot => lot.comes_in_date(at)) {
       return true
     }
   }
