@@ -1930,3 +1930,31 @@ test "deliveries for one meal see each other's extras, whichever is first on the
     expect report.ends_with("{if is_chest_full { 3 } else { 2 }} deliveries won't fit.\n")
   })
 }
+
+// A standard guest and a vegan each have 100 g of tomatoes for one lunch, and there are only tins.
+fn check_tins(tins: Int, substitutes: [Str]) -> CommandResult {
+  diets = "standard / vegan"
+  write_sheets(["Tomatoes,g", "Tinned tomatoes,tin"], ["Tinned tomatoes,{tins},never"], [], "", [])
+  write_guests("standard,vegan", "2027-03-01,lunch,2027-03-01,lunch,1,1")
+  write_sheet(
+    "menus",
+    "day,meal,diets,item,per guest",
+    nothing_for(["breakfast", "dinner"], diets, "Tomatoes") + "daily,lunch,{diets},Tomatoes,100",
+  )
+  write_substitutes(substitutes)
+  run_command("camp --from 2027-03-01 --delay 0")
+}
+
+test "two rows for one substitute can't suit the same diet" with scenarios {
+  with_camp(() => {
+    rows: List<Str> = [
+      "Tomatoes,400,Tinned tomatoes,1,standard",
+      "Tomatoes,400,Tinned tomatoes,1,standard / vegan",
+    ]
+    expect check_tins(1, rows) == CommandResult {
+      exit_code: 2,
+      stderr: `stores: substitutes.csv, row 3: "Tinned tomatoes" already stands in for "Tomatoes"`
+        + " for standard, on an earlier row\n",
+    }
+  })
+}
