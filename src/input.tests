@@ -142,6 +142,41 @@ test "a substitute has a rate, and has to say whom it suits" {
   expect mistake_in("substitutes.csv", "beef,1,beef,1,all").ends_with("its own substitute")
 }
 
+type Three = Int where 0 <= it < 3
+type Small = Int where 1 <= it <= 3
+
+// `suits` has a bit for each diet.
+data Rule { item: Three, is_next: Bool, replaces: Small, suits: Small }
+
+test "substitutes are refused at the first row that gives a diet the same one again" (
+  rules: List<Rule>,
+) {
+  items: List<Str> = ["beef", "beans", "rice"]
+  suits: List<Str> = ["standard", "vegan", "all"]
+  var text = "item,quantity,substitute,substitute quantity,suits\n"
+  for rule in rules {
+    substitute = items[(rule.item + if rule.is_next { 1 } else { 2 }) % 3]
+    text.add("{items[rule.item]},{rule.replaces},{substitute},1,{suits[rule.suits - 1]}\n")
+  }
+
+  repeat = List.filled_by(rules.size, at => at).first_where(at => rules[..at].any(earlier => {
+    earlier.item == rules[at].item
+      and earlier.is_next == rules[at].is_next
+      and (earlier.suits & rules[at].suits) != 0
+  }))
+
+  camp = read_camp(false, name => match name {
+    "substitutes.csv" => text
+    "items.csv" => valid_sheet(name) + "Rice,g,none,\n"
+    else => valid_sheet(name)
+  }) catch e {
+    expect repeat is some(at) and e.message.starts_with("substitutes.csv, row {at + 2}: ")
+    return
+  }
+
+  expect repeat is none and camp.substitutes.size == rules.size
+}
+
 test "only an order may be left open, and only when ordering" {
   row = "Truck,1970-01-09,lunch,beef, ? ,2 days"
   expect read_with("orders.csv", row, is_ordering: true).deliveries[0].goods == [

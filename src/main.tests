@@ -1958,3 +1958,49 @@ test "two rows for one substitute can't suit the same diet" with scenarios {
     }
   })
 }
+
+table Suits | text: Str          | has_standard: Bool | has_vegan: Bool {
+  standard  | "standard"         | true               | false
+  vegan     | "Vegan"            | false              | true
+  both      | "vegan / standard" | true               | true
+  all       | "all"              | true               | true
+}
+
+type TinGrams = Int where 1 <= it <= 400
+data TinRow { grams: TinGrams, suits: Suits }
+
+// Returns the fewest tins that feed both guests, trying every row for each.
+fn fewest_tins(rows: [TinRow]) -> Int? {
+  var counts = List<Int>()
+  for i, first in rows {
+    for j, second in rows {
+      if not first.suits.has_standard or not second.suits.has_vegan { continue }
+      counts.push(
+        if i == j {
+          Int(200).ceil_div(first.grams)
+        } else {
+          Int(100).ceil_div(first.grams) + Int(100).ceil_div(second.grams)
+        }
+      )
+    }
+  }
+
+  counts.min()
+}
+
+test "rows for one substitute are refused, or else serve any meal that they could" (
+  drawn: [TinRow; 3],
+) with scenarios {
+  with_camp(() => {
+    rows = drawn[..each(1, 2, 3)]
+    tins = fewest_tins(rows) else return
+    lines = rows.map(row => "Tomatoes,{row.grams},Tinned tomatoes,1,{row.suits.text}")
+    result = check_tins(tins, [lines.join("\n")])
+    has_one_row_each =
+      rows.count(row => row.suits.has_standard) == 1 and rows.count(row => row.suits.has_vegan) == 1
+    expect result.exit_code == if has_one_row_each { 0 } else { 2 }
+    if has_one_row_each {
+      expect check_tins(tins - 1, [lines.join("\n")]).exit_code == 1
+    }
+  })
+}
