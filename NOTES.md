@@ -53,6 +53,8 @@
   save a meal or use less.
 - Different rows of substitutes.csv, and different meals, are rounded up to whole units separately. The
   rest of an opened tin counts as eaten.
+- Two rows of substitutes.csv with the same item and substitute are refused at the later one if they suit a
+  diet in common, even one with no guests.
 - The real thing goes to the guests whom no substitute suits.
 - Orders with the same `delivery` and `due` date are one delivery. One that's due outside the days
   checked is left out, and the report says how many were.

@@ -74,10 +74,7 @@ pub fn read_camp(is_ordering: Bool, text_of: fn(Str) -> Text fails Mistake) -> C
   }
 
   columns = ["item", "quantity", "substitute", "substitute quantity", "suits"]
-  for row in open(text_of, "substitutes.csv", columns).rows {
-    camp.substitutes.push(read_substitute(row, names))
-  }
-
+  camp.substitutes = read_substitutes(open(text_of, "substitutes.csv", columns), names)
   camp
 }
 
@@ -238,6 +235,26 @@ fn menu_days(row: Row) -> MenuDays {
     sheet.parse_day(word)
       else fail row.expected("day", "daily, a weekday or a date such as 2027-03-01")
   )
+}
+
+// Rows are rounded up separately, so if a diet had two for one substitute, the first could use up
+// what the second would have shared.
+fn read_substitutes(substitutes: Sheet, names: Names) -> List<Substitute> {
+  var rules = List<Substitute>(), allowed = Set<(ItemId, ItemId, DietId)>()
+  for row in substitutes.rows {
+    rule = read_substitute(row, names)
+    for diet in rule.suits {
+      if allowed.add((rule.item, rule.substitute, diet)) { continue }
+      fail row.mistake(
+        "\"{row.cell("substitute")}\" already stands in for \"{row.cell("item")}\""
+          + " for {names.diets[diet]}, on an earlier row"
+      )
+    }
+
+    rules.push(rule)
+  }
+
+  rules
 }
 
 fn read_substitute(row: Row, names: Names) -> Substitute {

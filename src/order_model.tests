@@ -40,6 +40,18 @@ fn Rule.substitute(self) -> Int {
   (@item + if @is_next { 1 } else { 2 }) % 3
 }
 
+// A sheet can't give a diet the same substitute twice, so each row keeps only its new diets.
+fn World.substitutes(self) -> List<Rule> {
+  var rows = List<Rule>()
+  for rule in @rules {
+    same = rows.filter(row => row.item == rule.item and row.substitute() == rule.substitute())
+    suits = Diets.of(rule.suits & ~same.sum(row => row.suits)) else continue
+    rows.push(Rule { ..rule, suits })
+  }
+
+  rows
+}
+
 fn has_bit(bits: Int, at: Int) -> Bool { (bits >> at) % 2 == 1 }
 
 pub fn date(day: Int) -> Text { "1970-01-0{day + 1}" }
@@ -80,7 +92,7 @@ pub fn World.sheets(self, units: [Int]? = none) -> Map<Text, Text> {
   }
 
   var rules = "item,quantity,substitute,substitute quantity,suits\n"
-  for rule in @rules {
+  for rule in @substitutes() {
     rules.add(
       "{rule.item},{rule.replaces},{rule.substitute()},{rule.takes},{diet_names(rule.suits)}\n"
     )
@@ -179,7 +191,7 @@ fn World.needs(self, arrivals: [Int]) -> List<List<Int>> {
     lacks = @unmet(item, @menu(item), @unlimited(), arrivals)
     for at, slot in @slots() {
       var left = lacks[at], waiting: List<Int> = [0, 1, 2]
-      for rule in @rules.filter(rule => rule.item == item) {
+      for rule in @substitutes().filter(rule => rule.item == item) {
         firsts = waiting.filter(diet => has_bit(rule.suits, diet))
         waiting.retain(diet => not firsts.has(diet))
         taken = min(left, firsts.sum(diet => @need(slot, item, diet)))
