@@ -1,12 +1,7 @@
 # Notes
 
 ## Open questions
-1. **Should an extra fit an overflow store that's already in use?** The ticket compares it with all of that
-   store's `litres`. That would pass 5 extra litres for a 10-litre chest freezer with 8 of ice cream in it,
-   against rule 6. So the rule wins: the store's own food and other stores' extras take up room there, and
-   a later delivery for it has to fit beside them. The ticket decides wherever there really is room.
-2. **May an overflow store's own food move on to its overflow, to make room for another store's extra?**
-   For now it may not, since that comes to the same as passing the extra on. The delivery won't fit.
+None.
 
 ## Rules that must always hold
 1. No food appears or vanishes. For every item, opening stock plus deliveries equals what is eaten,
@@ -71,8 +66,8 @@
 - A store's extra is the litres that its own food needs, rounded up, less its `litres`. If its overflow
   store has room for that, the delivery fits, on time or late. Otherwise it's reported with its own
   store's figures. An extra is never passed on, or split between fitting and not.
-- Room in an overflow store is worked out before rounding. If one delivery's extras don't all fit there,
-  none does.
+- Only an overflow store's free room counts, and its own food isn't moved on to make more. That's worked out
+  before rounding. If one delivery's extras don't all fit there, none does.
 - An extra takes up room until its own store could hold it again, even if it didn't fit. That goes for the
   opening stock too. But one that's more than the whole overflow store holds when a delivery supplies its
   store takes up none, however much is eaten, until the next such delivery has it judged afresh.
