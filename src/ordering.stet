@@ -63,6 +63,7 @@ pub fn fill(plan: Plan, longest: Int) -> Camp {
   delays = delays_to_allow_for(plan, longest)
   by_item = supplies_by_item(plan)
   for item, supplies in by_item {
+    // The items that are settled so far have changed nothing but their open rows.
     invariant is_filled_in(camp, plan)
 
     if not supplies.any(supply => supply.goods.is_open) { continue }
