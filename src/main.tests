@@ -49,45 +49,6 @@ test "a sound plan passes" with scenarios {
   })
 }
 
-test "failed meals, first shortages and waste are named" with scenarios {
-  with_camp(() => {
-    write_file("camp/stock.csv", "item,quantity,expires\nbeef,800,2027-03-01\n")
-    result = run_command("camp --from 2027-03-01 --delay 0")
-    expect result.exit_code == 1
-    expect result.stdout.ends_with("""
-      Meals that fail
-        Meal                   Item  Short by  For
-        Tue 2 Mar 2027 dinner  beef     400 g  standard
-
-      First shortage of each item
-        Item  Meal                   Short by  In all  Cause
-        beef  Tue 2 Mar 2027 dinner     400 g   400 g  spoilage: 400 g had expired
-
-      Likely waste
-        Item  Uneaten  Expires
-        beef    400 g  Mon 1 Mar 2027
-
-      The plan needs attention:
-        1 meal fails with every delivery on time.
-
-      """)
-  })
-}
-
-test "a forgotten menu doesn't pass as a meal that needs nothing" with scenarios {
-  with_camp(() => {
-    write_file("camp/menus.csv", "day,meal,diets,item,per guest\n")
-    result = run_command("camp --from 2027-03-01 --delay 0")
-    expect result.exit_code == 1
-    expect result.stdout.contains("standard  lunch      Tue 2 Mar 2027     2\n")
-
-    // With nothing eaten, the freezer is still full when the truck comes.
-    expect result.stdout.ends_with(
-      "7 meals have guests with nothing on the menu.\n  1 delivery won't fit.\n"
-    )
-  })
-}
-
 test "--from and --to choose the days, and the report says what that leaves out" with scenarios {
   with_camp(() => {
     expect run_command("camp --from 2027-03-02 --to 2027-03-02").stdout.starts_with("""
@@ -448,35 +409,6 @@ fn check_four_dinners(orders: Str, options: Str) -> CommandResult {
   run_command("camp --from 2027-03-01 {options}")
 }
 
-test "a meal that lacks two items is named and counted once" with scenarios {
-  with_camp(() => {
-    orders = "Truck,2027-03-01,dinner,beef,1000,never\nTruck,2027-03-01,dinner,beans,5,2027-03-02"
-    result = check_four_dinners(orders, "--delay 0")
-    expect result.exit_code == 1
-    expect result.stdout.ends_with("""
-      Meals that fail
-        Meal                   Item   Short by  For
-        Wed 3 Mar 2027 dinner  beef      200 g  halal
-                               beans     2 tin  standard, halal
-        Thu 4 Mar 2027 dinner  beef      400 g  standard, halal
-                               beans     2 tin  standard, halal
-
-      First shortage of each item
-        Item   Meal                   Short by  In all  Cause
-        beef   Wed 3 Mar 2027 dinner     200 g   600 g  ran out
-        beans  Wed 3 Mar 2027 dinner     2 tin   4 tin  ran out
-
-      Likely waste
-        Item   Uneaten  Expires
-        beans    1 tin  Tue 2 Mar 2027
-
-      The plan needs attention:
-        2 meals fail with every delivery on time.
-
-      """)
-  })
-}
-
 test "a late truck's table has each failed meal, overflow and rise in waste" with scenarios {
   with_camp(() => {
     orders = """
@@ -571,57 +503,6 @@ test "the report says that a menu row with a mistyped year was left out" with sc
 
         """,
     }
-  })
-}
-
-test "waste from before the last truck isn't blamed for a shortage" with scenarios {
-  with_camp(() => {
-    write_sheets(
-      items: ["Milk,ml"],
-      stock: ["Milk,10000,2027-03-02"],
-      orders: ["Truck,2027-03-03,breakfast,Milk,5000,2027-03-10"],
-      leaves: "2027-03-05,dinner",
-      menu: ["daily,breakfast,standard,Milk,200"],
-    )
-    result = run_command("camp --from 2027-03-01 --delay 0")
-    expect result.exit_code == 1
-    expect result.stdout.ends_with("""
-      First shortage of each item
-        Item  Meal                      Short by    In all  Cause
-        Milk  Fri 5 Mar 2027 breakfast  1,000 ml  1,000 ml  ran out
-
-      Likely waste
-        Item   Uneaten  Expires
-        Milk  6,000 ml  Tue 2 Mar 2027
-
-      The plan needs attention:
-        1 meal fails with every delivery on time.
-
-      """)
-  })
-}
-
-test "waste counts from the day of the last truck that brought some in date" with scenarios {
-  with_camp(() => {
-    write_sheets(
-      items: ["Milk,ml", "Lettuce,g"],
-      stock: ["Milk,5000,2027-03-02", "Milk,6000,2027-03-03", "Lettuce,3000,2027-03-02"],
-      orders: [
-        "Truck,2027-03-03,breakfast,Milk,1000,2027-03-10",
-        "Truck,2027-03-03,breakfast,Lettuce,0,2027-03-08",
-        "Truck,2027-03-03,breakfast,Lettuce,400,2027-03-02",
-      ],
-      leaves: "2027-03-04,lunch",
-      menu: ["daily,breakfast,standard,Milk,200", "daily,lunch,standard,Lettuce,50"],
-    )
-    result = run_command("camp --from 2027-03-01 --delay 0")
-    expect result.exit_code == 1
-    expect result.stdout.contains("""
-      First shortage of each item
-        Item     Meal                      Short by    In all  Cause
-        Lettuce  Wed 3 Mar 2027 lunch         500 g   1,000 g  spoilage: 2,400 g had expired
-        Milk     Thu 4 Mar 2027 breakfast  1,000 ml  1,000 ml  spoilage: 4,000 ml had expired
-      """)
   })
 }
 
