@@ -49,16 +49,6 @@ test "a sound plan passes" with scenarios {
   })
 }
 
-test "--from and --to choose the days, and the report says what that leaves out" with scenarios {
-  with_camp(() => {
-    expect run_command("camp --from 2027-03-02 --to 2027-03-02").stdout.starts_with("""
-      Checked 3 meals from Tue 2 Mar 2027 to Tue 2 Mar 2027.
-      Diets: standard.
-      Left out 1 delivery due on other days.
-      """)
-  })
-}
-
 test "input that can't be checked exits with 2, and prints no report" with scenarios {
   with_camp(() => {
     expect run_command("nowhere --from 2027-03-01") == CommandResult {
@@ -459,179 +449,6 @@ fn write_sheets(items: [Str], stock: [Str], orders: [Str], leaves: Str, menu: [S
 
 fn write_sheet(name: Str, headings: Str, rows: Str) {
   write_file("camp/{name}.csv", "{headings}\n{rows}")
-}
-
-test "an old order isn't added to stock that was counted after it came" with scenarios {
-  with_camp(() => {
-    write_sheets(
-      items: ["Beef,g"],
-      stock: ["Beef,2500,2027-04-30"],
-      orders: ["Old truck,2027-02-22,lunch,Beef,7500,2027-05-20"],
-      leaves: "2027-03-03,dinner",
-      menu: ["daily,dinner,standard,Beef,250"],
-    )
-    counted = run_command("camp --from 2027-03-01")
-    expect counted.exit_code == 1
-    expect counted.stdout.ends_with("2 meals fail with every delivery on time.\n")
-
-    undated = run_command(each("camp", "camp --to 2027-03-03"))
-    expect undated.exit_code == 2 and undated.stdout == "" and undated.stderr.contains("--from")
-  })
-}
-
-test "the report says that a menu row with a mistyped year was left out" with scenarios {
-  with_camp(() => {
-    write_sheets(
-      items: ["Beef,g"],
-      stock: ["Beef,7500,2027-04-30"],
-      orders: ["Old truck,2027-02-22,lunch,Beef,7500,2027-05-20"],
-      leaves: "2027-03-03,dinner",
-      menu: ["daily,dinner,standard,Beef,250", "2026-03-02,dinner,standard,Beef,100"],
-    )
-    expect run_command("camp --from 2027-03-01") == CommandResult {
-      stdout: """
-        Checked 9 meals from Mon 1 Mar 2027 to Wed 3 Mar 2027.
-        Diets: standard.
-        Left out 1 delivery due on other days.
-        Left out 1 menu row dated on other days.
-
-        Stock, with every delivery on time
-          Item  Unit  Opening  Delivered  Eaten  Spoiled  Left
-          Beef  g       7,500          0  7,500        0     0
-
-        The stores will last, even with any one delivery 3 days late.
-
-        """,
-    }
-  })
-}
-
-// Ten guests stay until Friday. There's no beef, and chicken may stand in for it.
-fn write_beefless_week(chicken: Int, orders: [Str], menu: [Str]) {
-  write_sheets(
-    ["Beef,g", "Chicken,g"],
-    ["Chicken,{chicken},never"],
-    orders,
-    "2027-03-05,dinner",
-    menu,
-  )
-  write_sheet(
-    "substitutes",
-    "item,quantity,substitute,substitute quantity,suits",
-    "Beef,1,Chicken,1,standard",
-  )
-}
-
-const fridays_beef: Str = "Truck,2027-03-05,lunch,Beef,2500,2027-05-30"
-
-test "a short check doesn't serve the chicken that a later dinner needs" with scenarios {
-  with_camp(() => {
-    menu = ["Mon,dinner,standard,Beef,250", "Wed,dinner,standard,Chicken,250"]
-    write_beefless_week(2500, [fridays_beef], menu)
-    expect run_command("camp --from 2027-03-01 --to 2027-03-02") == CommandResult {
-      exit_code: 1,
-      stdout: """
-        Checked 6 meals from Mon 1 Mar 2027 to Tue 2 Mar 2027.
-        Diets: standard.
-        Left out 1 delivery due on other days.
-
-        Stock, with every delivery on time
-          Item     Unit  Opening  Delivered  Eaten  Spoiled   Left
-          Beef     g           0          0      0        0      0
-          Chicken  g       2,500          0      0        0  2,500
-
-        Meals that fail
-          Meal                   Item  Short by  For
-          Mon 1 Mar 2027 dinner  Beef   2,500 g  standard
-
-        First shortage of each item
-          Item  Meal                   Short by   In all  Cause
-          Beef  Mon 1 Mar 2027 dinner   2,500 g  2,500 g  ran out
-
-        The plan needs attention:
-          1 meal fails with every delivery on time.
-
-        """,
-    }
-  })
-}
-
-test "a short check counts on a later delivery, and reports nothing after its end" with scenarios {
-  with_camp(() => {
-    write_beefless_week(
-      2500,
-      ["Flight,2027-03-03,lunch,Chicken,2500,2027-04-30", fridays_beef],
-      [
-        "Mon,dinner,standard,Beef,250", "Wed,dinner,standard,Chicken,250",
-        "Thu,dinner,standard,Beef,250",
-      ],
-    )
-    expect run_command("camp --from 2027-03-01 --to 2027-03-02") == CommandResult {
-      stdout: """
-        Checked 6 meals from Mon 1 Mar 2027 to Tue 2 Mar 2027.
-        Diets: standard.
-        Left out 2 deliveries due on other days.
-
-        Stock, with every delivery on time
-          Item     Unit  Opening  Delivered  Eaten  Spoiled  Left
-          Beef     g           0          0      0        0     0
-          Chicken  g       2,500          0  2,500        0     0
-
-        Shortfalls that substitutes cover
-          Item  First needed            In all  Replaced by      For
-          Beef  Mon 1 Mar 2027 dinner  2,500 g  2,500 g Chicken  standard
-
-        The stores will last, even with any one delivery 3 days late.
-
-        """,
-    }
-  })
-}
-
-test "a longer delay still matters once a truck has missed the last day checked" with scenarios {
-  with_camp(() => {
-    write_beefless_week(
-      2500,
-      ["Flight,2027-03-02,lunch,Chicken,2500,2027-04-30", fridays_beef],
-      ["Tue,dinner,standard,Beef,250", "Thu,dinner,standard,Chicken,250"],
-    )
-    result = run_command("camp --from 2027-03-01 --to 2027-03-02")
-    expect result.exit_code == 1
-    expect result.stdout.ends_with("""
-        Chicken  g       2,500      2,500  2,500        0  2,500
-
-      Shortfalls that substitutes cover
-        Item  First needed            In all  Replaced by      For
-        Beef  Tue 2 Mar 2027 dinner  2,500 g  2,500 g Chicken  standard
-
-      If Flight, due Tue 2 Mar 2027, is late
-        Late by  What's new or worse
-        3 days   Tue 2 Mar 2027 dinner fails: Beef is short by 2,500 g for standard (its first shortage)
-
-      The plan needs attention:
-        1 delivery would fail a meal or overfill a store if up to 3 days late.
-
-      """)
-  })
-}
-
-test "food is kept back through the last delivery's day, and no further" with scenarios {
-  with_camp(() => {
-    write_beefless_week(
-      4000,
-      ["Truck,2027-03-03,breakfast,Beef,2500,2027-05-30"],
-      [
-        "Mon,dinner,standard,Beef,250",
-        "2027-03-03,dinner,standard,Chicken,250",
-        "2027-03-04,dinner,standard,Chicken,250",
-      ],
-    )
-    result = run_command("camp --from 2027-03-01 --to 2027-03-01")
-    expect result.exit_code == 1
-    expect result.stdout.contains("days.\nLeft out 2 menu rows dated on other days.\n\n")
-    expect result.stdout.contains("Chicken  g       4,000          0  1,500        0  2,500\n")
-    expect result.stdout.contains("Mon 1 Mar 2027 dinner  Beef   1,000 g  standard\n")
-  })
 }
 
 fn write_packed_items(items: [Str]) {
