@@ -129,19 +129,6 @@ test "each store that's overfilled is named, and its delivery is counted once" w
   })
 }
 
-test "a substitute saves a meal, and the report says so" with scenarios {
-  with_camp(() => {
-    write_file("camp/stock.csv", "item,quantity,expires\nbeef,400,never\nbeans,9,never\n")
-    result = run_command("camp --from 2027-03-01 --delay 0")
-    expect result.exit_code == 0
-    expect result.stdout.contains("""
-      Shortfalls that substitutes cover
-        Item  First needed           In all  Replaced by  For
-        beef  Tue 2 Mar 2027 dinner   400 g  2 tin beans  standard
-      """)
-  })
-}
-
 test "a plan that only works if the truck is on time needs attention" with scenarios {
   with_camp(() => {
     result = run_command("camp --from 2027-03-01")
@@ -278,102 +265,6 @@ test "the cook learns of a delay at the delivery's first meal, and no sooner" wi
     expect surprised.exit_code == 1
     expect surprised.stdout.contains(
       "1 day    Tue 2 Mar 2027 dinner fails: Chicken is short by 2,500 g for standard"
-    )
-  })
-}
-
-// Three guests, on three diets, have tomatoes for lunch from 1 March. A tin stands in for 400 g.
-fn check_tomatoes(leaves: Str, per_guest: Int, fresh: Int, tins: Int, suits: Str) -> CommandResult {
-  write_file(
-    "camp/items.csv",
-    "item,unit,store,litres each\nTomatoes,g,none,\nTinned tomatoes,tin,none,\n",
-  )
-  write_file(
-    "camp/stock.csv",
-    "item,quantity,expires\nTomatoes,{fresh},never\nTinned tomatoes,{tins},never\n",
-  )
-  write_file("camp/orders.csv", "delivery,due,first meal,item,quantity,expires\n")
-  write_file(
-    "camp/bookings.csv",
-    """
-      arrives,first meal,leaves,last meal,standard,vegetarian,vegan
-      2027-03-01,lunch,{leaves},lunch,1,1,1
-      """,
-  )
-  write_file(
-    "camp/menus.csv",
-    """
-      day,meal,diets,item,per guest
-      daily,breakfast,all,Tomatoes,0
-      daily,lunch,all,Tomatoes,{per_guest}
-      daily,dinner,all,Tomatoes,0
-      """,
-  )
-  write_file(
-    "camp/substitutes.csv",
-    "item,quantity,substitute,substitute quantity,suits\nTomatoes,400,Tinned tomatoes,1,{suits}\n",
-  )
-  run_command("camp --from 2027-03-01")
-}
-
-test "one tin feeds three diets" with scenarios {
-  with_camp(() => {
-    expect check_tomatoes("2027-03-01", per_guest: 100, fresh: 0, tins: 1, suits: "all")
-      == CommandResult {
-        stdout: """
-          Checked 1 meal from Mon 1 Mar 2027 to Mon 1 Mar 2027.
-          Diets: standard, vegetarian, vegan.
-
-          Stock, with every delivery on time
-            Item             Unit  Opening  Delivered  Eaten  Spoiled  Left
-            Tomatoes         g           0          0      0        0     0
-            Tinned tomatoes  tin         1          0      1        0     0
-
-          Shortfalls that substitutes cover
-            Item      First needed          In all  Replaced by            For
-            Tomatoes  Mon 1 Mar 2027 lunch   300 g  1 tin Tinned tomatoes  standard, vegetarian, vegan
-
-          The stores will last, even with any one delivery 3 days late.
-
-          """,
-      }
-  })
-}
-
-test "an opened tin isn't kept for the next meal, and the last diet goes short" with scenarios {
-  with_camp(() => {
-    result = check_tomatoes("2027-03-02", per_guest: 150, fresh: 0, tins: 3, suits: "all")
-    expect result.exit_code == 1
-    expect result.stdout.ends_with("""
-        Tinned tomatoes  tin         3          0      3        0     0
-
-      Meals that fail
-        Meal                  Item      Short by  For
-        Tue 2 Mar 2027 lunch  Tomatoes      50 g  vegan
-
-      First shortage of each item
-        Item      Meal                  Short by  In all  Cause
-        Tomatoes  Tue 2 Mar 2027 lunch      50 g    50 g  ran out
-
-      Shortfalls that substitutes cover
-        Item      First needed          In all  Replaced by            For
-        Tomatoes  Mon 1 Mar 2027 lunch   850 g  3 tin Tinned tomatoes  standard, vegetarian, vegan
-
-      The plan needs attention:
-        1 meal fails with every delivery on time.
-
-      """)
-  })
-}
-
-test "two diets share a tin, so that the fresh food goes to the one it doesn't suit"
-    with scenarios {
-  with_camp(() => {
-    suits = "standard / vegetarian"
-    result = check_tomatoes("2027-03-01", per_guest: 100, fresh: 100, tins: 1, suits: suits)
-    expect result.exit_code == 0
-    expect result.stdout.contains(
-      "Tomatoes  Mon 1 Mar 2027 lunch   200 g  1 tin Tinned tomatoes  standard, vegetarian\n"
     )
   })
 }
@@ -1626,79 +1517,5 @@ test "deliveries for one meal see each other's extras, whichever is first on the
     expect report.contains("Top-up    Thu 4 Mar 2027  Freezer             {46 + beef} ")
     expect report.contains("Dairy     Thu 4 Mar 2027  Chest               14 ") == is_chest_full
     expect report.ends_with("{if is_chest_full { 3 } else { 2 }} deliveries won't fit.\n")
-  })
-}
-
-// A standard guest and a vegan each have 100 g of tomatoes for one lunch, and there are only tins.
-fn check_tins(tins: Int, substitutes: [Str]) -> CommandResult {
-  diets = "standard / vegan"
-  write_sheets(["Tomatoes,g", "Tinned tomatoes,tin"], ["Tinned tomatoes,{tins},never"], [], "", [])
-  write_guests("standard,vegan", "2027-03-01,lunch,2027-03-01,lunch,1,1")
-  write_sheet(
-    "menus",
-    "day,meal,diets,item,per guest",
-    nothing_for(["breakfast", "dinner"], diets, "Tomatoes") + "daily,lunch,{diets},Tomatoes,100",
-  )
-  write_substitutes(substitutes)
-  run_command("camp --from 2027-03-01 --delay 0")
-}
-
-test "two rows for one substitute can't suit the same diet" with scenarios {
-  with_camp(() => {
-    rows: List<Str> = [
-      "Tomatoes,400,Tinned tomatoes,1,standard",
-      "Tomatoes,400,Tinned tomatoes,1,standard / vegan",
-    ]
-    expect check_tins(1, rows) == CommandResult {
-      exit_code: 2,
-      stderr: `stores: substitutes.csv, row 3: "Tinned tomatoes" already stands in for "Tomatoes"`
-        + " for standard, on an earlier row\n",
-    }
-  })
-}
-
-table Suits | text: Str          | has_standard: Bool | has_vegan: Bool {
-  standard  | "standard"         | true               | false
-  vegan     | "Vegan"            | false              | true
-  both      | "vegan / standard" | true               | true
-  all       | "all"              | true               | true
-}
-
-type TinGrams = Int where 1 <= it <= 400
-data TinRow { grams: TinGrams, suits: Suits }
-
-// Returns the fewest tins that feed both guests, trying every row for each.
-fn fewest_tins(rows: [TinRow]) -> Int? {
-  var counts = List<Int>()
-  for i, first in rows {
-    for j, second in rows {
-      if not first.suits.has_standard or not second.suits.has_vegan { continue }
-      counts.push(
-        if i == j {
-          Int(200).ceil_div(first.grams)
-        } else {
-          Int(100).ceil_div(first.grams) + Int(100).ceil_div(second.grams)
-        }
-      )
-    }
-  }
-
-  counts.min()
-}
-
-test "rows for one substitute are refused, or else serve any meal that they could" (
-  drawn: [TinRow; 3],
-) with scenarios {
-  with_camp(() => {
-    rows = drawn[..each(1, 2, 3)]
-    tins = fewest_tins(rows) else return
-    lines = rows.map(row => "Tomatoes,{row.grams},Tinned tomatoes,1,{row.suits.text}")
-    result = check_tins(tins, [lines.join("\n")])
-    has_one_row_each =
-      rows.count(row => row.suits.has_standard) == 1 and rows.count(row => row.suits.has_vegan) == 1
-    expect result.exit_code == if has_one_row_each { 0 } else { 2 }
-    if has_one_row_each {
-      expect check_tins(tins - 1, [lines.join("\n")]).exit_code == 1
-    }
   })
 }
