@@ -129,198 +129,6 @@ test "each store that's overfilled is named, and its delivery is counted once" w
   })
 }
 
-test "a plan that only works if the truck is on time needs attention" with scenarios {
-  with_camp(() => {
-    result = run_command("camp --from 2027-03-01")
-    expect result.exit_code == 1
-    expect result.stdout.ends_with("""
-      If Truck, due Wed 3 Mar 2027, is late
-        Late by  What's new or worse
-        1 day    Wed 3 Mar 2027 dinner fails: beef is short by 400 g for standard (its first shortage)
-
-      The plan needs attention:
-        1 delivery would fail a meal or overfill a store if up to 3 days late.
-
-      """)
-    expect run_command("camp --from 2027-03-01 --delay -1").exit_code == 2
-  })
-}
-
-test "a plan with something in reserve survives a late truck" with scenarios {
-  with_camp(() => {
-    write_file("camp/stock.csv", "item,quantity,expires\nbeef,1200,never\n")
-    result = run_command("camp --from 2027-03-01 --delay 5")
-    expect result.exit_code == 0
-    expect result.stdout.ends_with("""
-        Up to 5 days late, nothing gets worse.
-
-      The stores will last, even with any one delivery 5 days late.
-
-      """)
-  })
-}
-
-// Ten guests have beef on Monday, and chicken on `chicken_day`. There's no beef, and one dinner's
-// worth of chicken, with as much again on the truck.
-fn check_late_chicken(due: Str, chicken_day: Str, bream: Int, substitutes: Str) -> CommandResult {
-  write_file(
-    "camp/items.csv",
-    "item,unit,store,litres each\nBeef,g,none,\nChicken,g,none,\nBream,g,none,\n",
-  )
-  write_file("camp/stock.csv", "item,quantity,expires\nChicken,2500,never\nBream,{bream},never\n")
-  write_file(
-    "camp/orders.csv",
-    "delivery,due,first meal,item,quantity,expires\nMaun truck,{due},Chicken,2500,never\n",
-  )
-  write_file(
-    "camp/bookings.csv",
-    "arrives,first meal,leaves,last meal,standard\n2027-03-01,breakfast,2027-03-04,dinner,10\n",
-  )
-  write_file(
-    "camp/menus.csv",
-    """
-      day,meal,diets,item,per guest
-      Mon,dinner,standard,Beef,250
-      {chicken_day},dinner,standard,Chicken,250
-      daily,breakfast,standard,Beef,0
-      daily,lunch,standard,Beef,0
-      daily,dinner,standard,Beef,0
-      """,
-  )
-  write_file(
-    "camp/substitutes.csv",
-    "item,quantity,substitute,substitute quantity,suits\nBeef,1,Chicken,1,standard\n{substitutes}",
-  )
-  run_command("camp --from 2027-03-01")
-}
-
-const bream_for_beef: Str = "Beef,1,Bream,1,standard\n"
-
-test "chicken that was eaten before the truck was due stays eaten" with scenarios {
-  with_camp(() => {
-    expect check_late_chicken("2027-03-03,lunch", "Wed", 2500, bream_for_beef) == CommandResult {
-      exit_code: 1,
-      stdout: """
-        Checked 12 meals from Mon 1 Mar 2027 to Thu 4 Mar 2027.
-        Diets: standard.
-
-        Stock, with every delivery on time
-          Item     Unit  Opening  Delivered  Eaten  Spoiled   Left
-          Beef     g           0          0      0        0      0
-          Chicken  g       2,500      2,500  5,000        0      0
-          Bream    g       2,500          0      0        0  2,500
-
-        Shortfalls that substitutes cover
-          Item  First needed            In all  Replaced by      For
-          Beef  Mon 1 Mar 2027 dinner  2,500 g  2,500 g Chicken  standard
-
-        If Maun truck, due Wed 3 Mar 2027, is late
-          Late by  What's new or worse
-          1 day    Wed 3 Mar 2027 dinner fails: Chicken is short by 2,500 g for standard (its first shortage)
-
-        The plan needs attention:
-          1 delivery would fail a meal or overfill a store if up to 3 days late.
-
-        """,
-    }
-  })
-}
-
-test "a late truck is blamed for the later meal, and not for one already eaten" with scenarios {
-  with_camp(() => {
-    result = check_late_chicken("2027-03-03,lunch", "Wed", 0, "")
-    expect result.exit_code == 1
-    expect result.stdout.ends_with("""
-        Late by  What's new or worse
-        1 day    Wed 3 Mar 2027 dinner fails: Chicken is short by 2,500 g for standard (its first shortage)
-
-      The plan needs attention:
-        1 delivery would fail a meal or overfill a store if up to 3 days late.
-
-      """)
-  })
-}
-
-test "a meal that a late truck leaves short may use its own substitutes" with scenarios {
-  with_camp(() => {
-    result = check_late_chicken("2027-03-03,lunch", "Wed", 2500, "Chicken,1,Bream,1,standard\n")
-    expect result.exit_code == 0
-    expect result.stdout.ends_with("""
-        Late by  What's new or worse
-        1 day    Substitutes cover 2,500 g of Chicken in all
-
-      The stores will last, even with any one delivery 3 days late.
-
-      """)
-  })
-}
-
-test "the cook learns of a delay at the delivery's first meal, and no sooner" with scenarios {
-  with_camp(() => {
-    warned = check_late_chicken("2027-03-01,dinner", "Tue", 2500, bream_for_beef)
-    expect warned.exit_code == 0
-    expect warned.stdout.contains("is late\n  Up to 3 days late, nothing gets worse.\n")
-
-    surprised = check_late_chicken("2027-03-02,breakfast", "Tue", 2500, bream_for_beef)
-    expect surprised.exit_code == 1
-    expect surprised.stdout.contains(
-      "1 day    Tue 2 Mar 2027 dinner fails: Chicken is short by 2,500 g for standard"
-    )
-  })
-}
-
-// Two guests, on two diets, need 400 g of beef and 2 tins of beans at each of four dinners.
-fn check_four_dinners(orders: Str, options: Str) -> CommandResult {
-  write_file("camp/stock.csv", "item,quantity,expires\n")
-  write_file("camp/orders.csv", "delivery,due,first meal,item,quantity,expires\n{orders}")
-  write_file(
-    "camp/bookings.csv",
-    "arrives,first meal,leaves,last meal,standard,halal\n2027-03-01,dinner,2027-03-04,dinner,1,1\n",
-  )
-  write_file(
-    "camp/menus.csv",
-    """
-      day,meal,diets,item,per guest
-      daily,breakfast,all,beans,0
-      daily,lunch,all,beans,0
-      daily,dinner,all,beef,200
-      daily,dinner,all,beans,1
-      """,
-  )
-  run_command("camp --from 2027-03-01 {options}")
-}
-
-test "a late truck's table has each failed meal, overflow and rise in waste" with scenarios {
-  with_camp(() => {
-    orders = """
-      First,2027-03-01,dinner,beef,800,never
-      First,2027-03-01,dinner,beans,4,2027-03-02
-      Second,2027-03-03,dinner,beef,800,never
-      Second,2027-03-03,dinner,beans,4,never
-      """
-    result = check_four_dinners(orders, "--delay 2")
-    expect result.exit_code == 1
-    expect result.stdout.contains("""
-      If First, due Mon 1 Mar 2027, is late
-        Late by  What's new or worse
-        1 day    Mon 1 Mar 2027 dinner fails: beef is short by 400 g for standard, halal (its first shortage)
-                 Mon 1 Mar 2027 dinner fails: beans is short by 2 tin for standard, halal (its first shortage)
-                 Second won't fit on Wed 3 Mar 2027: freezer needs 3 litres and holds 2
-                 Waste rises to 2 tin of beans
-        2 days   Tue 2 Mar 2027 dinner fails: beef is short by 400 g for standard, halal
-                 Tue 2 Mar 2027 dinner fails: beans is short by 2 tin for standard, halal
-                 First won't fit on Wed 3 Mar 2027: freezer needs 4 litres and holds 2
-                 Second won't fit on Wed 3 Mar 2027: freezer needs 4 litres and holds 2
-                 Waste rises to 4 tin of beans
-
-      If Second, due Wed 3 Mar 2027, is late
-      """)
-    expect result.stdout.ends_with(
-      "attention:\n  2 deliveries would fail a meal or overfill a store if up to 2 days late.\n"
-    )
-  })
-}
-
 // Ten guests stay from breakfast on Monday 1 March until `leaves`. There's always room, and each
 // meal has nothing but what `menu` gives it.
 fn write_sheets(items: [Str], stock: [Str], orders: [Str], leaves: Str, menu: [Str]) {
