@@ -1,7 +1,6 @@
 // These tests run the real main on a simulated machine.
 import unicode
 import server/scenarios { CommandResult, run_command, write_file }
-import ./order_model { World, date }
 
 // Two guests have three dinners of 200 g of beef each, and the truck comes in time for the third.
 const sheets: List<(Str, Str)> = [
@@ -152,21 +151,6 @@ fn write_sheet(name: Str, headings: Str, rows: Str) {
 
 fn write_packed_items(items: [Str]) {
   write_sheet("items", "item,unit,store,litres each,pack", items.join("\n"))
-}
-
-test "writing the quantities in place of each ? changes nothing but the table" (world: World)
-    with scenarios {
-  with_camp(() => {
-    command = "camp --from {date(1)} --to {date(world.last_day)} --delay {world.delay}"
-    for name, text in world.sheets() { write_file("camp/{name}", text) }
-    ordered = run_command("{command} --order")
-    expect ordered.exit_code < 2
-
-    for name, text in world.sheets(world.settled()) { write_file("camp/{name}", text) }
-    sections =
-      ordered.stdout.split_text("\n\n").filter(text => not text.starts_with("What to order"))
-    expect run_command(command) == CommandResult { ..ordered, stdout: sections.join("\n\n") }
-  })
 }
 
 test "an overflow store that's unknown, or the store itself, is refused" with scenarios {
@@ -530,28 +514,6 @@ test "no room is made for an extra by moving food on to a third store" with scen
     (code, text) = check_space(stores, ["Beef,10000,never"], [extra_beef, van])
     expect code == 1 and text.contains("Chest freezer             {needed}               10\n")
   })
-}
-
-test "a roomy overflow store gives the same report and orders as a roomy store" (world: World)
-    with scenarios {
-  with_camp(() => {
-    command = "camp --from {date(1)} --to {date(world.last_day)} --delay {world.delay} --order"
-    for name, text in world.sheets() { write_file("camp/{name}", text) }
-    roomy = run_with_stores(command, "shed,1000000,")
-    expect roomy.exit_code < 2
-
-    split = run_with_stores(command, "shed,5,barn\nbarn,1000000,")
-    sections = split.stdout.split_text("\n\n").filter(text => {
-      not text.starts_with("Deliveries that need an overflow store")
-    })
-
-    expect roomy == CommandResult { ..split, stdout: sections.join("\n\n") }
-  })
-}
-
-fn run_with_stores(command: Str, stores: Str) -> CommandResult {
-  write_sheet("storage", "store,litres,overflow", stores)
-  run_command(command)
 }
 
 // Returns rows of menus.csv that serve nothing, on purpose, at each of these meals.

@@ -2,6 +2,7 @@
 // every timetable. The program is given the model's camp as sheets.
 import ./calendar { Meal }
 import ./camp { Period }
+import ./command/sheets { Sheets }
 import ./forecast { Plan }
 import ./input
 import ./ordering
@@ -54,7 +55,7 @@ fn World.substitutes(self) -> List<Rule> {
 
 fn has_bit(bits: Int, at: Int) -> Bool { (bits >> at) % 2 == 1 }
 
-pub fn date(day: Int) -> Text { "1970-01-0{day + 1}" }
+fn date(day: Int) -> Text { "1970-01-0{day + 1}" }
 
 fn meal(slot: Int) -> Str { Meal.all[slot % 3].name }
 
@@ -62,53 +63,36 @@ fn diet_names(diets: Diets) -> Text {
   [0, 1, 2].filter(diet => has_bit(diets, diet)).map(diet => "diet {diet}").join("/")
 }
 
-// Returns each file's name and text. The open rows have a `?`, unless `units` is given.
-pub fn World.sheets(self, units: [Int]? = none) -> Map<Text, Text> {
-  var items = "item,unit,store,litres each,pack\n"
-  for item, pack in @packs {
-    items.add("{item},g,shed,1,{pack.map(size => "{size}") else ""}\n")
+// The open rows have a `?`, unless `units` is given.
+pub fn World.sheets(self, units: [Int]? = none) -> Sheets {
+  Sheets {
+    storage: ["shed,100"],
+    items: List.filled_by(@packs.size, item => {
+      "{item},g,shed,1,{@packs[item].map(size => "{size}") else ""}"
+    }),
+    stock: @stock.map(crate => "{crate.item},{crate.units},{date(crate.expires)}"),
+    orders: List.filled_by(@orders.size, row => {
+      order = @orders[row]
+      due = @dues[order.truck]
+      open = if units is some(settled) { "{settled[row]}" } else { "?" }
+      quantity = if order.is_fixed { "{order.units}" } else { open }
+      "{order.truck},{date(due / 3)},{meal(due)},{order.item},{quantity},{order.life} days"
+    }),
+    diets: "diet 0,diet 1,diet 2",
+    bookings: ["{date(0)},breakfast,{date(5)},dinner,{@guests[0]},{@guests[1]},{@guests[2]}"],
+    menus: @dishes.map(dish => {
+      day = if dish.is_once { date(dish.slot / 3) } else { "daily" }
+      "{day},{meal(dish.slot)},{diet_names(dish.diets)},{dish.item},{dish.units}"
+    }),
+    substitutes: @substitutes().map(rule => {
+      "{rule.item},{rule.replaces},{rule.substitute()},{rule.takes},{diet_names(rule.suits)}"
+    }),
   }
+}
 
-  var orders = "delivery,due,first meal,item,quantity,expires\n"
-  for row, order in @orders {
-    due = @dues[order.truck]
-    open = if units is some(settled) { "{settled[row]}" } else { "?" }
-    quantity = if order.is_fixed { "{order.units}" } else { open }
-    orders.add(
-      "{order.truck},{date(due / 3)},{meal(due)},{order.item},{quantity},{order.life} days\n"
-    )
-  }
-
-  var menus = "day,meal,diets,item,per guest\n"
-  for slot in 0..3 { menus.add("daily,{meal(slot)},all,0,0\n") }
-  for dish in @dishes {
-    day = if dish.is_once { date(dish.slot / 3) } else { "daily" }
-    menus.add("{day},{meal(dish.slot)},{diet_names(dish.diets)},{dish.item},{dish.units}\n")
-  }
-
-  var stock = "item,quantity,expires\n"
-  for crate in @stock {
-    stock.add("{crate.item},{crate.units},{date(crate.expires)}\n")
-  }
-
-  var rules = "item,quantity,substitute,substitute quantity,suits\n"
-  for rule in @substitutes() {
-    rules.add(
-      "{rule.item},{rule.replaces},{rule.substitute()},{rule.takes},{diet_names(rule.suits)}\n"
-    )
-  }
-
-  bookings = "arrives,first meal,leaves,last meal,diet 0,diet 1,diet 2\n"
-    + "{date(0)},breakfast,{date(5)},dinner,{@guests[0]},{@guests[1]},{@guests[2]}\n"
-  Map.of_pairs([
-    ("storage.csv", "store,litres\nshed,100\n"),
-    ("items.csv", items),
-    ("stock.csv", stock),
-    ("orders.csv", orders),
-    ("bookings.csv", bookings),
-    ("menus.csv", menus),
-    ("substitutes.csv", rules),
-  ])
+// Returns the command's arguments for this camp's days and delay.
+pub fn World.arguments(self) -> Text {
+  "camp --from {date(first_day)} --to {date(@last_day)} --delay {@delay}"
 }
 
 fn World.is_past(self, order: Order) -> Bool { @dues[order.truck] / 3 < first_day }
@@ -241,8 +225,8 @@ pub fn World.settled(self) -> List<Int> {
 
 // Returns the quantity that the program puts in each row of orders.csv.
 fn World.ordered(self) -> List<Int> {
-  sheets = @sheets()
-  camp = input.read_camp(true, name => sheets.get(name) else panic("every sheet is there"))
+  files = @sheets().files()
+  camp = input.read_camp(true, name => files.get(name) else panic("every sheet is there"))
   filled = ordering.fill(Plan.new(camp, Period { first: first_day, last: @last_day }), @delay)
   List.filled_by(@orders.size, row => {
     truck = @orders[row].truck

@@ -1,6 +1,7 @@
 // What --order works out.
 import server/scenarios { CommandResult }
-import ./sheets { Sheets }
+import ../order_model { World }
+import ./sheets { Sheets, run }
 
 test "an open row tops up the other rows, and is refused without --order" with scenarios {
   camp = Sheets {
@@ -317,4 +318,29 @@ test "a diet's first substitute is ordered for the meals that the real thing can
 
       """,
   }
+}
+
+test "writing the quantities in place of each ? changes nothing but the table" (world: World)
+    with scenarios {
+  ordered = run(world.sheets().files(), "{world.arguments()} --order")
+  expect ordered.exit_code < 2
+
+  written_in = run(world.sheets(world.settled()).files(), world.arguments())
+  sections = ordered.stdout.split_text("\n\n").filter(text => not text.starts_with("What to order"))
+  expect written_in == CommandResult { ..ordered, stdout: sections.join("\n\n") }
+}
+
+test "a roomy overflow store gives the same report and orders as a roomy store" (world: World)
+    with scenarios {
+  arguments = "{world.arguments()} --order"
+  roomy = run(Sheets { ..world.sheets(), storage: ["shed,1000000,"] }.files(), arguments)
+  expect roomy.exit_code < 2
+
+  storage: List<Text> = ["shed,5,barn", "barn,1000000,"]
+  split = run(Sheets { ..world.sheets(), storage }.files(), arguments)
+  sections = split.stdout.split_text("\n\n").filter(text => {
+    not text.starts_with("Deliveries that need an overflow store")
+  })
+
+  expect roomy == CommandResult { ..split, stdout: sections.join("\n\n") }
 }
