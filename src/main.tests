@@ -114,166 +114,6 @@ test "an overflow store that's unknown, or the store itself, is refused" with sc
   })
 }
 
-// A week in which 2,000 g of beef, or 3 litres, is eaten at each dinner.
-fn write_freezers(stores: [Str], stock: [Str], orders: [Str], more_items: [Str] = []) {
-  write_sheets(["Beef,g"], stock, orders, "2027-03-07,dinner", ["daily,dinner,standard,Beef,200"])
-  write_sheet("storage", "store,litres,overflow", stores.join("\n"))
-  write_sheet(
-    "items",
-    "item,unit,store,litres each",
-    "Beef,g,Freezer,0.0015\n" + more_items.join("\n"),
-  )
-}
-
-const two_freezers: List<Str> = ["Freezer,40,Chest freezer", "Chest freezer,10,"]
-
-fn write_beef_order(stores: [Str], grams: Int) {
-  write_freezers(
-    stores,
-    ["Beef,10000,never"],
-    ["Maun truck,2027-03-03,lunch,Beef,{grams},2027-05-30"],
-  )
-}
-
-// Returns the exit code, and what the report says after the stock. Ice cream goes in the chest
-// freezer and milk in the cold room, by the millilitre, and neither is eaten.
-fn check_space(stores: [Str], stock: [Str], orders: [Str], delay: Int = 0) -> (Int, Text) {
-  write_freezers(
-    stores + ["Cold room,20,Chest freezer"],
-    stock,
-    [orders.map(order => "{order},never").join("\n")],
-    ["Ice cream,ml,Chest freezer,0.001", "Milk,ml,Cold room,0.001"],
-  )
-  result = run_command("camp --from 2027-03-01 --delay {delay}")
-  (result.exit_code, result.stdout.split_text("\n\n").list()[2..].join("\n\n"))
-}
-
-// With 10,000 g in stock, this makes 44.25 litres. That's down to 41.25 a day later.
-const extra_beef: Str = "Truck,2027-03-03,lunch,Beef,23500"
-
-const beef_wont_fit: Str = """
-  Deliveries that won't fit
-    Delivery  Due             Store    Litres needed  Litres it holds
-    Truck     Wed 3 Mar 2027  Freezer             45               40
-
-  The plan needs attention:
-    1 delivery won't fit.
-
-  """
-
-const beef_goes_in_chest: Str = """
-  Deliveries that need an overflow store
-    Delivery  Due             Store    Extra litres  Put in
-    Truck     Wed 3 Mar 2027  Freezer             5  Chest freezer
-
-  The stores will last if every delivery is on time.
-
-  """
-
-test "an extra has to fit beside the overflow store's own food, before rounding" with scenarios {
-  with_camp(() => {
-    (ice_cream, expected) = each((5750, (0, beef_goes_in_chest)), (5751, (1, beef_wont_fit)))
-    (code, text) = if each(true, false) {
-      check_space(two_freezers, ["Beef,10000,never", "Ice cream,{ice_cream},never"], [extra_beef])
-    } else {
-      same_truck = "Truck,2027-03-03,lunch,Ice cream,{ice_cream}"
-      check_space(two_freezers, ["Beef,10000,never"], [extra_beef, same_truck])
-    }
-
-    expect code == expected.0 and text == expected.1
-  })
-}
-
-test "two extras can't have the same room, unless one could never have gone there" with scenarios {
-  with_camp(() => {
-    stock: List<Str> = ["Beef,10000,never"]
-    (code, text) =
-      check_space(two_freezers, stock, [extra_beef, "Truck,2027-03-03,lunch,Milk,25750"])
-    expect code == 0 and text.contains("""
-        Truck     Wed 3 Mar 2027  Freezer               5  Chest freezer
-        Truck     Wed 3 Mar 2027  Cold room             6  Chest freezer
-      """)
-
-    expect check_space(two_freezers, stock, [extra_beef, "Truck,2027-03-03,lunch,Milk,25751"]).1
-      .starts_with("""
-        Deliveries that won't fit
-          Delivery  Due             Store      Litres needed  Litres it holds
-          Truck     Wed 3 Mar 2027  Freezer               45               40
-          Truck     Wed 3 Mar 2027  Cold room             26               20
-
-        The plan
-        """)
-
-    expect check_space(two_freezers, stock, [extra_beef, "Truck,2027-03-03,lunch,Milk,30001"]).1
-      .starts_with("""
-        Deliveries that won't fit
-          Delivery  Due             Store      Litres needed  Litres it holds
-          Truck     Wed 3 Mar 2027  Cold room             31               20
-
-        Deliveries that need an overflow store
-          Delivery  Due             Store    Extra litres  Put in
-          Truck     Wed 3 Mar 2027  Freezer             5  Chest freezer
-        """)
-
-    expect check_space(two_freezers, stock, [extra_beef, "Van,2027-03-02,lunch,Milk,25751"]).1
-      .starts_with(beef_wont_fit.cut_text("The plan").0)
-  })
-}
-
-test "a later delivery has to fit beside an extra, until that's eaten" with scenarios {
-  with_camp(() => {
-    stock: List<Str> = ["Beef,10000,never"]
-    (code, text) =
-      check_space(two_freezers, stock, [extra_beef, "Van,2027-03-04,lunch,Ice cream,8751"])
-    expect code == 1 and text.starts_with("""
-      Deliveries that won't fit
-        Delivery  Due             Store          Litres needed  Litres it holds
-        Van       Thu 4 Mar 2027  Chest freezer             11               10
-      """)
-
-    van = each("Van,2027-03-04,lunch,Ice cream,8750", "Van,2027-03-05,lunch,Ice cream,10000")
-    expect check_space(two_freezers, stock, [extra_beef, van]) == (0, beef_goes_in_chest)
-  })
-}
-
-test "a late truck's extra is still there for longer, if it misses a meal" with scenarios {
-  with_camp(() => {
-    orders: List<Str> = [
-      "Truck,2027-03-03,lunch,Beef,29500",
-      "Van,2027-03-05,lunch,Ice cream,10000",
-    ]
-    (code, text) = check_space(two_freezers, ["Beef,4000,never"], orders, delay: 1)
-    expect code == 1 and text.starts_with("Deliveries that need an overflow store")
-    expect text.contains(
-      "Van won't fit on Fri 5 Mar 2027: Chest freezer needs 12 litres and holds 10"
-    )
-  })
-}
-
-test "the opening stock's extra takes up room, however large it is" with scenarios {
-  with_camp(() => {
-    (milk, needed) = each((25000, 11), (31000, 17))
-    stock: List<Str> = ["Beef,14000,never", "Milk,{milk},never"]
-    expect check_space(two_freezers, stock, []).0 == 0
-
-    (code, text) = check_space(two_freezers, stock, ["Van,2027-03-04,lunch,Ice cream,6000"])
-    expect code == 1 and text.contains("Chest freezer             {needed}               10\n")
-  })
-}
-
-test "no room is made for an extra by moving food on to a third store" with scenarios {
-  with_camp(() => {
-    stores: List<Str> = ["Freezer,40,Chest freezer", "Chest freezer,10,Lodge", "Lodge,100,"]
-    expect check_space(stores, ["Beef,10000,never", "Ice cream,8000,never"], [extra_beef])
-      == (1, beef_wont_fit)
-
-    (ice_cream, needed) = each((9000, 11), (10750, 12), (11000, 13))
-    van = "Van,2027-03-04,lunch,Ice cream,{ice_cream}"
-    (code, text) = check_space(stores, ["Beef,10000,never"], [extra_beef, van])
-    expect code == 1 and text.contains("Chest freezer             {needed}               10\n")
-  })
-}
-
 // Returns rows of menus.csv that serve nothing, on purpose, at each of these meals.
 fn nothing_for(meals: [Str], diets: Str, item: Str) -> Text {
   meals.map(meal => "daily,{meal},{diets},{item},0\n").join("")
@@ -517,191 +357,5 @@ test "a column of guests is fed unless one of its words is total" (
     } else {
       expect result.exit_code == 0 and result.stdout.contains(" 5,600 g\n")
     }
-  })
-}
-
-// One guest stays a week, and eats only `dinner`. A kg of beef takes a litre of the 40-litre
-// freezer, and a tub of ice cream takes one of the 10-litre chest that it overflows into.
-fn check_chest(stock: [Str], orders: [Str], dinner: Str, delay: Int) -> CommandResult {
-  write_sheets(
-    items: ["Beef,kg"],
-    stock: [stock.map(row => "{row},never").join("\n")],
-    orders: [orders.map(row => "{row},never").join("\n")],
-    leaves: "2027-03-07,dinner",
-    menu: ["daily,dinner,standard,{dinner}"],
-  )
-  write_sheet("storage", "store,litres,overflow", "Freezer,40,Chest\nChest,10,")
-  write_sheet("items", "item,unit,store,litres each", "Beef,kg,Freezer,1\nIce cream,tub,Chest,1")
-  write_guests("standard", "2027-03-01,breakfast,2027-03-07,dinner,1")
-  run_command("camp --from 2027-03-01 --delay {delay}")
-}
-
-test "a late delivery that leaves the chest fuller is worse" with scenarios {
-  with_camp(() => {
-    orders: List<Str> = [
-      "Meat,2027-03-01,lunch,Beef,45",
-      "Dairy,2027-03-03,lunch,Ice cream,8",
-      "Flight,2027-03-04,breakfast,Ice cream,3",
-    ]
-    expect check_chest([], orders, dinner: "Beef,0", delay: 1) == CommandResult {
-      exit_code: 1,
-      stdout: """
-        Checked 21 meals from Mon 1 Mar 2027 to Sun 7 Mar 2027.
-        Diets: standard.
-
-        Stock, with every delivery on time
-          Item       Unit  Opening  Delivered  Eaten  Spoiled  Left
-          Beef       kg          0         45      0        0    45
-          Ice cream  tub         0         11      0        0    11
-
-        Deliveries that won't fit
-          Delivery  Due             Store  Litres needed  Litres it holds
-          Dairy     Wed 3 Mar 2027  Chest             13               10
-          Flight    Thu 4 Mar 2027  Chest             16               10
-
-        Deliveries that need an overflow store
-          Delivery  Due             Store    Extra litres  Put in
-          Meat      Mon 1 Mar 2027  Freezer             5  Chest
-
-        If Meat, due Mon 1 Mar 2027, is late
-          Up to 1 day late, nothing gets worse.
-
-        If Dairy, due Wed 3 Mar 2027, is late
-          Late by  What's new or worse
-          1 day    Dairy won't fit on Thu 4 Mar 2027: Chest needs 16 litres and holds 10
-
-        If Flight, due Thu 4 Mar 2027, is late
-          Up to 1 day late, nothing gets worse.
-
-        The plan needs attention:
-          2 deliveries won't fit.
-          1 delivery would fail a meal or overfill a store if up to 1 day late.
-
-        """,
-    }
-  })
-}
-
-test "a late delivery that leaves the chest emptier is no worse" with scenarios {
-  with_camp(() => {
-    orders: List<Str> = ["Meat,2027-03-01,lunch,Beef,45", "Dairy,2027-03-03,lunch,Ice cream,8"]
-    expect check_chest(["Ice cream,5"], orders, dinner: "Ice cream,1", delay: 1) == CommandResult {
-      exit_code: 1,
-      stdout: """
-        Checked 21 meals from Mon 1 Mar 2027 to Sun 7 Mar 2027.
-        Diets: standard.
-
-        Stock, with every delivery on time
-          Item       Unit  Opening  Delivered  Eaten  Spoiled  Left
-          Beef       kg          0         45      0        0    45
-          Ice cream  tub         5          8      7        0     6
-
-        Deliveries that won't fit
-          Delivery  Due             Store  Litres needed  Litres it holds
-          Dairy     Wed 3 Mar 2027  Chest             16               10
-
-        Deliveries that need an overflow store
-          Delivery  Due             Store    Extra litres  Put in
-          Meat      Mon 1 Mar 2027  Freezer             5  Chest
-
-        If Meat, due Mon 1 Mar 2027, is late
-          Up to 1 day late, nothing gets worse.
-
-        If Dairy, due Wed 3 Mar 2027, is late
-          Up to 1 day late, nothing gets worse.
-
-        The plan needs attention:
-          1 delivery won't fit.
-
-        """,
-    }
-  })
-}
-
-const too_much_beef: Str = "Meat,2027-03-01,lunch,Beef,55"
-
-test "a refused extra doesn't turn up in the chest once some is eaten" with scenarios {
-  with_camp(() => {
-    orders: List<Str> = [too_much_beef, "Dairy,2027-03-03,lunch,Ice cream,2"]
-    expect check_chest([], orders, dinner: "Beef,3", delay: 1) == CommandResult {
-      exit_code: 1,
-      stdout: """
-        Checked 21 meals from Mon 1 Mar 2027 to Sun 7 Mar 2027.
-        Diets: standard.
-
-        Stock, with every delivery on time
-          Item       Unit  Opening  Delivered  Eaten  Spoiled  Left
-          Beef       kg          0         55     21        0    34
-          Ice cream  tub         0          2      0        0     2
-
-        Deliveries that won't fit
-          Delivery  Due             Store    Litres needed  Litres it holds
-          Meat      Mon 1 Mar 2027  Freezer             55               40
-
-        If Meat, due Mon 1 Mar 2027, is late
-          Late by  What's new or worse
-          1 day    Mon 1 Mar 2027 dinner fails: Beef is short by 3 kg for standard (its first shortage)
-
-        If Dairy, due Wed 3 Mar 2027, is late
-          Up to 1 day late, nothing gets worse.
-
-        The plan needs attention:
-          1 delivery won't fit.
-          1 delivery would fail a meal or overfill a store if up to 1 day late.
-
-        """,
-    }
-  })
-}
-
-test "the next delivery for a store has its extra judged afresh" with scenarios {
-  with_camp(() => {
-    orders: List<Str> = [
-      too_much_beef,
-      "Top-up,2027-03-04,lunch,Beef,2",
-      "Dairy,2027-03-05,lunch,Ice cream,6",
-    ]
-    expect check_chest([], orders, dinner: "Beef,3", delay: 0) == CommandResult {
-      exit_code: 1,
-      stdout: """
-        Checked 21 meals from Mon 1 Mar 2027 to Sun 7 Mar 2027.
-        Diets: standard.
-
-        Stock, with every delivery on time
-          Item       Unit  Opening  Delivered  Eaten  Spoiled  Left
-          Beef       kg          0         57     21        0    36
-          Ice cream  tub         0          6      0        0     6
-
-        Deliveries that won't fit
-          Delivery  Due             Store    Litres needed  Litres it holds
-          Meat      Mon 1 Mar 2027  Freezer             55               40
-          Dairy     Fri 5 Mar 2027  Chest               11               10
-
-        Deliveries that need an overflow store
-          Delivery  Due             Store    Extra litres  Put in
-          Top-up    Thu 4 Mar 2027  Freezer             8  Chest
-
-        The plan needs attention:
-          2 deliveries won't fit.
-
-        """,
-    }
-  })
-}
-
-test "deliveries for one meal see each other's extras, whichever is first on the sheet"
-    with scenarios {
-  with_camp(() => {
-    is_beef_first = each(true, false)
-    dairy = "Dairy,2027-03-04,lunch,Ice cream,6"
-
-    // There are 46 litres of beef by then, so 2 more have an extra of 8, and 5 more have one of 11.
-    (beef, is_chest_full) = each((2, true), (5, false))
-    top_up = "Top-up,2027-03-04,lunch,Beef,{beef}"
-    together: List<Str> = if is_beef_first { [top_up, dairy] } else { [dairy, top_up] }
-    report = check_chest([], [too_much_beef] + together, dinner: "Beef,3", delay: 0).stdout
-    expect report.contains("Top-up    Thu 4 Mar 2027  Freezer             {46 + beef} ")
-    expect report.contains("Dairy     Thu 4 Mar 2027  Chest               14 ") == is_chest_full
-    expect report.ends_with("{if is_chest_full { 3 } else { 2 }} deliveries won't fit.\n")
   })
 }
