@@ -329,3 +329,62 @@ test "deliveries for one meal see each other's extras, whichever is first on the
   expect report.contains("Dairy     Thu 4 Mar 2027  Chest               14 ") == is_chest_full
   expect report.ends_with("{if is_chest_full { 3 } else { 2 }} deliveries won't fit.\n")
 }
+
+test "a top-up's extra is in the chest for another delivery at the same meal" with scenarios {
+  orders: List<Text> = [
+    too_much_beef,
+    "Dairy,2027-03-04,lunch,Ice cream,6,never",
+    "Top-up,2027-03-04,lunch,Beef,2,never",
+  ]
+  expect Sheets { ..beef_and_tubs, orders }.check("--delay 0") == CommandResult {
+    exit_code: 1,
+    stdout: """
+      Checked 21 meals from Mon 1 Mar 2027 to Sun 7 Mar 2027.
+      Diets: standard.
+
+      Stock, with every delivery on time
+        Item       Unit  Opening  Delivered  Eaten  Spoiled  Left
+        Beef       kg          0         57     21        0    36
+        Ice cream  tub         0          6      0        0     6
+
+      Deliveries that won't fit
+        Delivery  Due             Store    Litres needed  Litres it holds
+        Meat      Mon 1 Mar 2027  Freezer             55               40
+        Dairy     Thu 4 Mar 2027  Chest               14               10
+        Top-up    Thu 4 Mar 2027  Freezer             48               40
+
+      The plan needs attention:
+        3 deliveries won't fit.
+
+      """,
+  }
+}
+
+test "the opening stock's extra isn't refused, and shrinks as it's eaten" with scenarios {
+  camp = Sheets {
+    ..beef_and_tubs,
+    stock: ["Beef,55,never"],
+    orders: ["Dairy,2027-03-03,lunch,Ice cream,2,never"],
+  }
+
+  expect camp.check("--delay 0") == CommandResult {
+    exit_code: 1,
+    stdout: """
+      Checked 21 meals from Mon 1 Mar 2027 to Sun 7 Mar 2027.
+      Diets: standard.
+
+      Stock, with every delivery on time
+        Item       Unit  Opening  Delivered  Eaten  Spoiled  Left
+        Beef       kg         55          0     21        0    34
+        Ice cream  tub         0          2      0        0     2
+
+      Deliveries that won't fit
+        Delivery  Due             Store  Litres needed  Litres it holds
+        Dairy     Wed 3 Mar 2027  Chest             11               10
+
+      The plan needs attention:
+        1 delivery won't fit.
+
+      """,
+  }
+}

@@ -143,3 +143,43 @@ test "the cook learns of a delay at the delivery's first meal, and no sooner" wi
     "1 day    Tue 2 Mar 2027 dinner fails: Chicken is short by 2,500 g for standard"
   )
 }
+
+test "food that spoils on the road is waste, and then fails a meal" with scenarios {
+  camp = Sheets {
+    items: ["Milk,ml,none,", "Milk powder,g,none,"],
+    stock: ["Milk powder,500,never"],
+    orders: ["Supply flight,2027-03-01,breakfast,Milk,6000,2027-03-03"],
+    bookings: ["2027-03-01,breakfast,2027-03-03,dinner,10"],
+    menus: [
+      "daily,breakfast,standard,Milk,200", "daily,lunch,standard,Milk,0",
+      "daily,dinner,standard,Milk,0",
+    ],
+    pads_menus: false,
+    substitutes: ["Milk,1000,Milk powder,125,standard"],
+  }
+
+  expect camp.check("--delay 3") == CommandResult {
+    exit_code: 1,
+    stdout: """
+      Checked 9 meals from Mon 1 Mar 2027 to Wed 3 Mar 2027.
+      Diets: standard.
+
+      Stock, with every delivery on time
+        Item         Unit  Opening  Delivered  Eaten  Spoiled  Left
+        Milk         ml          0      6,000  6,000        0     0
+        Milk powder  g         500          0      0        0   500
+
+      If Supply flight, due Mon 1 Mar 2027, is late
+        Late by  What's new or worse
+        1 day    Substitutes cover 2,000 ml of Milk in all
+                 Waste rises to 2,000 ml of Milk
+        2 days   Substitutes cover 4,000 ml of Milk in all
+                 Waste rises to 4,000 ml of Milk
+        3 days   Wed 3 Mar 2027 breakfast fails: Milk is short by 2,000 ml for standard (its first shortage)
+
+      The plan needs attention:
+        1 delivery would fail a meal or overfill a store if up to 3 days late.
+
+      """,
+  }
+}

@@ -1,5 +1,5 @@
 // Meals that fail, guests with no menu, and the waste that a shortage is put down to.
-import server/scenarios
+import server/scenarios { CommandResult }
 import ./sheets { Sheets, four_dinners, three_dinners }
 
 test "failed meals, first shortages and waste are named" with scenarios {
@@ -112,4 +112,42 @@ test "waste counts from the day of the last truck that brought some in date" wit
       Lettuce  Wed 3 Mar 2027 lunch         500 g   1,000 g  spoilage: 2,400 g had expired
       Milk     Thu 4 Mar 2027 breakfast  1,000 ml  1,000 ml  spoilage: 4,000 ml had expired
     """)
+}
+
+test "a diet with no menu at a meal is named, though the others have one" with scenarios {
+  camp = Sheets {
+    items: ["Oats,g,none,", "Beef,g,none,"],
+    stock: ["Oats,2000,never", "Beef,3000,never"],
+    diets: "standard,vegan",
+    bookings: [
+      "2027-03-01,dinner,2027-03-04,breakfast,4,0", "2027-03-02,dinner,2027-03-04,breakfast,0,1",
+    ],
+    menus: [
+      "daily,breakfast,standard / vegan,Oats,60",
+      "daily,lunch,standard / vegan,Oats,0",
+      "daily,dinner,standard,Beef,200",
+    ],
+    pads_menus: false,
+  }
+
+  expect camp.check("--delay 0") == CommandResult {
+    exit_code: 1,
+    stdout: """
+      Checked 8 meals from Mon 1 Mar 2027 to Thu 4 Mar 2027.
+      Diets: standard, vegan.
+
+      Stock, with every delivery on time
+        Item  Unit  Opening  Delivered  Eaten  Spoiled   Left
+        Oats  g       2,000          0    840        0  1,160
+        Beef  g       3,000          0  2,400        0    600
+
+      Guests with nothing on the menu
+        Diet   Meal    First on        Days
+        vegan  dinner  Tue 2 Mar 2027     2
+
+      The plan needs attention:
+        2 meals have guests with nothing on the menu.
+
+      """,
+  }
 }

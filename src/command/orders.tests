@@ -344,3 +344,50 @@ test "a roomy overflow store gives the same report and orders as a roomy store" 
 
   expect roomy == CommandResult { ..split, stdout: sections.join("\n\n") }
 }
+
+test "a substitute is ordered for a truck that's late past the last meal" with scenarios {
+  camp = Sheets {
+    items: ["Beef,g,none,,1000", "Corned beef,tin,none,,6"],
+    stock: ["Beef,4000,never", "Corned beef,0,never"],
+    orders: [
+      "Supply flight,2027-03-01,lunch,Corned beef,?,never",
+      "Maun truck,2027-03-03,lunch,Beef,?,never",
+    ],
+    bookings: ["2027-03-01,breakfast,2027-03-05,dinner,10"],
+    menus: [
+      "daily,breakfast,standard,Beef,0", "daily,lunch,standard,Beef,0",
+      "daily,dinner,standard,Beef,200",
+    ],
+    pads_menus: false,
+    substitutes: ["Beef,400,Corned beef,1,standard"],
+  }
+
+  expect camp.check("--delay 30 --order") == CommandResult {
+    stdout: """
+      Checked 15 meals from Mon 1 Mar 2027 to Fri 5 Mar 2027.
+      Diets: standard.
+
+      Stock, with every delivery on time
+        Item         Unit  Opening  Delivered   Eaten  Spoiled  Left
+        Beef         g       4,000      6,000  10,000        0     0
+        Corned beef  tin         0         18       0        0    18
+
+      If Supply flight, due Mon 1 Mar 2027, is late
+        Up to 30 days late, nothing gets worse.
+
+      If Maun truck, due Wed 3 Mar 2027, is late
+        Late by  What's new or worse
+        1 day    Substitutes cover 2,000 g of Beef in all
+        2 days   Substitutes cover 4,000 g of Beef in all
+        3 days   Substitutes cover 6,000 g of Beef in all
+
+      What to order, for meals up to Fri 5 Mar 2027
+        Delivery       Due             Item         Packs  Quantity
+        Supply flight  Mon 1 Mar 2027  Corned beef      3    18 tin
+        Maun truck     Wed 3 Mar 2027  Beef             6   6,000 g
+
+      The stores will last, even with any one delivery 30 days late.
+
+      """,
+  }
+}

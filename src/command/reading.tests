@@ -218,3 +218,59 @@ test "a column of guests is fed unless one of its words is total" (
     expect result.exit_code == 0 and result.stdout.contains(" 5,600 g\n")
   }
 }
+
+test "a spreadsheet's export is read, with its own separators, line ends and capitals"
+    with scenarios {
+  camp = Sheets {
+    items: ["Rice,g,none,", "Lettuce,g,none,"],
+    stock: ["Rice,3000,never"],
+    bookings: [],
+    menus: [
+      "daily,breakfast,all,Rice,0", "Daily,lunch,all,Lettuce,50", "daily,dinner,all,Rice,100",
+      "Tuesday,dinner,vegan,rice,50",
+    ],
+    pads_menus: false,
+  }
+
+  var files = camp.files()
+  files["orders.csv"] = "delivery\tdue\tfirst meal\titem\tquantity\texpires\tprice\n"
+    + "Maun truck\t2027-03-01\tlunch\tLETTUCE\t1000\t2 days\t85,50\n"
+  files["bookings.csv"] =
+    "\u{feff}Party;Arrives;First meal;Leaves;Last meal;Standard;Vegan;Notes\r\n"
+      + "Lee;2027-03-01;Lunch;2027-03-03;Dinner;2;;\"No nuts; no fish,\r\nlate flight\"\r\n"
+      + ";;;;;;;\r\n"
+      + "Moyo;2027-03-02;lunch;2027-03-03;dinner;;1;\r\n"
+  expect run(files, "camp --from 2027-03-01 --delay 0") == CommandResult {
+    stdout: """
+      Checked 8 meals from Mon 1 Mar 2027 to Wed 3 Mar 2027.
+      Diets: standard, vegan.
+
+      Stock, with every delivery on time
+        Item     Unit  Opening  Delivered  Eaten  Spoiled   Left
+        Rice     g       3,000          0    850        0  2,150
+        Lettuce  g           0      1,000    400      600      0
+
+      Likely waste
+        Item     Uneaten  Expires
+        Lettuce    600 g  Wed 3 Mar 2027
+
+      The stores will last if every delivery is on time.
+
+      """,
+  }
+}
+
+test "an item that isn't in items.csv is refused" with scenarios {
+  camp = Sheets {
+    items: ["Beef,g,none,"],
+    stock: ["Beef,4000,never", "Impala,4000,never"],
+    bookings: ["2027-03-01,dinner,2027-03-01,dinner,4"],
+    menus: ["daily,dinner,standard,Beef,200"],
+  }
+
+  expect camp.check() == CommandResult {
+    exit_code: 2,
+    stderr: `stores: stock.csv, row 3: "item" should be an item from items.csv, not "Impala"`
+      + "\n",
+  }
+}

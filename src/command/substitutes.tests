@@ -157,3 +157,39 @@ test "rows for one substitute are refused, or else serve any meal that they coul
     expect lunch_for_two(tins - 1, lines).check("--delay 0").exit_code == 1
   }
 }
+
+test "a dish makes way for another that has only the one substitute" with scenarios {
+  camp = Sheets {
+    items: ["Beef,g,none,", "Bream,g,none,", "Chicken,g,none,", "Lentils,g,none,"],
+    stock: ["Chicken,1000,never", "Lentils,1000,never"],
+    bookings: ["2027-03-01,dinner,2027-03-01,dinner,4"],
+    menus: ["daily,dinner,standard,Beef,200", "daily,dinner,standard,Bream,150"],
+    pads_menus: false,
+    substitutes: [
+      "Beef,1,Chicken,1,standard", "Beef,1,Lentils,1,standard", "Bream,1,Chicken,1,standard",
+    ],
+  }
+
+  expect camp.check("--delay 0") == CommandResult {
+    stdout: """
+      Checked 1 meal from Mon 1 Mar 2027 to Mon 1 Mar 2027.
+      Diets: standard.
+
+      Stock, with every delivery on time
+        Item     Unit  Opening  Delivered  Eaten  Spoiled  Left
+        Beef     g           0          0      0        0     0
+        Bream    g           0          0      0        0     0
+        Chicken  g       1,000          0  1,000        0     0
+        Lentils  g       1,000          0    400        0   600
+
+      Shortfalls that substitutes cover
+        Item   First needed           In all  Replaced by    For
+        Beef   Mon 1 Mar 2027 dinner   400 g  400 g Chicken  standard
+        Beef   Mon 1 Mar 2027 dinner   400 g  400 g Lentils  standard
+        Bream  Mon 1 Mar 2027 dinner   600 g  600 g Chicken  standard
+
+      The stores will last if every delivery is on time.
+
+      """,
+  }
+}
