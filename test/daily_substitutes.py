@@ -3,28 +3,19 @@
 
 Machines differ, so the measure is processor time against that of the same camp with no substitutes.
 """
-import csv
-import datetime
 import os
 import random
 import resource
 import subprocess
 
-WEEKS, MEALS, MOST_TIMES_SLOWER = 52, ("breakfast", "lunch", "dinner"), 80
+from sheets import MEALS, day, write
 
-
-def day(number):
-    return datetime.date(2027, 1, 4) + datetime.timedelta(number)
-
-
-def write(name, headings, rows):
-    with open(f"{name}.csv", "w", newline="") as file:
-        csv.writer(file).writerows([headings.split(","), *rows])
+WEEKS, MOST_TIMES_SLOWER = 52, 80
 
 
 def run(substitutes):
     """Returns the seconds that it took, and the report."""
-    write("substitutes", "item,quantity,substitute,substitute quantity,suits", substitutes)
+    write("substitutes", substitutes)
     before = resource.getrusage(resource.RUSAGE_CHILDREN)
     done = subprocess.run([os.environ["PROGRAM"], ".", "--from", str(day(0))],
                           capture_output=True, text=True, timeout=300)
@@ -39,16 +30,14 @@ def check(opening, orders):
     The menus need 21,000 g a week each of rice and potatoes, and only 9,000 g of potatoes come.
     `opening` is the stock of rice, and `orders` has each week's quantity of it and when that expires.
     """
-    write("storage", "store,litres", [])
-    write("items", "item,unit,store,litres each", [(item, "g", "none", "") for item in ("potatoes", "rice")])
-    write("stock", "item,quantity,expires", [("rice", opening, "never")])
-    write("orders", "delivery,due,first meal,item,quantity,expires",
+    write("storage", [])
+    write("items", [(item, "g", "none", "") for item in ("potatoes", "rice")])
+    write("stock", [("rice", opening, "never")])
+    write("orders",
           [("truck", day(7 * week), "breakfast", *goods)
            for week, rice in enumerate(orders) for goods in (("potatoes", 9000, "3 days"), ("rice", *rice))])
-    write("bookings", "arrives,first meal,leaves,last meal,standard",
-          [(day(0), "breakfast", day(7 * WEEKS - 1), "dinner", 20)])
-    write("menus", "day,meal,diets,item,per guest",
-          [("daily", meal, "all", item, 50) for meal in MEALS for item in ("potatoes", "rice")])
+    write("bookings", [(day(0), "breakfast", day(7 * WEEKS - 1), "dinner", 20)], ["standard"])
+    write("menus", [("daily", meal, "all", item, 50) for meal in MEALS for item in ("potatoes", "rice")])
     plain, _ = run([])
     seconds, report = run([("potatoes", 1, "rice", 1, "all")])
     return seconds, plain, report

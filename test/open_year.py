@@ -3,29 +3,20 @@
 
 Machines differ, so the measure of speed is processor time against that of checking the same orders.
 """
-import csv
-import datetime
 import os
 import random
 import resource
 import subprocess
 
-ITEMS, DAYS, MEALS, MOST_TIMES_SLOWER = 300, 364, ("breakfast", "lunch", "dinner"), 3
+from sheets import MEALS, day, write
+
+ITEMS, DAYS, MOST_TIMES_SLOWER = 300, 364, 3
 rng = random.Random(1)
-
-
-def day(number):
-    return datetime.date(2027, 1, 4) + datetime.timedelta(number)
-
-
-def write(name, headings, rows):
-    with open(f"{name}.csv", "w", newline="") as file:
-        csv.writer(file).writerows([headings.split(","), *rows])
 
 
 def run(quantities, *options):
     """Returns the seconds that it took, and the report's sections."""
-    write("orders", "delivery,due,first meal,item,quantity,expires",
+    write("orders",
           [("truck", day(n), "dinner", item, quantity, lives[item]) for (n, item), quantity in zip(rows, quantities)])
     before = resource.getrusage(resource.RUSAGE_CHILDREN)
     done = subprocess.run([os.environ["PROGRAM"], ".", "--from", str(day(0)), *options],
@@ -39,15 +30,14 @@ def run(quantities, *options):
 lives = ["4 days"] * 100 + ["20 days", "90 days"] * 50 + ["never"] * 100
 packs = [rng.choice([1, 12, 500]) for _ in range(ITEMS)]
 rows = [(n, item) for n in range(3, DAYS, 7) for item in range(ITEMS)]
-write("storage", "store,litres", [])
-write("items", "item,unit,store,litres each,pack", [(item, "g", "none", "", packs[item]) for item in range(ITEMS)])
-write("stock", "item,quantity,expires", [(item, 20_000, day(6)) for item in range(ITEMS)])
-write("bookings", "arrives,first meal,leaves,last meal,a,b,c",
-      [(day(n), "breakfast", day(n + 3), "dinner", rng.randint(5, 20), 4, 2) for n in range(0, DAYS, 4)])
-write("menus", "day,meal,diets,item,per guest",
-      [("daily", meal, "all", item, 25) for meal in MEALS for item in range(200)])
-write("substitutes", "item,quantity,substitute,substitute quantity,suits",
-      [(item, 400, item + 200, 1, "all") for item in range(100)])
+write("storage", [])
+write("items", [(item, "g", "none", "", packs[item]) for item in range(ITEMS)], ["pack"])
+write("stock", [(item, 20_000, day(6)) for item in range(ITEMS)])
+write("bookings",
+      [(day(n), "breakfast", day(n + 3), "dinner", rng.randint(5, 20), 4, 2) for n in range(0, DAYS, 4)],
+      ["a", "b", "c"])
+write("menus", [("daily", meal, "all", item, 25) for meal in MEALS for item in range(200)])
+write("substitutes", [(item, 400, item + 200, 1, "all") for item in range(100)])
 
 ordering, report = run(["?"] * len(rows), "--order")
 table = report.pop(-2).splitlines()

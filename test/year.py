@@ -1,42 +1,33 @@
 #!/usr/bin/env python3
 """Runs the built program on a year of weekly trucks and 300 items, and checks its stock table."""
-import csv
-import datetime
 import os
 import random
 import re
 import subprocess
 
+from sheets import MEALS, day, write
+
 ITEMS, DAYS, GUESTS, PORTION, DISHES = 300, 364, [20, 4, 2, 2, 2], 50, 25
 rng = random.Random(1)
 
 
-def day(number):
-    return datetime.date(2027, 1, 4) + datetime.timedelta(number)
-
-
-def write(name, headings, rows):
-    with open(f"{name}.csv", "w", newline="") as file:
-        csv.writer(file).writerows([headings.split(","), *rows])
-
-
-meals = [(day(n).strftime("%a"), meal) for n in range(7) for meal in ("breakfast", "lunch", "dinner")]
+meals = [(day(n).strftime("%a"), meal) for n in range(7) for meal in MEALS]
 weekly = 4000
 orders = [
     ("truck", day(n), "dinner", item, rng.randint(weekly // 2, weekly * 3 // 2),
      rng.choice(["5 days", "20 days", "never"]))
     for n in range(3, DAYS, 7) for item in range(ITEMS)
 ]
-write("storage", "store,litres", [("freezer", 5000)])
-write("items", "item,unit,store,litres each", [(item, "g", "freezer", 0.001) for item in range(ITEMS)])
-write("stock", "item,quantity,expires", [(item, weekly, "never") for item in range(ITEMS)])
-write("orders", "delivery,due,first meal,item,quantity,expires", orders)
-write("bookings", "arrives,first meal,leaves,last meal,a,b,c,d,e",
-      [(day(n), "breakfast", day(n + 3), "dinner", *GUESTS) for n in range(0, DAYS, 4)])
-write("menus", "day,meal,diets,item,per guest",
+write("storage", [("freezer", 5000)])
+write("items", [(item, "g", "freezer", 0.001) for item in range(ITEMS)])
+write("stock", [(item, weekly, "never") for item in range(ITEMS)])
+write("orders", orders)
+write("bookings",
+      [(day(n), "breakfast", day(n + 3), "dinner", *GUESTS) for n in range(0, DAYS, 4)], ["a", "b", "c", "d", "e"])
+write("menus",
       [(*meal, "all", (at * DISHES + dish) % ITEMS, PORTION)
        for at, meal in enumerate(meals) for dish in range(DISHES)])
-write("substitutes", "item,quantity,substitute,substitute quantity,suits",
+write("substitutes",
       [(item, 1, (item + step) % ITEMS, 1, rng.choice(["all", "a/b", "c"]))
        for item in range(ITEMS) for step in (37, 74)])
 
@@ -61,10 +52,8 @@ all_short = sum(int(re.search(r"([\d,]+) g", line)[1].replace(",", ""))
 assert all_eaten + all_short == DAYS * 3 * DISHES * PORTION * sum(GUESTS)
 
 # Ten small freezers overflow into a container that has food of its own. Only what fits may change.
-write("storage", "store,litres,overflow",
-      [*((f"freezer {n}", 1, "container") for n in range(10)), ("container", 1_000_000, "")])
-write("items", "item,unit,store,litres each",
-      [(item, "g", f"freezer {item % 10}" if item % 3 else "container", 0.001) for item in range(ITEMS)])
+write("storage", [*((f"freezer {n}", 1, "container") for n in range(10)), ("container", 1_000_000, "")], ["overflow"])
+write("items", [(item, "g", f"freezer {item % 10}" if item % 3 else "container", 0.001) for item in range(ITEMS)])
 spilled = subprocess.run(run.args, capture_output=True, text=True, timeout=300)
 assert spilled.returncode == 1 and "won't fit" not in spilled.stdout, spilled.stderr
 after = {part.split("\n")[0]: part.splitlines()[2:] for part in spilled.stdout.split("\n\n")}
