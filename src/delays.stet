@@ -4,12 +4,12 @@ import ./camp { DeliveryId, ItemId, StoreId }
 import ./forecast { Delay, Forecast, Plan }
 import ./kitchen { Shortage }
 import ./shelf { Units }
-import ./storage { Overflow }
+import ./storage { Overfill }
 
 // Something that's new or worse than it is on time, or with any shorter delay.
 pub type Problem =
   | short(Shortage, is_first: Bool)  // `is_first` if no earlier meal is short of that item.
-  | overflow(Overflow)
+  | overfill(Overfill)
   | substituted(item: ItemId, in_all: Units)
   | waste(item: ItemId, in_all: Units)
 
@@ -20,15 +20,15 @@ pub data Trial { delivery: DeliveryId, setbacks: List<Setback> }
 
 // Returns the shortest delay that fails a meal or overfills a store.
 pub fn Trial.breaking_point(self) -> Int? {
-  @setbacks.first_where(setback => setback.problem is :short(_, _) | :overflow(_))?.days_late
+  @setbacks.first_where(setback => setback.problem is :short(_, _) | :overfill(_))?.days_late
 }
 
-// True if both are the same meal's shortage of an item, or the same delivery's overflow of a store,
+// True if both are the same meal's shortage of an item, or the same delivery's overfill of a store,
 // and this one is no smaller.
 spec fn Problem.is_as_bad_as(self, other: Problem) -> Bool {
   match (self, other) {
     (:short(a, _), :short(b, _)) => a.at == b.at and a.item == b.item and a.units >= b.units
-    (:overflow(a), :overflow(b)) =>
+    (:overfill(a), :overfill(b)) =>
       a.delivery == b.delivery and a.store == b.store and a.litres >= b.litres
     else => false
   }
@@ -36,14 +36,14 @@ spec fn Problem.is_as_bad_as(self, other: Problem) -> Bool {
 
 spec fn Problem.is_matched_by(self, outcome: Forecast) -> Bool {
   (any shortage in outcome.shortages { Problem.short(shortage, false).is_as_bad_as(self) })
-    or any overflow in outcome.overflows { Problem.overflow(overflow).is_as_bad_as(self) }
+    or any overfill in outcome.overfills { Problem.overfill(overfill).is_as_bad_as(self) }
 }
 
-// False for a shortage or an overflow that isn't in this forecast.
+// False for a shortage or an overfill that isn't in this forecast.
 spec fn Problem.is_real(self, outcome: Forecast) -> Bool {
   match self {
     :short(shortage, _) => outcome.shortages.has(shortage)
-    :overflow(overflow) => outcome.overflows.has(overflow)
+    :overfill(overfill) => outcome.overfills.has(overfill)
     else => true
   }
 }
@@ -65,8 +65,8 @@ pub spec fn accounts_for(
   (every shortage in late.shortages {
     Problem.short(shortage, false).is_reported(on_time, setbacks, days)
   })
-    and (every overflow in late.overflows {
-      Problem.overflow(overflow).is_reported(on_time, setbacks, days)
+    and (every overfill in late.overfills {
+      Problem.overfill(overfill).is_reported(on_time, setbacks, days)
     })
     and every setback in setbacks { setback.days_late != days or setback.problem.is_real(late) }
 }
@@ -147,7 +147,7 @@ pub fn try_each(plan: Plan, on_time: Forecast, longest: Int) -> List<Trial> {
 // The worst that each thing has been, in the forecasts so far.
 type Worst {
   shortages: Map<(Sitting, ItemId), i128> = Map(),
-  overflows: Map<(DeliveryId, StoreId), i128> = Map(),
+  overfills: Map<(DeliveryId, StoreId), i128> = Map(),
   substituted: Map<ItemId, i128> = Map(),
   waste: Map<ItemId, i128> = Map(),
 }
@@ -156,8 +156,8 @@ spec fn Worst.has_seen(self, problem: Problem) -> Bool {
   match problem {
     :short(shortage, _) =>
       0 < shortage.units <= (@shortages.get((shortage.at, shortage.item)) else 0)
-    :overflow(overflow) =>
-      0 < overflow.litres <= (@overflows.get((overflow.delivery, overflow.store)) else 0)
+    :overfill(overfill) =>
+      0 < overfill.litres <= (@overfills.get((overfill.delivery, overfill.store)) else 0)
     else => false
   }
 }
@@ -177,8 +177,8 @@ fn Worst.update(edit self, outcome: Forecast) -> List<Problem> {
     shortage.units == 0 or @has_seen(:short(shortage, false))
   }
 
-  claim every overflow in outcome.overflows {
-    overflow.litres <= 0 or @has_seen(:overflow(overflow))
+  claim every overfill in outcome.overfills {
+    overfill.litres <= 0 or @has_seen(:overfill(overfill))
   }
 
   claim @has_told(old self, result) and every problem in result { problem.is_real(outcome) }
@@ -198,13 +198,13 @@ fn Worst.update(edit self, outcome: Forecast) -> List<Problem> {
     }
   }
 
-  for done, overflow in outcome.overflows {
-    invariant every past in outcome.overflows[..done] {
-      past.litres <= 0 or @has_seen(:overflow(past))
+  for done, overfill in outcome.overfills {
+    invariant every past in outcome.overfills[..done] {
+      past.litres <= 0 or @has_seen(:overfill(past))
     }
 
-    if raise(edit @overflows, (overflow.delivery, overflow.store), overflow.litres) {
-      problems.push(:overflow(overflow))
+    if raise(edit @overfills, (overfill.delivery, overfill.store), overfill.litres) {
+      problems.push(:overfill(overfill))
     }
   }
 

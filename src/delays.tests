@@ -38,8 +38,8 @@ test "a late truck can overfill the freezer, by missing the meal that would have
     },
     2,
   )
-  overflow = Overflow { delivery: 1, at: dinner(4), store: 0, litres: 70 }
-  expect trials[0].setbacks.has(Setback { days_late: 2, problem: :overflow(overflow) })
+  overfill = Overfill { delivery: 1, at: dinner(4), store: 0, litres: 70 }
+  expect trials[0].setbacks.has(Setback { days_late: 2, problem: :overfill(overfill) })
 }
 
 test "food keeps its expiry date on the road, and a substitute can save the meal" {

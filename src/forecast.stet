@@ -6,7 +6,7 @@ import ./camp { Camp, Delivery, DeliveryId, Goods, ItemId, Period, Substitute }
 import ./demand { Service, needed }
 import ./kitchen { Kitchen, Shortage, Swap, opened, replaced, short_of, times_listed, times_used }
 import ./shelf { Balance, Lot, Shelf, Units, Use, edible, still_to_come }
-import ./storage { Extra, Overflow }
+import ./storage { Extra, Overfill }
 
 // A camp's plan for a period, which can be run with any timetable of deliveries. Only the period's
 // meals are served, but the cook allows for every meal and delivery in the days that are
@@ -54,7 +54,7 @@ pub data Forecast {
   shortages: List<Shortage>,  // These are in order of meal and then item.
   swaps: List<Swap>,          // So are these.
   waste: List<Waste>,         // This is in order of day and then item.
-  overflows: List<Overflow>,  // These are in order of arrival.
+  overfills: List<Overfill>,  // These are in order of arrival.
   extras: List<Extra>,        // So are these.
   balances: List<Balance>,    // There's one for each item.
 }
@@ -188,7 +188,7 @@ pub fn run(plan: Plan, delay: Delay? = none) -> Forecast {
   }
 
   claim every shortage in result.shortages { shortage.units > 0 }
-  claim every overflow in result.overflows { overflow.litres > 0 }
+  claim every overfill in result.overfills { overfill.litres > 0 }
 
   // Each row of substitutes has one swap at most at a meal, and there are no other swaps.
   claim uses_each_row_once(result.swaps, plan)
@@ -227,11 +227,11 @@ pub fn run(plan: Plan, delay: Delay? = none) -> Forecast {
   claim before storage.unload(was_refused: refused) { are_last_refusals(refused) }
 
   claim every storage.unload(_, _, _, _) returned found {
-    every overflow in found.overflows { result.overflows.has(overflow) }
+    every overfill in found.overfills { result.overfills.has(overfill) }
   }
 
-  claim every overflow in result.overflows {
-    any storage.unload(_, _, _, _) returned found { found.overflows.has(overflow) }
+  claim every overfill in result.overfills {
+    any storage.unload(_, _, _, _) returned found { found.overfills.has(overfill) }
   }
 
   // The same goes for the extras that are put in overflow stores.
@@ -245,19 +245,19 @@ pub fn run(plan: Plan, delay: Delay? = none) -> Forecast {
 
   var kitchen = stocked_kitchen(plan)
   prove opening_kitchen(plan) == kitchen
-  var overflows = List<Overflow>(), extras = List<Extra>(), served = 0
+  var overfills = List<Overfill>(), extras = List<Extra>(), served = 0
   var refused = List.filled(plan.camp.stores.size, false)
   events = timetable(plan, delay)
   for done, event in events {
     invariant has_served(kitchen, plan, served) and Kitchen.serve.calls.size == served
     invariant are_last_refusals(refused)
-    invariant every overflow in overflows { overflow.litres > 0 }
+    invariant every overfill in overfills { overfill.litres > 0 }
     invariant every storage.unload(_, _, _, _) returned found {
-      every overflow in found.overflows { overflows.has(overflow) }
+      every overfill in found.overfills { overfills.has(overfill) }
     }
 
-    invariant every overflow in overflows {
-      any storage.unload(_, _, _, _) returned found { found.overflows.has(overflow) }
+    invariant every overfill in overfills {
+      any storage.unload(_, _, _, _) returned found { found.overfills.has(overfill) }
     }
 
     invariant every storage.unload(_, _, _, _) returned found {
@@ -318,7 +318,7 @@ pub fn run(plan: Plan, delay: Delay? = none) -> Forecast {
       :arrives => {
         unloading = storage.unload(plan.camp, kitchen.shelves, event.delivery, event.at, refused)
         refused = unloading.refused
-        overflows.append(unloading.overflows)
+        overfills.append(unloading.overfills)
         extras.append(unloading.extras)
       }
       :missed(until) => {
@@ -337,7 +337,7 @@ pub fn run(plan: Plan, delay: Delay? = none) -> Forecast {
     shortages: kitchen.shortages,
     swaps: kitchen.swaps,
     waste: find_waste(kitchen.shelves, plan.period.last),
-    overflows,
+    overfills,
     extras,
     balances: kitchen.shelves.map(shelf => shelf.balance(plan.period.last)),
   }

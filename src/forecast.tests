@@ -40,20 +40,20 @@ test "deliveries outside the period aren't counted" {
   expect forecast.balances[beef].delivered == 0
 }
 
-fn overflows_with(take stock: List<camp.Goods>, take load: List<camp.Goods>) -> List<Overflow> {
+fn overfills_with(take stock: List<camp.Goods>, take load: List<camp.Goods>) -> List<Overfill> {
   menu: List<camp.Portion> = [dish(2, beef, 10), dish(3, beef, 10)]
-  run(plan_of(Camp { stock, deliveries: [truck(3, load)], menu })).overflows
+  run(plan_of(Camp { stock, deliveries: [truck(3, load)], menu })).overfills
 }
 
 test "a delivery has to fit beside what's left before its first meal" {
-  expect overflows_with([goods(beef, 50)], [goods(chicken, 60)]) == []
-  expect overflows_with([goods(beef, 50)], [goods(chicken, 61)])
-    == [Overflow { delivery: 0, at: dinner(3), store: 0, litres: 51 }]
+  expect overfills_with([goods(beef, 50)], [goods(chicken, 60)]) == []
+  expect overfills_with([goods(beef, 50)], [goods(chicken, 61)])
+    == [Overfill { delivery: 0, at: dinner(3), store: 0, litres: 51 }]
 }
 
 test "expired food takes no space, and a full store isn't blamed on a delivery for another" {
-  expect overflows_with([goods(beef, 500, 2)], [goods(chicken, 100)]) == []
-  expect overflows_with([goods(beef, 500)], [goods(beans, 100)]) == []
+  expect overfills_with([goods(beef, 500, 2)], [goods(chicken, 100)]) == []
+  expect overfills_with([goods(beef, 500)], [goods(beans, 100)]) == []
 }
 
 test "a late truck takes no space or food from an identical one that's on time" {
@@ -64,7 +64,7 @@ test "a late truck takes no space or food from an identical one that's on time" 
 
   days = each(1, 7)
   forecast = run(plan, Delay { delivery: each(0, 1), days })
-  expect forecast.overflows == [] and forecast.shortages == []
+  expect forecast.overfills == [] and forecast.shortages == []
   expect forecast.balances[beef].delivered == if days == 1 { 120 } else { 60 }
 }
 

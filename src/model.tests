@@ -9,7 +9,7 @@ import ./delays
 import ./demand { Need }
 import ./forecast { Delay, Forecast, Plan }
 import ./kitchen
-import ./storage { Extra, Overflow }
+import ./storage { Extra, Overfill }
 
 // The worlds are small, so that things collide: 4 items, 3 diets, 3 stores, and 12 meals over days
 // 0 to 3. A check may end on any of those days.
@@ -188,7 +188,7 @@ data Outcome {
   shortages: List<(Sitting, Int, Int)> = [],  // The meal, the item and how much.
   spoiled: List<Int> = [],  // For each shortage, how much waste it can be put down to.
   covers: List<Cover> = [],
-  overflows: List<Overflow> = [],
+  overfills: List<Overfill> = [],
   extras: List<Extra> = [],
   refused: [Bool; store_count] = [false; store_count],  // By store, as its last truck left it.
   has_homeless_food: Bool = false,  // True if a truck ever brought food that had nowhere to go.
@@ -250,7 +250,7 @@ fn World.check_space(self, edit outcome: Outcome, truck: Size, slot: Int) {
         and @quarters(outcome.food, slot, put_in) <= 4 * @litres[put_in] {
       outcome.extras.push(Extra { delivery: truck, at, store, litres: litres - holds, put_in })
     } else {
-      outcome.overflows.push(Overflow { delivery: truck, at, store, litres })
+      outcome.overfills.push(Overfill { delivery: truck, at, store, litres })
     }
   }
 }
@@ -410,8 +410,8 @@ fn expect_agreement(world: World, delay: Delay?, actual: Forecast) {
   expect actual.shortages.map(short => (short.at, Int(short.item), Int(short.units)))
     == model.shortages
   expect actual.shortages.map(short => Int(short.spoiled)) == model.spoiled
-  expect actual.overflows == model.overflows and actual.extras == model.extras
-  expect actual.overflows.is_empty() == not model.has_homeless_food
+  expect actual.overfills == model.overfills and actual.extras == model.extras
+  expect actual.overfills.is_empty() == not model.has_homeless_food
 
   for item, balance in actual.balances {
     food = model.food.filter(unit => unit.item == item)
@@ -513,7 +513,7 @@ test "naming overflow stores changes nothing but what fits" (world: World, days_
   plain = forecast.run(World { ..world, overflow: [0, 1, 2] }.plan(), delay)
   expect plain.extras == []
   expect plain
-    == Forecast { ..forecast.run(world.plan(), delay), overflows: plain.overflows, extras: [] }
+    == Forecast { ..forecast.run(world.plan(), delay), overfills: plain.overfills, extras: [] }
 }
 
 test "a delivery's breaking point is the first delay at which the model is worse off" (
@@ -537,8 +537,8 @@ test "a delivery's breaking point is the first delay at which the model is worse
           due => due.0 == late.0 and due.1 == late.1 and due.2 >= late.2
         )
       )
-        or after.overflows.any(
-          late => not before.overflows.any(
+        or after.overfills.any(
+          late => not before.overfills.any(
             due => due.delivery == late.delivery
               and due.store == late.store
               and due.litres >= late.litres
@@ -555,7 +555,7 @@ fn Outcome.troubles(self, last_day: Int) -> List<(Text, Int)> {
   var troubles = List<(Text, Int)>()
   for (at, item, units) in @shortages { troubles.push(("{at} lacks {item}", units)) }
 
-  for over in @overflows {
+  for over in @overfills {
     troubles.push(("{over.delivery} overfills {over.store}", Int(over.litres)))
   }
 
@@ -583,7 +583,7 @@ fn Outcome.troubles(self, last_day: Int) -> List<(Text, Int)> {
 fn as_trouble(problem: delays.Problem) -> (Text, Int) {
   match problem {
     :short(short, _) => ("{short.at} lacks {short.item}", short.units)
-    :overflow(over) => ("{over.delivery} overfills {over.store}", Int(over.litres))
+    :overfill(over) => ("{over.delivery} overfills {over.store}", Int(over.litres))
     :substituted(item, units) => ("{item} is replaced", units)
     :waste(item, units) => ("{item} spoils", units)
   }
@@ -637,7 +637,7 @@ test "checks that end by the last delivery's day serve their common meals alike"
     short = forecast.run(world.until(last_day).plan(), delay)
     expect short.swaps == long.swaps.filter(swap => swap.at.day <= last_day)
     expect short.shortages == long.shortages.filter(shortage => shortage.at.day <= last_day)
-    expect short.overflows == long.overflows.filter(overflow => overflow.at.day <= last_day)
+    expect short.overfills == long.overfills.filter(overfill => overfill.at.day <= last_day)
     expect short.extras == long.extras.filter(extra => extra.at.day <= last_day)
   }
 }

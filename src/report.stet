@@ -23,7 +23,7 @@ pub fn write(
     first_shortages(camp, on_time),
     substitutes(camp, on_time),
     waste(camp, on_time),
-    overflows(camp, on_time),
+    overfills(camp, on_time),
     extras(camp, on_time),
     trials.map(trial => late_delivery(camp, trial, longest_delay)).join("\n"),
     orders(plan),
@@ -154,15 +154,15 @@ fn waste(camp: Camp, on_time: Forecast) -> Text {
   section("Likely waste", ["Item", "Uneaten", "Expires"], rows, numbers: [1])
 }
 
-fn overflows(camp: Camp, on_time: Forecast) -> Text {
+fn overfills(camp: Camp, on_time: Forecast) -> Text {
   var rows = List<List<Text>>()
-  for overflow in on_time.overflows {
-    store = camp.stores[overflow.store]
+  for overfill in on_time.overfills {
+    store = camp.stores[overfill.store]
     rows.push([
-      camp.deliveries[overflow.delivery].name,
-      day_label(overflow.at.day),
+      camp.deliveries[overfill.delivery].name,
+      day_label(overfill.at.day),
       store.name,
-      "{overflow.litres}",
+      "{overfill.litres}",
       "{store.litres}",
     ])
   }
@@ -214,10 +214,10 @@ fn describe(camp: Camp, problem: Problem) -> Text {
       text += " by {amount(camp, shortage.item, shortage.units)} for {diet_names(camp, shortage.diets)}"
       if is_first { "{text} (its first shortage)" } else { text }
     }
-    :overflow(overflow) => {
-      store = camp.stores[overflow.store]
-      "{camp.deliveries[overflow.delivery].name} won't fit on {day_label(overflow.at.day)}:"
-        + " {store.name} needs {overflow.litres} litres and holds {store.litres}"
+    :overfill(overfill) => {
+      store = camp.stores[overfill.store]
+      "{camp.deliveries[overfill.delivery].name} won't fit on {day_label(overfill.at.day)}:"
+        + " {store.name} needs {overfill.litres} litres and holds {store.litres}"
     }
     :substituted(item, in_all) =>
       "Substitutes cover {amount(camp, item, in_all)} of {camp.items[item].name} in all"

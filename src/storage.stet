@@ -9,14 +9,14 @@ const one_litre: Litres = 1
 
 // `litres` is what the store would have to hold, with the extras that are already in it, rounded
 // up.
-pub data Overflow { delivery: DeliveryId, at: Sitting, store: StoreId, litres: i128 }
+pub data Overfill { delivery: DeliveryId, at: Sitting, store: StoreId, litres: i128 }
 
 // `litres` is how much a store can't hold, rounded up, and is put in its overflow store.
 pub data Extra { delivery: DeliveryId, at: Sitting, store: StoreId, litres: i128, put_in: StoreId }
 
 // The stores that a delivery won't fit, and those that it only fits with their overflow stores.
 // `refused` says of each store whether its extra is now kept out of its overflow store.
-pub data Unloading { overflows: List<Overflow> = [], extras: List<Extra> = [], refused: List<Bool> }
+pub data Unloading { overfills: List<Overfill> = [], extras: List<Extra> = [], refused: List<Bool> }
 
 // The delivery is unloaded before the meal `at`, and after what has expired is thrown out. A store
 // that it brings nothing for isn't held against it. `was_refused` is as the last delivery left it.
@@ -36,22 +36,22 @@ pub fn unload(
   // A delivery can't have its extra left out of account, and pass.
   claim every store in 0..camp.stores.size {
     if result.refused[store] and is_added_to(camp, delivery, at, store) {
-      any overflow in result.overflows { overflow.store == store }
+      any overfill in result.overfills { overfill.store == store }
     }
   }
 
-  claim every overflow in result.overflows {
-    overflow.delivery == delivery
-      and overflow.at == at
-      and overflow.litres > 0
+  claim every overfill in result.overfills {
+    overfill.delivery == delivery
+      and overfill.at == at
+      and overfill.litres > 0
       and is_judged(
         camp,
         shelves,
         result.refused,
         delivery,
         at,
-        overflow.store,
-        :too_full(overflow.litres),
+        overfill.store,
+        :too_full(overfill.litres),
       )
   }
 
@@ -88,11 +88,11 @@ pub fn unload(
   claim if camp.stores.all(store => store.overflow is none) {
     result.extras.is_empty()
       and (every store in 0..camp.stores.size {
-        (any overflow in result.overflows { overflow.store == store })
+        (any overfill in result.overfills { overfill.store == store })
           == (is_added_to(camp, delivery, at, store) and excess(camp, shelves, at, store) > 0)
       })
-      and every overflow in result.overflows {
-        overflow.litres == microlitres(camp.items, shelves, overflow.store, at).ceil_div(1_000_000)
+      and every overfill in result.overfills {
+        overfill.litres == microlitres(camp.items, shelves, overfill.store, at).ceil_div(1_000_000)
       }
   }
 
@@ -122,7 +122,7 @@ pub fn unload(
     match fit(camp, shelves, proof_only(found.refused), at, store, spills, lodged) {
       :fits => {}
       :spills(litres, put_in) => found.extras.push(Extra { delivery, at, store, litres, put_in })
-      :too_full(litres) => found.overflows.push(Overflow { delivery, at, store, litres })
+      :too_full(litres) => found.overfills.push(Overfill { delivery, at, store, litres })
     }
   }
 

@@ -28,7 +28,7 @@ test "a plan with something in reserve survives a late truck" with scenarios {
     """)
 }
 
-test "a late truck's table has each failed meal, overflow and rise in waste" with scenarios {
+test "a late truck's table has each failed meal, overfill and rise in waste" with scenarios {
   orders: List<Text> = [
     "First,2027-03-01,dinner,beef,800,never",
     "First,2027-03-01,dinner,beans,4,2027-03-02",

@@ -173,7 +173,7 @@ spec fn is_judged(
 }
 
 spec fn Unloading.mentions(self, store: Int) -> Bool {
-  (any overflow in @overflows { overflow.store == store })
+  (any overfill in @overfills { overfill.store == store })
     or any extra in @extras { extra.store == store }
 }
 
