@@ -1,10 +1,11 @@
 // Repeats the forecast with each delivery late, and keeps what that makes worse.
 import ./calendar { Sitting }
 import ./camp { DeliveryId, ItemId, StoreId }
-import ./forecast { Delay, Forecast, Plan }
+import ./forecast { Delay, Forecast }
 import ./kitchen { Shortage }
 import ./shelf { Units }
 import ./storage { Overfill }
+import ./plan { Plan }
 
 // Something that's new or worse than it is on time, or with any shorter delay.
 pub type Problem =

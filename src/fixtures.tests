@@ -3,7 +3,7 @@ import ./calendar { Day, Sitting }
 import ./camp {
   Booking, Camp, Count, Delivery, DietId, Goods, Item, ItemId, Period, Portion, Space, Store,
 }
-import ./forecast { Plan }
+import ./plan { Plan }
 
 pub const beef = 0
 pub const chicken = 1

@@ -1,4 +1,5 @@
 import ./fixtures { beans, beef, chicken, dinner, dish, goods, plan_of, standard, truck, vegan }
+import ./camp { Camp, Period }
 
 test "a meal fails when the stock runs out before the truck comes" {
   forecast = run(plan_of(Camp {

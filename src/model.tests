@@ -7,9 +7,10 @@ import ./camp {
 }
 import ./delays
 import ./demand { Need }
-import ./forecast { Delay, Forecast, Plan }
+import ./forecast { Delay, Forecast }
 import ./kitchen
 import ./storage { Extra, Overfill }
+import ./plan { Plan }
 
 // The worlds are small, so that things collide: 4 items, 3 diets, 3 stores, and 12 meals over days
 // 0 to 3. A check may end on any of those days.

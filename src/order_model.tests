@@ -3,9 +3,9 @@
 import ./calendar { Meal }
 import ./camp { Period }
 import ./command/sheets { Sheets }
-import ./forecast { Plan }
 import ./input
 import ./ordering
+import ./plan { Plan }
 
 // The camps are small, so that things collide: 3 items, 3 diets, 3 trucks, and 18 meals over days 0
 // to 5 of 1970. The stock is counted on day 1, so a truck on day 0 is in the past.

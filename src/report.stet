@@ -3,9 +3,10 @@ import unicode
 import ./calendar { day_label }
 import ./camp { Camp, DietId, ItemId }
 import ./delays { Problem, Trial }
-import ./forecast { Forecast, Plan }
+import ./forecast { Forecast }
 import ./kitchen { Shortage }
 import ./verdict { Verdict }
+import ./plan { Plan }
 
 pub fn write(
   plan: Plan,

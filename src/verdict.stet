@@ -1,6 +1,7 @@
 // Decides whether the plan is safe. Waste alone doesn't make it unsafe.
 import ./delays { Trial }
-import ./forecast { Forecast, Plan }
+import ./forecast { Forecast }
+import ./plan { Plan }
 
 pub data Verdict {
   failed_meals: Size,
