@@ -1,10 +1,11 @@
 // Repeats the forecast with each delivery late, and keeps what that makes worse.
 import ./calendar { Sitting }
 import ./camp { DeliveryId, ItemId, StoreId }
-import ./forecast { Delay, Forecast }
+import ./forecast { Forecast }
 import ./kitchen { Shortage }
 import ./shelf { Units }
 import ./storage { Overfill }
+import ./lateness { Delay }
 import ./plan { Plan }
 
 // Something that's new or worse than it is on time, or with any shorter delay.
@@ -109,34 +110,32 @@ pub fn try_each(plan: Plan, on_time: Forecast, longest: Int) -> List<Trial> {
   if longest == 0 { return trials }
   _ = baseline.update(on_time)
 
-  for delivery, planned in plan.camp.deliveries {
+  for delivery in 0..plan.camp.deliveries.size {
     invariant every trial in trials { trial.is_thorough(plan, on_time, longest) }
 
-    if not plan.period.has(planned.due.day) { continue }
+    delays = lateness.delays_of(plan, delivery, due_in: plan.period, longest: longest)
+    if delays.is_empty() { continue }
     var worst = copy baseline, setbacks = List<Setback>()
-
-    // Once it misses the days checked and every meal that's foreseen, a longer delay changes
-    // nothing.
-    for days_late in 1..min(longest, plan.last_useful_day() - planned.due.day + 1) + 1 {
+    for tried, delay in delays {
       invariant every problem: Problem {
-        if worst.has_seen(problem) { problem.is_reported(on_time, setbacks, days_late - 1) }
+        if worst.has_seen(problem) { problem.is_reported(on_time, setbacks, tried) }
       }
 
-      invariant every setback in setbacks { 1 <= setback.days_late < days_late }
-      invariant every days in 1..days_late {
+      invariant every setback in setbacks { 1 <= setback.days_late <= tried }
+      invariant every days in 1..=tried {
         late_forecast(plan, delivery, days) is some(late)
           and accounts_for(setbacks, on_time, late, days)
       }
 
-      outcome = forecast.run(plan, Delay { delivery, days: days_late })
+      outcome = forecast.run(plan, delay)
       problems = worst.update(outcome)
-      setbacks.append(problems.map(problem => Setback { days_late, problem }))
-      prove late_forecast(plan, delivery, days_late) == outcome
+      setbacks.append(problems.map(problem => Setback { days_late: delay.days, problem }))
+      prove late_forecast(plan, delivery, delay.days) == outcome
       prove every problem: Problem {
-        if worst.has_seen(problem) { problem.is_reported(on_time, setbacks, days_late) }
+        if worst.has_seen(problem) { problem.is_reported(on_time, setbacks, delay.days) }
       }
 
-      prove accounts_for(setbacks, on_time, outcome, days_late)
+      prove accounts_for(setbacks, on_time, outcome, delay.days)
     }
 
     trials.push(Trial { delivery, setbacks })

@@ -7,6 +7,7 @@ import ./demand { Service, needed }
 import ./kitchen { Kitchen, Shortage, Swap, opened, replaced, short_of, times_listed, times_used }
 import ./shelf { Balance, Lot, Shelf, Units, edible, still_to_come }
 import ./storage { Extra, Overfill }
+import ./lateness { Delay }
 import ./plan { Plan }
 
 pub data Forecast {
@@ -19,9 +20,6 @@ pub data Forecast {
 }
 
 pub data Waste { expires: Day, item: ItemId, units: Units }
-
-// A late delivery comes at the same time of day, and its food keeps its expiry dates.
-pub data Delay { delivery: DeliveryId, days: Size }
 
 // What happens to a delivery, just before the meal `at`.
 data Event { delivery: DeliveryId, at: Sitting, news: News }
@@ -206,7 +204,7 @@ pub fn run(plan: Plan, delay: Delay? = none) -> Forecast {
   prove opening_kitchen(plan) == kitchen
   var overfills = List<Overfill>(), extras = List<Extra>(), served = 0
   var refused = List.filled(plan.camp.stores.size, false)
-  events = timetable(plan, delay)
+  events = delivery_events(plan, delay)
   for done, event in events {
     invariant has_served(kitchen, plan, served) and Kitchen.serve.calls.size == served
     invariant are_last_refusals(refused)
@@ -366,7 +364,7 @@ fn postpone(edit shelves: List<Shelf>, delivery: Delivery, until: Sitting?) {
 }
 
 // Returns what happens to the deliveries that are due in the period, in order.
-fn timetable(plan: Plan, delay: Delay?) -> List<Event> {
+fn delivery_events(plan: Plan, delay: Delay?) -> List<Event> {
   claim every i in 0..result.size {
     every j in 0..i { not result[i].at.is_before(result[j].at) }
   }
@@ -395,16 +393,14 @@ fn timetable(plan: Plan, delay: Delay?) -> List<Event> {
         0
       }
 
-    var at = delivery.due
-    if not plan.period.has(at.day) { continue }
-    if delay is some(late) and late.delivery == id {
-      at.day += late.days
+    if not plan.period.has(delivery.due.day) { continue }
+    at = lateness.comes_at(plan.camp, id, delay)
+    if delay?.delivery == id {
       until: Sitting? = if plan.foreseen.has(at.day) { at } else { none }
       events.push(Event { delivery: id, at: delivery.due, news: :missed(until) })
-      if not plan.period.has(at.day) { continue }
     }
 
-    events.push(Event { delivery: id, at, news: :arrives })
+    if plan.period.has(at.day) { events.push(Event { delivery: id, at, news: :arrives }) }
   }
 
   // A delivery that's missed takes no space from another that comes for the same meal.

@@ -1,5 +1,5 @@
-import ./fixtures { beans, beef, chicken, dinner, dish, goods, plan_of, standard, truck, vegan }
 import ./camp { Camp, Period }
+import ./fixtures { beans, beef, chicken, dinner, dish, goods, plan_of, standard, truck, vegan }
 
 test "a meal fails when the stock runs out before the truck comes" {
   forecast = run(plan_of(Camp {

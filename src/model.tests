@@ -7,9 +7,10 @@ import ./camp {
 }
 import ./delays
 import ./demand { Need }
-import ./forecast { Delay, Forecast }
+import ./forecast { Forecast }
 import ./kitchen
 import ./storage { Extra, Overfill }
+import ./lateness { Delay }
 import ./plan { Plan }
 
 // The worlds are small, so that things collide: 4 items, 3 diets, 3 stores, and 12 meals over days

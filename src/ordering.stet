@@ -1,7 +1,6 @@
 // Works out the quantities of the open rows. They're for all the meals that a plan foresees.
-import ./calendar { Sitting }
 import ./camp { Camp, Count, DeliveryId, Goods, ItemId }
-import ./forecast { Delay }
+import ./lateness { Delay }
 import ./shelf { Units, Use }
 import ./sizing { Timetable, Window }
 import ./stand_ins { StandIn }
@@ -116,18 +115,13 @@ fn delays_to_allow_for(plan: Plan, longest: Int) -> List<Delay?> {
   claim every late: Delay { result.has(late) == is_allowed_for(plan, late, longest) }
 
   var delays: List<Delay?> = [none]
-  for delivery, planned in plan.camp.deliveries {
-    if not plan.foreseen.has(planned.due.day) { continue }
-
-    // Once it misses every meal, a longer delay changes nothing.
-    for days in 1..min(longest, plan.last_useful_day() - planned.due.day + 1) + 1 {
-      invariant every late: Delay {
-        is_done = late.delivery < delivery or (late.delivery == delivery and late.days < days)
-        delays.has(late) == (is_done and is_allowed_for(plan, late, longest))
-      }
-
-      delays.push(Delay { delivery, days })
+  for delivery in 0..plan.camp.deliveries.size {
+    invariant every late: Delay {
+      delays.has(late) == (late.delivery < delivery and is_allowed_for(plan, late, longest))
     }
+
+    its_own = lateness.delays_of(plan, delivery, due_in: plan.foreseen, longest: longest)
+    delays.append(its_own.map(late => some(late)))
   }
 
   delays
@@ -205,13 +199,7 @@ fn windows(camp: Camp, supplies: [Supply], delay: Delay?) -> List<Window> {
   claim every row, window in result { window.expires == supplies[row].goods.expires }
 
   supplies.map(supply => Window {
-    arrives: supply.delivery.map(delivery => arrival(camp, delivery, delay)),
+    arrives: supply.delivery.map(delivery => lateness.comes_at(camp, delivery, delay)),
     expires: supply.goods.expires,
   })
-}
-
-fn arrival(camp: Camp, delivery: DeliveryId, delay: Delay?) -> Sitting {
-  var at = camp.deliveries[delivery].due
-  if delay is some(late) and late.delivery == delivery { at.day += late.days }
-  at
 }

@@ -1,3 +1,4 @@
+import ./calendar
 import ./camp { Booking, Period, Portion, Rate, Substitute, max_count }
 import ./fixtures { beans, beef, chicken, dinner, dish, goods, plan_of, standard, truck, vegan }
 

@@ -12,7 +12,8 @@ pub const unlimited: Units = Int.max_value()
 // When a row's food can be eaten. The fields are those of a Lot.
 pub data Window { arrives: Sitting?, expires: Day }
 
-// One way that the deliveries may go. It has a window for each row, and the needs in order.
+// One way that the deliveries may go, all on time or with one late, as this item sees it. It has a
+// window for each row, and the needs in order.
 pub data Timetable { windows: List<Window>, needs: List<Use> }
 
 // An open row would have to hold more than a Count does.
