@@ -38,14 +38,14 @@ spec fn Problem.is_as_bad_as(self, other: Problem) -> Bool {
 
 spec fn Problem.is_matched_by(self, outcome: Forecast) -> Bool {
   (any shortage in outcome.shortages { Problem.short(shortage, false).is_as_bad_as(self) })
-    or any overfill in outcome.overfills { Problem.overfill(overfill).is_as_bad_as(self) }
+    or any overfill in outcome.space.overfills { Problem.overfill(overfill).is_as_bad_as(self) }
 }
 
 // False for a shortage or an overfill that isn't in this forecast.
 spec fn Problem.is_real(self, outcome: Forecast) -> Bool {
   match self {
     :short(shortage, _) => outcome.shortages.has(shortage)
-    :overfill(overfill) => outcome.overfills.has(overfill)
+    :overfill(overfill) => outcome.space.overfills.has(overfill)
     else => true
   }
 }
@@ -67,7 +67,7 @@ pub spec fn accounts_for(
   (every shortage in late.shortages {
     Problem.short(shortage, false).is_reported(on_time, setbacks, days)
   })
-    and (every overfill in late.overfills {
+    and (every overfill in late.space.overfills {
       Problem.overfill(overfill).is_reported(on_time, setbacks, days)
     })
     and every setback in setbacks { setback.days_late != days or setback.problem.is_real(late) }
@@ -177,7 +177,7 @@ fn Worst.update(edit self, outcome: Forecast) -> List<Problem> {
     shortage.units == 0 or @has_seen(:short(shortage, false))
   }
 
-  claim every overfill in outcome.overfills {
+  claim every overfill in outcome.space.overfills {
     overfill.litres <= 0 or @has_seen(:overfill(overfill))
   }
 
@@ -198,8 +198,8 @@ fn Worst.update(edit self, outcome: Forecast) -> List<Problem> {
     }
   }
 
-  for done, overfill in outcome.overfills {
-    invariant every past in outcome.overfills[..done] {
+  for done, overfill in outcome.space.overfills {
+    invariant every past in outcome.space.overfills[..done] {
       past.litres <= 0 or @has_seen(:overfill(past))
     }
 

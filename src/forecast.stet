@@ -6,7 +6,7 @@ import ./camp { Delivery, DeliveryId, Goods, ItemId, Substitute }
 import ./demand { Service, needed }
 import ./kitchen { Kitchen, Shortage, Swap, opened, replaced, short_of, times_listed, times_used }
 import ./shelf { Balance, Lot, Shelf, Units, edible, still_to_come }
-import ./storage { Extra, Overfill }
+import ./storage { Ledger }
 import ./lateness { Delay }
 import ./plan { Plan }
 
@@ -14,9 +14,8 @@ pub data Forecast {
   shortages: List<Shortage>,  // These are in order of meal and then item.
   swaps: List<Swap>,          // So are these.
   waste: List<Waste>,         // This is in order of day and then item.
-  overfills: List<Overfill>,  // These are in order of arrival.
-  extras: List<Extra>,        // So are these.
-  balances: List<Balance>,    // There's one for each item.
+  space: Ledger,
+  balances: List<Balance>,  // There's one for each item.
 }
 
 pub data Waste { expires: Day, item: ItemId, units: Units }
@@ -90,9 +89,14 @@ spec fn is_next_meal(plan: Plan, count: Int, at: Sitting) -> Bool {
   every meal, service in plan.services { service.at.is_before(at) == (meal < count) }
 }
 
-spec fn are_last_refusals(refused: [Bool]) -> Bool {
-  (storage.unload never called and not refused.has(true))
-    or (last storage.unload returned found and found.refused == refused)
+// True if the ledger is as the last delivery left it, or is blank if none has come.
+spec fn is_up_to_date(space: Ledger) -> Bool {
+  (Ledger.unload never called and space.is_blank())
+    or (last Ledger.unload(left) returned _ and identical(left, space))
+}
+
+spec fn is_unloaded(delivery: Int) -> Bool {
+  any Ledger.unload(delivery: checked) returned _ { checked == delivery }
 }
 
 spec fn swaps_at(swaps: [Swap], at: Sitting) -> List<Swap> { swaps.filter(swap => swap.at == at) }
@@ -145,7 +149,6 @@ pub fn run(plan: Plan, delay: Delay? = none) -> Forecast {
   }
 
   claim every shortage in result.shortages { shortage.units > 0 }
-  claim every overfill in result.overfills { overfill.litres > 0 }
 
   // Each row of substitutes has one swap at most at a meal, and there are no other swaps.
   claim uses_each_row_once(result.swaps, plan)
@@ -167,67 +170,31 @@ pub fn run(plan: Plan, delay: Delay? = none) -> Forecast {
   // Substitutes are kept back for every meal that's foreseen, and not just for those checked.
   claim before Kitchen.serve(cook, _) { cook.uses == plan.uses }
 
-  // Each delivery that comes is checked for space, just before its first meal. Nothing found is
-  // dropped, and nothing is made up.
+  // Each delivery that comes is checked for space, just before its first meal.
   claim every id in 0..plan.camp.deliveries.size {
-    arrival(plan, id, delay) is none
-      or any storage.unload(_, _, checked, _) returned _ { checked == id }
+    arrival(plan, id, delay) is none or is_unloaded(id)
   }
 
-  claim before storage.unload(camp, _, id, at) {
+  claim before Ledger.unload(_, camp, _, id, at) {
     camp == plan.camp
       and arrival(plan, id, delay) == at
       and is_next_meal(plan, Kitchen.serve.calls.size, at)
   }
 
-  // No extra is refused at first, and each check takes up the refusals that the last one left.
-  claim before storage.unload(was_refused: refused) { are_last_refusals(refused) }
-
-  claim every storage.unload(_, _, _, _) returned found {
-    every overfill in found.overfills { result.overfills.has(overfill) }
-  }
-
-  claim every overfill in result.overfills {
-    any storage.unload(_, _, _, _) returned found { found.overfills.has(overfill) }
-  }
-
-  // The same goes for the extras that are put in overflow stores.
-  claim every storage.unload(_, _, _, _) returned found {
-    every extra in found.extras { result.extras.has(extra) }
-  }
-
-  claim every extra in result.extras {
-    any storage.unload(_, _, _, _) returned found { found.extras.has(extra) }
-  }
+  // Only those checks write in the ledger, so nothing that they find or refuse is dropped, and
+  // nothing is made up.
+  claim before Ledger.unload(space) { is_up_to_date(space) }
+  claim is_up_to_date(result.space)
 
   var kitchen = stocked_kitchen(plan)
   prove opening_kitchen(plan) == kitchen
-  var overfills = List<Overfill>(), extras = List<Extra>(), served = 0
-  var refused = List.filled(plan.camp.stores.size, false)
+  var space = Ledger.new(), served = 0
   events = delivery_events(plan, delay)
   for done, event in events {
     invariant has_served(kitchen, plan, served) and Kitchen.serve.calls.size == served
-    invariant are_last_refusals(refused)
-    invariant every overfill in overfills { overfill.litres > 0 }
-    invariant every storage.unload(_, _, _, _) returned found {
-      every overfill in found.overfills { overfills.has(overfill) }
-    }
-
-    invariant every overfill in overfills {
-      any storage.unload(_, _, _, _) returned found { found.overfills.has(overfill) }
-    }
-
-    invariant every storage.unload(_, _, _, _) returned found {
-      every extra in found.extras { extras.has(extra) }
-    }
-
-    invariant every extra in extras {
-      any storage.unload(_, _, _, _) returned found { found.extras.has(extra) }
-    }
-
+    invariant is_up_to_date(space)
     invariant every past in events[..done] {
-      past.news is not :arrives
-        or any storage.unload(_, _, checked, _) returned _ { checked == past.delivery }
+      past.news is not :arrives or is_unloaded(past.delivery)
     }
 
     // Until the miss, the kitchen is the on-time one. By then every earlier meal has been served.
@@ -272,12 +239,7 @@ pub fn run(plan: Plan, delay: Delay? = none) -> Forecast {
     serve_meals(edit kitchen, plan, served, earlier)
     served = earlier
     match event.news {
-      :arrives => {
-        unloading = storage.unload(plan.camp, kitchen.shelves, event.delivery, event.at, refused)
-        refused = unloading.refused
-        overfills.append(unloading.overfills)
-        extras.append(unloading.extras)
-      }
+      :arrives => space.unload(plan.camp, kitchen.shelves, event.delivery, event.at)
       :missed(until) => {
         prove misses(events[..done]) == 0
         proof if delay is some(late) { one_delivery_moves(plan, late) }
@@ -294,8 +256,7 @@ pub fn run(plan: Plan, delay: Delay? = none) -> Forecast {
     shortages: kitchen.shortages,
     swaps: kitchen.swaps,
     waste: find_waste(kitchen.shelves, plan.period.last),
-    overfills,
-    extras,
+    space,
     balances: kitchen.shelves.map(shelf => shelf.balance(plan.period.last)),
   }
 }

@@ -1,5 +1,6 @@
 import ./camp { Camp, Period }
 import ./fixtures { beans, beef, chicken, dinner, dish, goods, plan_of, standard, truck, vegan }
+import ./storage { Overfill }
 
 test "a meal fails when the stock runs out before the truck comes" {
   forecast = run(plan_of(Camp {
@@ -43,7 +44,7 @@ test "deliveries outside the period aren't counted" {
 
 fn overfills_with(take stock: List<camp.Goods>, take load: List<camp.Goods>) -> List<Overfill> {
   menu: List<camp.Portion> = [dish(2, beef, 10), dish(3, beef, 10)]
-  run(plan_of(Camp { stock, deliveries: [truck(3, load)], menu })).overfills
+  run(plan_of(Camp { stock, deliveries: [truck(3, load)], menu })).space.overfills
 }
 
 test "a delivery has to fit beside what's left before its first meal" {
@@ -65,7 +66,7 @@ test "a late truck takes no space or food from an identical one that's on time" 
 
   days = each(1, 7)
   forecast = run(plan, Delay { delivery: each(0, 1), days })
-  expect forecast.overfills == [] and forecast.shortages == []
+  expect forecast.space.overfills == [] and forecast.shortages == []
   expect forecast.balances[beef].delivered == if days == 1 { 120 } else { 60 }
 }
 

@@ -412,8 +412,8 @@ fn expect_agreement(world: World, delay: Delay?, actual: Forecast) {
   expect actual.shortages.map(short => (short.at, Int(short.item), Int(short.units)))
     == model.shortages
   expect actual.shortages.map(short => Int(short.spoiled)) == model.spoiled
-  expect actual.overfills == model.overfills and actual.extras == model.extras
-  expect actual.overfills.is_empty() == not model.has_homeless_food
+  expect actual.space.overfills == model.overfills and actual.space.extras == model.extras
+  expect actual.space.overfills.is_empty() == not model.has_homeless_food
 
   for item, balance in actual.balances {
     food = model.food.filter(unit => unit.item == item)
@@ -513,9 +513,8 @@ test "an extra that's refused takes no room until its store's next delivery" (
 test "naming overflow stores changes nothing but what fits" (world: World, days_late: Small?) {
   delay = days_late.map(days => Delay { delivery: 0, days })
   plain = forecast.run(World { ..world, overflow: [0, 1, 2] }.plan(), delay)
-  expect plain.extras == []
-  expect plain
-    == Forecast { ..forecast.run(world.plan(), delay), overfills: plain.overfills, extras: [] }
+  expect plain.space.extras == []
+  expect plain == Forecast { ..forecast.run(world.plan(), delay), space: plain.space }
 }
 
 test "a delivery's breaking point is the first delay at which the model is worse off" (
@@ -639,8 +638,9 @@ test "checks that end by the last delivery's day serve their common meals alike"
     short = forecast.run(world.until(last_day).plan(), delay)
     expect short.swaps == long.swaps.filter(swap => swap.at.day <= last_day)
     expect short.shortages == long.shortages.filter(shortage => shortage.at.day <= last_day)
-    expect short.overfills == long.overfills.filter(overfill => overfill.at.day <= last_day)
-    expect short.extras == long.extras.filter(extra => extra.at.day <= last_day)
+    expect short.space.overfills
+      == long.space.overfills.filter(overfill => overfill.at.day <= last_day)
+    expect short.space.extras == long.space.extras.filter(extra => extra.at.day <= last_day)
   }
 }
 

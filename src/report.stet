@@ -157,7 +157,7 @@ fn waste(camp: Camp, on_time: Forecast) -> Text {
 
 fn overfills(camp: Camp, on_time: Forecast) -> Text {
   var rows = List<List<Text>>()
-  for overfill in on_time.overfills {
+  for overfill in on_time.space.overfills {
     store = camp.stores[overfill.store]
     rows.push([
       camp.deliveries[overfill.delivery].name,
@@ -174,7 +174,7 @@ fn overfills(camp: Camp, on_time: Forecast) -> Text {
 
 fn extras(camp: Camp, on_time: Forecast) -> Text {
   var rows = List<List<Text>>()
-  for extra in on_time.extras {
+  for extra in on_time.space.extras {
     rows.push([
       camp.deliveries[extra.delivery].name,
       day_label(extra.at.day),

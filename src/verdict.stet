@@ -11,7 +11,7 @@ pub data Verdict {
 }
 
 spec fn has_no_failure(outcome: Forecast) -> Bool {
-  outcome.shortages.is_empty() and outcome.overfills.is_empty()
+  outcome.shortages.is_empty() and outcome.space.overfills.is_empty()
 }
 
 // True if every guest has a menu, and no meal fails and every delivery fits, on time or with any
@@ -41,7 +41,7 @@ pub fn judge(plan: Plan, longest: Int) -> (Forecast, List<Trial>, Verdict) {
 fn Verdict.of(plan: Plan, on_time: Forecast, trials: [Trial]) -> Verdict {
   claim result.is_safe()
     == (on_time.shortages.is_empty()
-      and on_time.overfills.is_empty()
+      and on_time.space.overfills.is_empty()
       and plan.services.all(service => service.unplanned.is_empty())
       and every trial in trials {
         every setback in trial.setbacks { setback.problem is not :short(_, _) | :overfill(_) }
@@ -50,7 +50,7 @@ fn Verdict.of(plan: Plan, on_time: Forecast, trials: [Trial]) -> Verdict {
   Verdict {
     failed_meals: Set.of(on_time.shortages.map(shortage => shortage.at)).size,
     unplanned_meals: plan.services.count(service => not service.unplanned.is_empty()),
-    oversized_deliveries: Set.of(on_time.overfills.map(overfill => overfill.delivery)).size,
+    oversized_deliveries: Set.of(on_time.space.overfills.map(overfill => overfill.delivery)).size,
     risky_deliveries: trials.count(trial => trial.breaking_point() is not none),
   }
 }

@@ -1,204 +1,140 @@
-// What it means for a delivery to fit, in exact amounts.
+// What it means for a delivery to fit, in exact millionths of a litre. The code is checked against
+// these, so they call none of it.
 part of storage
 
-// How many millionths of a litre the food that's in date takes up in a store.
-spec fn microlitres(items: [Item], shelves: [Shelf], store: Int, at: Sitting) -> Int {
+// How much of a store is taken by the food that's in date, of these first few items.
+spec fn Unloading.room_for(self, items: [Item], store: Int) -> Int {
   range_list(0, items.size).sum(id => {
-    if items[id].space is some(space) and space.store == store and shelves.get(id) is some(shelf) {
-      edible(shelf.lots, at) * space.each_unit.units
+    if items[id].space is some(space) and space.store == store and @shelves.get(id) is some(shelf) {
+      edible(shelf.lots, @at) * space.each_unit.units
     } else {
       0
     }
   })
 }
 
-spec fn is_added_to(camp: Camp, delivery: DeliveryId, at: Sitting, store: Int) -> Bool {
-  camp.deliveries.get(delivery) is some(truck) and any goods in truck.goods {
+spec fn Unloading.exact_own_food(self, store: Int) -> Int { @room_for(@camp.items, store) }
+
+spec fn Unloading.capacity(self, store: Int) -> Int {
+  if @camp.stores.get(store) is some(limit) { 1_000_000 * limit.litres } else { 0 }
+}
+
+// How much of its own food a store can't hold.
+spec fn Unloading.exact_extra(self, store: Int) -> Int {
+  max(@exact_own_food(store) - @capacity(store), 0)
+}
+
+spec fn Unloading.overflow_of(self, store: Int) -> StoreId? { @camp.stores.get(store)?.overflow }
+
+// True if this delivery supplies the store, by its rows.
+spec fn Unloading.is_supplied(self, store: Int) -> Bool {
+  @camp.deliveries.get(@delivery) is some(truck) and any goods in truck.goods {
     goods.units > 0
-      and goods.expires >= at.day
-      and camp.items.get(goods.item) is some(item)
+      and goods.expires >= @at.day
+      and @camp.items.get(goods.item) is some(item)
       and item.space is some(space)
       and space.store == store
   }
 }
 
-spec fn capacity(camp: Camp, store: Int) -> Int {
-  if camp.stores.get(store) is some(limit) { 1_000_000 * limit.litres } else { 0 }
-}
-
-// How many microlitres of its own food a store can't hold.
-spec fn excess(camp: Camp, shelves: [Shelf], at: Sitting, store: Int) -> Int {
-  max(microlitres(camp.items, shelves, store, at) - capacity(camp, store), 0)
-}
-
-spec fn is_restocked(camp: Camp, shelves: [Shelf], at: Sitting, store: Int) -> Bool {
-  any id, item in camp.items {
+// True if any delivery for this meal supplies the store, by the shelves.
+spec fn Unloading.is_supplied_by_any_delivery(self, store: Int) -> Bool {
+  any id, item in @camp.items {
     item.space is some(space)
       and space.store == store
-      and shelves.get(id) is some(shelf)
-      and any lot in shelf.lots { lot.arrives == at and at.day <= lot.expires }
+      and @shelves.get(id) is some(shelf)
+      and any lot in shelf.lots { lot.arrives == @at and @at.day <= lot.expires }
   }
+}
+
+spec fn Unloading.is_extra_too_large(self, store: Int) -> Bool {
+  @overflow_of(store) is some(put_in) and @exact_extra(store) > @capacity(put_in)
 }
 
 // An extra is judged whenever its store is supplied, and stays as it was in between.
-spec fn should_refuse(
-  camp: Camp,
-  shelves: [Shelf],
-  delivery: DeliveryId,
-  at: Sitting,
-  store: Int,
-  was_refused: Bool,
-) -> Bool {
-  is_supplied = is_added_to(camp, delivery, at, store) or is_restocked(camp, shelves, at, store)
-  camp.stores.get(store)?.overflow is some(put_in)
-    and if is_supplied {
-      excess(camp, shelves, at, store) > capacity(camp, put_in)
-    } else {
-      was_refused
-    }
+spec fn Unloading.should_refuse(self, store: StoreId) -> Bool {
+  if @is_supplied(store) or @is_supplied_by_any_delivery(store) {
+    @is_extra_too_large(store)
+  } else {
+    @overflow_of(store) is not none and @refused.has(store)
+  }
 }
 
-// How many microlitres of one store's food take up room in another.
-spec fn moved(
-  camp: Camp,
-  shelves: [Shelf],
-  refused: [Bool],
-  at: Sitting,
-  from: Int,
-  to: Int,
-) -> Int {
-  is_moved = overflows_into(camp, from, to) and refused.get(from) != true
-  if is_moved { excess(camp, shelves, at, from) } else { 0 }
+// How much room a store's extra takes in its overflow store.
+spec fn Unloading.exact_stored_extra(self, store: StoreId) -> Int {
+  if @overflow_of(store) is not none and not @refused.has(store) { @exact_extra(store) } else { 0 }
 }
 
-spec fn overflows_into(camp: Camp, from: Int, to: Int) -> Bool {
-  camp.stores.get(from) is some(limit) and limit.overflow is some(other) and other == to
-}
-
-spec fn moved_in(camp: Camp, shelves: [Shelf], refused: [Bool], at: Sitting, store: Int) -> Int {
-  range_list(0, camp.stores.size).sum(from => moved(camp, shelves, refused, at, from, store))
-}
-
-// The part of `moved_in` that's from stores which this delivery brings nothing for.
-spec fn lodgers(
-  camp: Camp,
-  shelves: [Shelf],
-  refused: [Bool],
-  delivery: DeliveryId,
-  at: Sitting,
-  store: Int,
-) -> Int {
-  range_list(0, camp.stores.size).sum(from => {
-    if is_added_to(camp, delivery, at, from) {
-      0
-    } else {
-      moved(camp, shelves, refused, at, from, store)
-    }
+// How much room other stores' extras take in this one.
+spec fn Unloading.extras_in(self, store: StoreId) -> Int {
+  range_list(0, @camp.stores.size).sum(from => {
+    if @overflow_of(from) == store { @exact_stored_extra(from) } else { 0 }
   })
 }
 
-spec fn is_spill(
-  camp: Camp,
-  shelves: [Shelf],
-  refused: [Bool],
-  at: Sitting,
-  from: Int,
-  amount: Int,
-) -> Bool {
-  amount >= 0 and every to: Int {
-    not overflows_into(camp, from, to) or amount == moved(camp, shelves, refused, at, from, to)
-  }
+// The part of `extras_in` that's from stores which this delivery doesn't supply.
+spec fn Unloading.earlier_extras_in(self, store: StoreId) -> Int {
+  range_list(0, @camp.stores.size).sum(from => {
+    is_earlier = @overflow_of(from) == store and not @is_supplied(from)
+    if is_earlier { @exact_stored_extra(from) } else { 0 }
+  })
+}
+
+// How much room the extras that are listed in `found` take in a store.
+spec fn Unloading.listed_extras_in(self, store: StoreId, found: Findings) -> Int {
+  range_list(0, @camp.stores.size).sum(from => {
+    if found.lists_extra(from, store) { @exact_extra(from) } else { 0 }
+  })
 }
 
 // True if a store has an extra, and `put_in` is its overflow store and has room for it.
-spec fn can_spill(
-  camp: Camp,
-  shelves: [Shelf],
-  refused: [Bool],
-  at: Sitting,
-  store: Int,
-  put_in: Int,
-) -> Bool {
-  overflows_into(camp, store, put_in)
-    and 0 < excess(camp, shelves, at, store) <= capacity(camp, put_in)
-    and microlitres(camp.items, shelves, put_in, at) + moved_in(camp, shelves, refused, at, put_in)
-      <= capacity(camp, put_in)
+spec fn Unloading.has_room_for_extra(self, store: StoreId, put_in: StoreId) -> Bool {
+  @overflow_of(store) == put_in
+    and 0 < @exact_extra(store) <= @capacity(put_in)
+    and @exact_own_food(put_in) + @extras_in(put_in) <= @capacity(put_in)
 }
 
-// True if this is the verdict on a store that has `lodged` microlitres of other stores' food.
-spec fn Fit.is_right(
-  self,
-  camp: Camp,
-  shelves: [Shelf],
-  refused: [Bool],
-  at: Sitting,
-  store: Int,
-  lodged: Int,
-) -> Bool {
-  own = microlitres(camp.items, shelves, store, at)
-  extra = excess(camp, shelves, at, store)
-  match self {
-    :fits => own + lodged <= capacity(camp, store)
-    :spills(litres, put_in) => lodged == 0
-      and can_spill(camp, shelves, refused, at, store, put_in)
-      and litres == extra.ceil_div(1_000_000)
-    :too_full(litres) => own + lodged > capacity(camp, store)
-      and litres == (own + lodged).ceil_div(1_000_000)
-      and not (lodged == 0
-        and camp.stores.get(store)?.overflow is some(put_in)
-        and can_spill(camp, shelves, refused, at, store, put_in))
+// True if this is the verdict on a store that has `already_in` of other stores' extras.
+spec fn Unloading.is_right_fit(self, store: StoreId, already_in: Int, verdict: Fit) -> Bool {
+  needed = @exact_own_food(store) + already_in
+  match verdict {
+    :fits => needed <= @capacity(store)
+    :extra_fits(litres, put_in) => already_in == 0
+      and @has_room_for_extra(store, put_in)
+      and litres == @exact_extra(store).ceil_div(1_000_000)
+    :wont_fit(litres) => needed > @capacity(store)
+      and litres == needed.ceil_div(1_000_000)
+      and not (already_in == 0
+        and @overflow_of(store) is some(put_in)
+        and @has_room_for_extra(store, put_in))
   }
 }
 
-// True if a store that the delivery adds to is judged like this.
-spec fn is_judged(
-  camp: Camp,
-  shelves: [Shelf],
-  refused: [Bool],
-  delivery: DeliveryId,
-  at: Sitting,
-  store: Int,
-  verdict: Fit,
-) -> Bool {
-  0 <= store < camp.stores.size
-    and is_added_to(camp, delivery, at, store)
-    and verdict.is_right(
-      camp,
-      shelves,
-      refused,
-      at,
-      store,
-      lodgers(camp, shelves, refused, delivery, at, store),
-    )
+// True if the delivery supplies this store, and this is the verdict on it.
+spec fn Unloading.is_judged(self, store: StoreId, verdict: Fit) -> Bool {
+  store < @camp.stores.size
+    and @is_supplied(store)
+    and @is_right_fit(store, @earlier_extras_in(store), verdict)
 }
 
-spec fn Unloading.mentions(self, store: Int) -> Bool {
-  (any overfill in @overfills { overfill.store == store })
-    or any extra in @extras { extra.store == store }
+spec fn Ledger.has_recorded(self, before: Ledger, found: Findings) -> Bool {
+  @overfills == before.overfills + found.overfills and @extras == before.extras + found.extras
 }
 
-spec fn Unloading.sends(self, from: Int, to: Int) -> Bool {
-  any extra in @extras { extra.store == from and extra.put_in == to }
+spec fn Findings.has_overfill(self, store: Int) -> Bool {
+  any overfill in @overfills { overfill.store == store }
 }
 
-// How many microlitres the listed extras put in a store.
-spec fn Unloading.sent(self, camp: Camp, shelves: [Shelf], at: Sitting, to: Int) -> Int {
-  range_list(0, camp.stores.size).sum(from => {
-    if @sends(from, to) { excess(camp, shelves, at, from) } else { 0 }
-  })
+spec fn Findings.lists_extra(self, store: Int, put_in: Int) -> Bool {
+  any extra in @extras { extra.store == store and extra.put_in == put_in }
 }
 
-proof fn listed_extras_take_room(
-  found: Unloading,
-  camp: Camp,
-  shelves: [Shelf],
-  at: Sitting,
-  to: Int,
-) {
-  require every extra in found.extras {
-    can_spill(camp, shelves, found.refused, at, extra.store, extra.put_in)
-  }
+spec fn Findings.mentions(self, store: Int) -> Bool {
+  @has_overfill(store) or any extra in @extras { extra.store == store }
+}
 
-  require every extra in found.extras { found.refused.get(extra.store) != true }
-  claim found.sent(camp, shelves, at, to) <= moved_in(camp, shelves, found.refused, at, to)
+proof fn listed_extras_take_room(unloading: Unloading, found: Findings, store: StoreId) {
+  require every extra in found.extras { unloading.has_room_for_extra(extra.store, extra.put_in) }
+  require every extra in found.extras { not unloading.refused.has(extra.store) }
+  claim unloading.listed_extras_in(store, found) <= unloading.extras_in(store)
 }
