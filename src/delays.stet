@@ -3,10 +3,10 @@ import ./calendar { Sitting }
 import ./camp { DeliveryId, ItemId, StoreId }
 import ./forecast { Forecast }
 import ./kitchen { Shortage }
-import ./shelf { Units }
-import ./storage { Overfill }
 import ./lateness { Delay }
 import ./plan { Plan }
+import ./shelf { Units }
+import ./storage { Overfill }
 
 // Something that's new or worse than it is on time, or with any shorter delay.
 pub type Problem =

@@ -5,10 +5,10 @@ import ./calendar { Day, Sitting }
 import ./camp { Delivery, DeliveryId, Goods, ItemId, Substitute }
 import ./demand { Service, needed }
 import ./kitchen { Kitchen, Shortage, Swap, opened, replaced, short_of, times_listed, times_used }
-import ./shelf { Balance, Lot, Shelf, Units, edible, still_to_come }
-import ./storage { Ledger }
 import ./lateness { Delay }
 import ./plan { Plan }
+import ./shelf { Balance, Lot, Shelf, Units, edible, still_to_come }
+import ./storage { Ledger }
 
 pub data Forecast {
   shortages: List<Shortage>,  // These are in order of meal and then item.
@@ -92,10 +92,10 @@ spec fn is_next_meal(plan: Plan, count: Int, at: Sitting) -> Bool {
 // True if the ledger is as the last delivery left it, or is blank if none has come.
 spec fn is_up_to_date(space: Ledger) -> Bool {
   (Ledger.unload never called and space.is_blank())
-    or (last Ledger.unload(left) returned _ and identical(left, space))
+    or (last Ledger.unload(latest) returned _ and identical(latest, space))
 }
 
-spec fn is_unloaded(delivery: Int) -> Bool {
+spec fn is_checked_for_space(delivery: Int) -> Bool {
   any Ledger.unload(delivery: checked) returned _ { checked == delivery }
 }
 
@@ -172,7 +172,7 @@ pub fn run(plan: Plan, delay: Delay? = none) -> Forecast {
 
   // Each delivery that comes is checked for space, just before its first meal.
   claim every id in 0..plan.camp.deliveries.size {
-    arrival(plan, id, delay) is none or is_unloaded(id)
+    arrival(plan, id, delay) is none or is_checked_for_space(id)
   }
 
   claim before Ledger.unload(_, camp, _, id, at) {
@@ -186,56 +186,19 @@ pub fn run(plan: Plan, delay: Delay? = none) -> Forecast {
   claim before Ledger.unload(space) { is_up_to_date(space) }
   claim is_up_to_date(result.space)
 
-  var kitchen = stocked_kitchen(plan)
+  var kitchen = stocked_kitchen(plan), space = Ledger.new(), served = 0
   prove opening_kitchen(plan) == kitchen
-  var space = Ledger.new(), served = 0
   events = delivery_events(plan, delay)
   for done, event in events {
     invariant has_served(kitchen, plan, served) and Kitchen.serve.calls.size == served
-    invariant is_up_to_date(space)
-    invariant every past in events[..done] {
-      past.news is not :arrives or is_unloaded(past.delivery)
-    }
-
-    // Until the miss, the kitchen is the on-time one. By then every earlier meal has been served.
-    invariant if misses(events[..done]) == 0 {
-      planned_kitchen(plan, served) == kitchen
-    } else {
-      every meal in served..plan.services.size {
-        not is_before_any_miss(plan, delay, plan.services[meal].at)
-      }
-    }
-
-    // So the meals that were served before the miss are the on-time ones, and stay so.
-    invariant every meal in 0..served {
-      if is_before_any_miss(plan, delay, plan.services[meal].at) {
-        is_as_planned(kitchen.swaps, kitchen.shortages, plan, meal)
-      }
-    }
-
-    invariant served == 0
-      or every later in events[done..] { plan.services[served - 1].at.is_before(later.at) }
-    invariant are_stocked(
-      kitchen.shelves,
-      plan,
-      if misses(events[..done]) == 0 { none } else { delay },
-    )
+    invariant is_on_time_until_miss(kitchen, plan, delay, served, events[..done])
+    invariant has_kept_early_meals(kitchen, plan, delay, served)
+    invariant are_stocked(kitchen.shelves, plan, known_delay(delay, events[..done]))
+    invariant are_still_ahead(events[done..], plan, served)
+    invariant is_up_to_date(space) and are_checked_for_space(events[..done])
 
     earlier = plan.services.partition_point(service => service.at.is_before(event.at))
-
-    // While the shelves still have the on-time dates, only meals before the due date are served.
-    prove if misses(events[..done]) == 0 and missed_at(plan, delay) is some(due) {
-      not due.is_before(event.at)
-    } by {
-      prove any later in events[done..] { later.news is :missed(_) }
-    }
-
-    prove every at in served..earlier {
-      is_within_supply(kitchen.shelves, plan, delay, plan.services[at].at)
-    } by {
-      if misses(events[..done]) == 0 { nothing_missed_yet(plan, delay, plan.services[at].at) }
-    }
-
+    proof supply_until_event(kitchen.shelves, plan, delay, events, done)
     serve_meals(edit kitchen, plan, served, earlier)
     served = earlier
     match event.news {

@@ -9,10 +9,10 @@ import ./forecast
 import ./input
 import ./ordering
 import ./period
+import ./plan { Plan }
 import ./report
 import ./sheet { Mistake }
 import ./verdict { judge, will_last }
-import ./plan { Plan }
 
 // Checks a camp's supply orders against its bookings. FOLDER holds the camp's CSV files. Exits with
 // 0 if the stores last, 1 if the plan needs attention, and 2 if it couldn't be checked.

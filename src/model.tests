@@ -9,9 +9,9 @@ import ./delays
 import ./demand { Need }
 import ./forecast { Forecast }
 import ./kitchen
-import ./storage { Extra, Overfill }
 import ./lateness { Delay }
 import ./plan { Plan }
+import ./storage { Extra, Overfill }
 
 // The worlds are small, so that things collide: 4 items, 3 diets, 3 stores, and 12 meals over days
 // 0 to 3. A check may end on any of those days.

@@ -1,10 +1,10 @@
 // Works out the quantities of the open rows. They're for all the meals that a plan foresees.
 import ./camp { Camp, Count, DeliveryId, Goods, ItemId }
 import ./lateness { Delay }
+import ./plan { Plan }
 import ./shelf { Units, Use }
 import ./sizing { Timetable, Window }
 import ./stand_ins { StandIn }
-import ./plan { Plan }
 
 // This delivery would have to bring more of the item, on one row, than a Count holds.
 pub data TooLarge { delivery: DeliveryId, item: ItemId }

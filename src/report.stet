@@ -5,8 +5,8 @@ import ./camp { Camp, DietId, ItemId }
 import ./delays { Problem, Trial }
 import ./forecast { Forecast }
 import ./kitchen { Shortage }
-import ./verdict { Verdict }
 import ./plan { Plan }
+import ./verdict { Verdict }
 
 pub fn write(
   plan: Plan,

@@ -2,8 +2,8 @@
 // this, and chooses from what's on the shelves.
 import ./camp { ItemId, Rate, Substitute }
 import ./demand { Need, Service }
-import ./shelf { Units }
 import ./plan { Plan }
+import ./shelf { Units }
 
 // A row's part of one meal's lack. It takes up to `most`, once the earlier rows have taken `ahead`.
 pub data Share { ahead: Units, most: Units }

@@ -18,6 +18,49 @@ spec fn has_served(kitchen: Kitchen, plan: Plan, count: Int) -> Bool {
     }
 }
 
+// Until the miss, the kitchen is the on-time one. By then every earlier meal has been served.
+spec fn is_on_time_until_miss(
+  kitchen: Kitchen,
+  plan: Plan,
+  delay: Delay?,
+  served: Int,
+  past: [Event],
+) -> Bool {
+  if misses(past) == 0 {
+    planned_kitchen(plan, served) == kitchen
+  } else {
+    every meal, service in plan.services {
+      meal < served or not is_before_any_miss(plan, delay, service.at)
+    }
+  }
+}
+
+// So the meals that were served before the miss are the on-time ones, and stay so.
+spec fn has_kept_early_meals(kitchen: Kitchen, plan: Plan, delay: Delay?, served: Int) -> Bool {
+  every meal, service in plan.services {
+    if meal < served and is_before_any_miss(plan, delay, service.at) {
+      is_as_planned(kitchen.swaps, kitchen.shortages, plan, meal)
+    }
+  }
+}
+
+// The cook only knows of a delay once the delivery is missed.
+spec fn known_delay(delay: Delay?, past: [Event]) -> Delay? {
+  if misses(past) == 0 { none } else { delay }
+}
+
+// True if these events all come after the first `served` meals.
+spec fn are_still_ahead(events: [Event], plan: Plan, served: Int) -> Bool {
+  last = plan.services.get(served - 1) else return true
+  every event in events { last.at.is_before(event.at) }
+}
+
+spec fn are_checked_for_space(events: [Event]) -> Bool {
+  every event in events {
+    event.news is not :arrives or is_checked_for_space(event.delivery)
+  }
+}
+
 // True if the shelves agree with the camp's rows, given the delay that the cook knows of.
 spec fn are_stocked(shelves: [Shelf], plan: Plan, known: Delay?) -> Bool {
   shelves.size == plan.camp.items.size and every item, shelf in shelves {
@@ -119,6 +162,36 @@ spec fn Event.is_true(self, plan: Plan, delay: Delay?) -> Bool {
 }
 
 spec fn misses(events: [Event]) -> Int { events.count(event => event.news is :missed(_)) }
+
+// While the shelves still have the on-time dates, only meals before the due date are served. So no
+// meal before the next event has more than has really come.
+proof fn supply_until_event(
+  shelves: [Shelf],
+  plan: Plan,
+  delay: Delay?,
+  events: [Event],
+  done: Size,
+) {
+  require done < events.size, every event in events { event.is_true(plan, delay) }
+
+  spec has_missed = misses(events[..done]) > 0
+
+  require every later in events[done..] { not later.at.is_before(events[done].at) }
+  require misses(events) == if missed_at(plan, delay) is none { 0 } else { 1 }
+  require are_stocked(shelves, plan, known_delay(delay, events[..done]))
+
+  claim if not has_missed and missed_at(plan, delay) is some(due) {
+    not due.is_before(events[done].at)
+  } by {
+    prove any later in events[done..] { later.news is :missed(_) }
+  }
+
+  claim every service in plan.services {
+    if service.at.is_before(events[done].at) { is_within_supply(shelves, plan, delay, service.at) }
+  } by {
+    if not has_missed { nothing_missed_yet(plan, delay, service.at) }
+  }
+}
 
 proof fn one_delivery_moves(plan: Plan, late: Delay) {
   require late.delivery < plan.camp.deliveries.size
