@@ -1,4 +1,5 @@
-// Reads the manager's sheets into a Camp. README.md describes them.
+// Reads the manager's sheets into a Camp. README.md describes them. Each sheet has a function here
+// that names its columns, followed by the helpers that hold its rules.
 import unicode
 import ./calendar { Day }
 import ./camp {
@@ -6,13 +7,6 @@ import ./camp {
   Space, Store, StoreId, Substitute,
 }
 import ./sheet { Mistake, Row, Sheet }
-
-const booking_columns: List<Str> = ["arrives", "first meal", "leaves", "last meal"]
-const remark_columns: List<Str> = ["party", "notes"]
-
-const weekdays: List<Str> = [
-  "monday", "tuesday", "wednesday", "thursday", "friday", "saturday", "sunday",
-]
 
 // What the sheets call things, by `sheet.name_key`.
 type Names {
@@ -24,58 +18,15 @@ type Names {
 // `text_of` returns the contents of the file with that name. Packs and open rows are only read if
 // `is_ordering`.
 pub fn read_camp(is_ordering: Bool, text_of: fn(Str) -> Text fails Mistake) -> Camp {
-  var camp = Camp {}, names = Names {}
-  stores = open(text_of, "storage.csv", ["store", "litres"])
-  for row in stores.rows {
-    if row.key("store") == "none" { fail row.mistake("a store can't be called \"none\"") }
-    name = add_name(edit names.stores, row, "store")
-    camp.stores.push(Store { name, litres: row.count("litres") })
-  }
-
-  // An overflow store may be on a later row, so these wait until every store has its id.
-  if stores.columns.has("overflow") {
-    for store, row in stores.rows { camp.stores[store].overflow = read_overflow(row, names) }
-  }
-
-  items = open(text_of, "items.csv", ["item", "unit", "store", "litres each"])
-  reads_packs = is_ordering and items.columns.has("pack")
-  for row in items.rows {
-    camp.items.push(Item {
-      name: add_name(edit names.items, row, "item"),
-      unit: row.name("unit"),
-      space: read_space(row, names),
-      pack: if reads_packs { read_pack(row) } else { none },
-    })
-  }
-
-  bookings = open(text_of, "bookings.csv", booking_columns)
-  names.diets = diet_columns(bookings)
-  camp.diets = names.diets
-  for row in bookings.rows { camp.bookings.append(read_bookings(row, names)) }
-
-  for row in open(text_of, "stock.csv", ["item", "quantity", "expires"]).rows {
-    expires =
-      expiry_date(row) else fail row.expected("expires", "a date such as 2027-03-01, or never")
-    camp.stock.push(Goods { item: names.item(row, "item"), units: row.count("quantity"), expires })
-  }
-
-  orders =
-    open(text_of, "orders.csv", ["delivery", "due", "first meal", "item", "quantity", "expires"])
-  camp.deliveries = read_deliveries(orders, names, is_ordering)
-
-  for row in open(text_of, "menus.csv", ["day", "meal", "diets", "item", "per guest"]).rows {
-    camp.menu.push(Portion {
-      days: menu_days(row),
-      meal: row.meal("meal"),
-      diets: names.diets_in(row, "diets"),
-      item: names.item(row, "item"),
-      units: row.count("per guest"),
-    })
-  }
-
-  columns = ["item", "quantity", "substitute", "substitute quantity", "suits"]
-  camp.substitutes = read_substitutes(open(text_of, "substitutes.csv", columns), names)
-  camp
+  var names = Names {}
+  stores = read_storage(text_of, edit names)
+  items = read_items(text_of, edit names, is_ordering)
+  bookings = read_bookings(text_of, edit names)
+  stock = read_stock(text_of, names)
+  deliveries = read_orders(text_of, names, is_ordering)
+  menu = read_menus(text_of, names)
+  substitutes = read_substitutes(text_of, names)
+  Camp { items, diets: names.diets, stores, stock, deliveries, bookings, menu, substitutes }
 }
 
 fn open(text_of: fn(Str) -> Text fails Mistake, file: Str, columns: [Str]) -> Sheet {
@@ -89,28 +40,6 @@ fn add_name(edit ids: Map<Text, Size>, row: Row, column: Str) -> Text {
   id = ids.size
   ids[row.key(column)] = id
   name
-}
-
-fn read_overflow(row: Row, names: Names) -> StoreId? {
-  name = row.key("overflow")
-  if row.cell("overflow").is_empty() or name == "none" { return none }
-  if name != row.key("store") and names.stores.get(name) is some(store) { return store }
-  fail row.expected("overflow", "another store from storage.csv, or none")
-}
-
-fn read_space(row: Row, names: Names) -> Space? {
-  if row.key("store") == "none" { return none }
-  store = names.stores.get(row.key("store"))
-    else fail row.expected("store", "a store from storage.csv, or none")
-  each_unit = parse_size(row.cell("litres each"))
-    else fail row.expected("litres each", "a number such as 0.0015, with up to six decimal places")
-  Space { store, each_unit }
-}
-
-fn parse_size(text: Str) -> camp.UnitSize? { camp.UnitSize.of(try Litres.read(text)) }
-
-fn read_pack(row: Row) -> camp.PositiveCount? {
-  if row.cell("pack").is_empty() { none } else { row.count("pack", least: 1) }
 }
 
 fn Names.item(self, row: Row, column: Str) -> ItemId {
@@ -128,6 +57,69 @@ fn Names.diets_in(self, row: Row, column: Str) -> List<DietId> {
   }
 
   diets
+}
+
+fn read_storage(text_of: fn(Str) -> Text fails Mistake, edit names: Names) -> List<Store> {
+  storage = open(text_of, "storage.csv", ["store", "litres"])
+  var stores = List<Store>()
+  for row in storage.rows {
+    if row.key("store") == "none" { fail row.mistake("a store can't be called \"none\"") }
+    name = add_name(edit names.stores, row, "store")
+    stores.push(Store { name, litres: row.count("litres") })
+  }
+
+  // An overflow store may be on a later row, so these wait until every store has its id.
+  if storage.columns.has("overflow") {
+    for store, row in storage.rows { stores[store].overflow = read_overflow(row, names) }
+  }
+
+  stores
+}
+
+fn read_overflow(row: Row, names: Names) -> StoreId? {
+  name = row.key("overflow")
+  if row.cell("overflow").is_empty() or name == "none" { return none }
+  if name != row.key("store") and names.stores.get(name) is some(store) { return store }
+  fail row.expected("overflow", "another store from storage.csv, or none")
+}
+
+fn read_items(
+  text_of: fn(Str) -> Text fails Mistake,
+  edit names: Names,
+  is_ordering: Bool,
+) -> List<Item> {
+  items = open(text_of, "items.csv", ["item", "unit", "store", "litres each"])
+  reads_packs = is_ordering and items.columns.has("pack")
+  items.rows.map(row => Item {
+    name: add_name(edit names.items, row, "item"),
+    unit: row.name("unit"),
+    space: read_space(row, names),
+    pack: if reads_packs { read_pack(row) } else { none },
+  })
+}
+
+fn read_space(row: Row, names: Names) -> Space? {
+  if row.key("store") == "none" { return none }
+  store = names.stores.get(row.key("store"))
+    else fail row.expected("store", "a store from storage.csv, or none")
+  each_unit = parse_size(row.cell("litres each"))
+    else fail row.expected("litres each", "a number such as 0.0015, with up to six decimal places")
+  Space { store, each_unit }
+}
+
+fn parse_size(text: Str) -> camp.UnitSize? { camp.UnitSize.of(try Litres.read(text)) }
+
+fn read_pack(row: Row) -> camp.PositiveCount? {
+  if row.cell("pack").is_empty() { none } else { row.count("pack", least: 1) }
+}
+
+const booking_columns: List<Str> = ["arrives", "first meal", "leaves", "last meal"]
+const remark_columns: List<Str> = ["party", "notes"]
+
+fn read_bookings(text_of: fn(Str) -> Text fails Mistake, edit names: Names) -> List<Booking> {
+  bookings = open(text_of, "bookings.csv", booking_columns)
+  names.diets = diet_columns(bookings)
+  bookings.rows.flat_map(row => read_party(row, names))
 }
 
 // Every column of bookings.csv that isn't known to be something else counts the guests on a diet.
@@ -157,7 +149,8 @@ fn diet_columns(bookings: Sheet) -> List<Text> {
   diets
 }
 
-fn read_bookings(row: Row, names: Names) -> List<Booking> {
+// Returns a booking for each diet that has guests on this row.
+fn read_party(row: Row, names: Names) -> List<Booking> {
   first = row.sitting("arrives", "first meal")
   last = row.sitting("leaves", "last meal")
   if last.is_before(first) { fail row.mistake("the last meal is before the first") }
@@ -175,10 +168,32 @@ fn read_bookings(row: Row, names: Names) -> List<Booking> {
   bookings
 }
 
+fn read_stock(text_of: fn(Str) -> Text fails Mistake, names: Names) -> List<Goods> {
+  open(text_of, "stock.csv", ["item", "quantity", "expires"]).rows.map(row => {
+    expires =
+      expiry_date(row) else fail row.expected("expires", "a date such as 2027-03-01, or never")
+    Goods { item: names.item(row, "item"), units: row.count("quantity"), expires }
+  })
+}
+
+// A blank isn't taken for "never", since a forgotten date would make fresh food last for good.
+fn expiry_date(row: Row) -> Day? {
+  if row.key("expires") == "never" {
+    calendar.no_expiry
+  } else {
+    sheet.parse_day(row.cell("expires"))
+  }
+}
+
 // Rows with the same name and date are one delivery. The result is in order of arrival.
-fn read_deliveries(orders: Sheet, names: Names, is_ordering: Bool) -> List<Delivery> {
+fn read_orders(
+  text_of: fn(Str) -> Text fails Mistake,
+  names: Names,
+  is_ordering: Bool,
+) -> List<Delivery> {
+  columns = ["delivery", "due", "first meal", "item", "quantity", "expires"]
   var deliveries = Map<(Text, Day), Delivery>()
-  for row in orders.rows {
+  for row in open(text_of, "orders.csv", columns).rows {
     name = row.name("delivery")
     due = row.sitting("due", "first meal")
     edit delivery =
@@ -209,20 +224,26 @@ fn read_deliveries(orders: Sheet, names: Names, is_ordering: Bool) -> List<Deliv
   deliveries.values().sorted_by(delivery => (delivery.due.day, Int(delivery.due.meal)))
 }
 
-// A blank isn't taken for "never", since a forgotten date would make fresh food last for good.
-fn expiry_date(row: Row) -> Day? {
-  if row.key("expires") == "never" {
-    calendar.no_expiry
-  } else {
-    sheet.parse_day(row.cell("expires"))
-  }
-}
-
 fn shelf_life(row: Row) -> Count? {
   text = row.key("expires")
   (digits, some("day" | "days")) = text.cut(' ') else return none
   Count.of(try digits.parse_digits(10))
 }
+
+fn read_menus(text_of: fn(Str) -> Text fails Mistake, names: Names) -> List<Portion> {
+  columns = ["day", "meal", "diets", "item", "per guest"]
+  open(text_of, "menus.csv", columns).rows.map(row => Portion {
+    days: menu_days(row),
+    meal: row.meal("meal"),
+    diets: names.diets_in(row, "diets"),
+    item: names.item(row, "item"),
+    units: row.count("per guest"),
+  })
+}
+
+const weekdays: List<Str> = [
+  "monday", "tuesday", "wednesday", "thursday", "friday", "saturday", "sunday",
+]
 
 fn menu_days(row: Row) -> MenuDays {
   word = row.key("day")
@@ -239,9 +260,10 @@ fn menu_days(row: Row) -> MenuDays {
 
 // Rows are rounded up separately, so if a diet had two for one substitute, the first could use up
 // what the second would have shared.
-fn read_substitutes(substitutes: Sheet, names: Names) -> List<Substitute> {
+fn read_substitutes(text_of: fn(Str) -> Text fails Mistake, names: Names) -> List<Substitute> {
+  columns = ["item", "quantity", "substitute", "substitute quantity", "suits"]
   var rules = List<Substitute>(), allowed = Set<(ItemId, ItemId, DietId)>()
-  for row in substitutes.rows {
+  for row in open(text_of, "substitutes.csv", columns).rows {
     rule = read_substitute(row, names)
     for diet in rule.suits {
       if allowed.add((rule.item, rule.substitute, diet)) { continue }
