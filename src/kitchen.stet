@@ -138,10 +138,10 @@ pub fn Kitchen.serve(edit self, service: Service) {
     times_used(@swaps[old @swaps.size..], rule) <= times_listed(@rules, rule)
   }
 
-  (short_needs, served) = serve_menu(edit @shelves, service)
+  Shortfall { needs: short_needs, served } = serve_menu(edit @shelves, service)
   if short_needs.is_empty() { return }
-  (offers, pools) = @offers_for(service.at, short_needs, served)
-  (swaps, missing) = allot(service.at, short_needs, offers, pools)
+  Offering { offers, pools } = @offers_for(service.at, short_needs, served)
+  Allotment { swaps, missing } = allot(service.at, short_needs, offers, pools)
   prove every item, each_shelf in @shelves {
     later = uses_after(@uses, item, service.at)
     helpings(after_eating(each_shelf.lots, service.at, opened(swaps, item)), later)
@@ -191,16 +191,18 @@ pub spec fn Kitchen.only_adds_to(self, before: Kitchen, now: Sitting) -> Bool {
     }
 }
 
-// Eats what's on the menu. Returns the needs whose items ran short, and how much there was of
-// those.
-fn serve_menu(edit shelves: List<Shelf>, service: Service) -> (List<Need>, Map<ItemId, Units>) {
+// The needs whose items ran short at a meal, and how much there was of each of those items.
+data Shortfall { needs: List<Need>, served: Map<ItemId, Units> }
+
+// Eats what's on the menu.
+fn serve_menu(edit shelves: List<Shelf>, service: Service) -> Shortfall {
   proved require demand.are_by_item(service.needs)
-  claim shelves.size == old shelves.size and demand.are_by_item(result.0)
+  claim shelves.size == old shelves.size and demand.are_by_item(result.needs)
   claim every item, before in old shelves {
     shelves[item].has_given(before, service.at, from_menu(service, item, before))
       and is_noted(
-        result.0,
-        result.1,
+        result.needs,
+        result.served,
         item,
         needed(service.needs, item),
         from_menu(service, item, before),
@@ -249,7 +251,7 @@ fn serve_menu(edit shelves: List<Shelf>, service: Service) -> (List<Need>, Map<I
     shelf.left_after_eating(before.lots, service.at, 0)
   }
 
-  (short_needs, served)
+  Shortfall { needs: short_needs, served }
 }
 
 spec fn Kitchen.is_offered_in_full(
@@ -264,24 +266,22 @@ spec fn Kitchen.is_offered_in_full(
     and (units == 0 or offers.has(rule))
 }
 
-// Returns the rows that have something to offer these needs, and how much of each item there is to
-// share out. That includes what was `served` of the items that ran short, so that it can go to the
-// guests whom no substitute suits.
-fn Kitchen.offers_for(
-  self,
-  now: Sitting,
-  needs: [Need],
-  served: Map<ItemId, Units>,
-) -> (List<Substitute>, List<Units>) {
+// The rows of substitutes that have something to offer, and how much of each item there is to share
+// out.
+data Offering { offers: List<Substitute>, pools: List<Units> }
+
+// Returns what's on offer for these needs. That includes what was `served` of the items that ran
+// short, so that it can go to the guests whom no substitute suits.
+fn Kitchen.offers_for(self, now: Sitting, needs: [Need], served: Map<ItemId, Units>) -> Offering {
   proved require demand.are_by_item(needs)
-  claim result.1.size == @shelves.size
-  claim every item, units in served { result.1.get(item) == units }
-  claim every rule in result.0 { not served.has(rule.substitute) }
+  claim result.pools.size == @shelves.size
+  claim every item, units in served { result.pools.get(item) == units }
+  claim every rule in result.offers { not served.has(rule.substitute) }
   claim every rule: Substitute {
-    result.0.count(row => row == rule) <= times_listed(@rules, rule)
+    result.offers.count(row => row == rule) <= times_listed(@rules, rule)
   }
 
-  claim every item, units in result.1 {
+  claim every item, units in result.pools {
     served.has(item)
       or shelf.can_spare(@shelves[item].lots, now, uses_after(@uses, item, now), units)
   }
@@ -290,7 +290,7 @@ fn Kitchen.offers_for(
   claim every need in needs {
     every rule in @rules[need.item] {
       if can_feed(rule, need) and not served.has(rule.substitute) {
-        @is_offered_in_full(rule, now, result.0, result.1)
+        @is_offered_in_full(rule, now, result.offers, result.pools)
       }
     }
   }
@@ -343,26 +343,24 @@ fn Kitchen.offers_for(
     }
   }
 
-  (offers, pools)
+  Offering { offers, pools }
 }
 
-// Shares the pools among the needs. Returns the swaps, and what each need still lacks.
-fn allot(
-  now: Sitting,
-  needs: [Need],
-  offers: [Substitute],
-  pools: [Units],
-) -> (List<Swap>, List<Units>) {
-  claim result.1.size == needs.size
-    and every swap in result.0 { swap.at == now and offers.has(swap.rule) }
+// A meal's swaps, and what each need still lacks after them.
+data Allotment { swaps: List<Swap>, missing: List<Units> }
+
+// Shares the pools among the needs.
+fn allot(now: Sitting, needs: [Need], offers: [Substitute], pools: [Units]) -> Allotment {
+  claim result.missing.size == needs.size
+    and every swap in result.swaps { swap.at == now and offers.has(swap.rule) }
   claim every rule: Substitute {
-    times_used(result.0, rule) <= offers.count(row => row == rule)
+    times_used(result.swaps, rule) <= offers.count(row => row == rule)
   }
 
-  claim every item, units in pools { opened(result.0, item) <= units }
+  claim every item, units in pools { opened(result.swaps, item) <= units }
   claim every item, units in pools {
     is_short = units <= needed(needs, item) and every rule in offers { rule.substitute != item }
-    rest = replaced(result.0, item) + lacking(needs, result.1, item)
+    rest = replaced(result.swaps, item) + lacking(needs, result.missing, item)
     rest <= needed(needs, item) and if is_short { units + rest == needed(needs, item) }
   }
 
@@ -392,7 +390,10 @@ fn allot(
     offers_are_drawn(needs, offers, sources, choices, covered, item)
   }
 
-  (swaps_for(now, needs, offers, choices, covered), uncovered(needs, choices, covered))
+  Allotment {
+    swaps: swaps_for(now, needs, offers, choices, covered),
+    missing: uncovered(needs, choices, covered),
+  }
 }
 
 fn uncovered(needs: [Need], choices: [Choice], covered: [Count]) -> List<Units> {
