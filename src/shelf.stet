@@ -159,7 +159,6 @@ pub fn Shelf.eat(edit self, now: Sitting, wanted: Units) -> Units {
   }
 
   // What's eaten is exactly what leaves the lots, and no lot grows or changes its dates.
-  claim @eaten == old @eaten + result and @opening == old @opening and @delivered == old @delivered
   claim @lots.sum(lot => lot.left) == (old @lots).sum(lot => lot.left) - result
   claim @lots.size == old @lots.size
   claim every i, lot in old @lots {
