@@ -55,7 +55,7 @@ spec fn Service.is_as_booked(self, camp: Camp) -> Bool {
 
 // True if these are all the meals that are booked in the period, in order and each with its needs.
 pub spec fn are_meals_of(all: [Service], camp: Camp, period: Period) -> Bool {
-  are_by_time(all)
+  are_strictly_by_time(all)
     and (every meal in all {
       period.has(meal.at.day) and are_by_item(meal.needs) and meal.is_as_booked(camp)
     })
@@ -77,7 +77,7 @@ pub spec fn are_by_item(needs: [Need]) -> Bool {
   }
 }
 
-pub spec fn are_by_time(all: [Service]) -> Bool {
+pub spec fn are_strictly_by_time(all: [Service]) -> Bool {
   every i in 0..all.size {
     every j in 0..i { all[j].at.is_before(all[i].at) }
   }
@@ -108,7 +108,7 @@ pub fn services(camp: Camp, period: Period) -> List<Service> {
         period.has(done.at.day) and are_by_item(done.needs) and done.is_as_booked(camp)
       }
 
-      invariant are_by_time(all)
+      invariant are_strictly_by_time(all)
         and every done in all { 3 * done.at.day + Int(done.at.meal) < 3 * day + position }
       invariant every at: Sitting {
         if period.first <= at.day and 3 * at.day + Int(at.meal) < 3 * day + position {

@@ -144,12 +144,15 @@ test "a dish feeds the earlier diets as well as any cook could, and opens no spa
   }
 }
 
+// The sheets only allow two such rows if they suit different diets. The kitchen and its claims
+// don't rely on that, so it's also given rows that share a diet.
 test "two rows for the same tin each open their own" {
+  second: List<DietId> = if each(false, true) { [standard, vegan] } else { [vegan] }
   tin = Rate { replaces: 400, takes: 1 }
   result = forecast.run(plan_of(Camp {
     stock: [goods(beans, 9)],
     menu: [dish(1, beef, 100), dish(1, beef, 100, vegan)],
-    substitutes: [rule(beef, beans, [standard], tin), rule(beef, beans, [standard, vegan], tin)],
+    substitutes: [rule(beef, beans, [standard], tin), rule(beef, beans, second, tin)],
   }))
 
   expect result.shortages == [] and result.balances[beans].eaten == 2

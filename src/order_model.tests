@@ -1,5 +1,5 @@
-// Compares --order with a slow model, written from the ticket, that tries one pack after another in
-// every timetable. The program is given the model's camp as sheets.
+// Compares --order with a slow model, written from the rules in README.md and NOTES.md, that tries
+// one pack after another in every timetable. The program is given the model's camp as sheets.
 import ./calendar { Meal }
 import ./camp { Period }
 import ./command/sheets { Sheets }
@@ -168,7 +168,8 @@ fn World.unlimited(self) -> List<Int> {
   @orders.map(order => if order.is_fixed { Int(order.units) } else { plenty })
 }
 
-// Returns each item's need at each meal, by the ticket's first two steps.
+// Returns each item's need at each meal. That's its own place on the menus, and its share of what
+// other items would lack with every open row unlimited.
 fn World.needs(self, arrivals: [Int]) -> List<List<Int>> {
   var needs = [0, 1, 2].map(item => @menu(item))
   for item in 0..3 {
@@ -208,7 +209,8 @@ fn World.rows_by_arrival(self) -> List<Int> {
   })
 }
 
-// Returns the quantity in each row of orders.csv, by the ticket's third step.
+// Returns the quantity in each row of orders.csv. Each open row in turn gets the fewest packs that
+// leave no more unmet, in any timetable, than if it were unlimited.
 pub fn World.settled(self) -> List<Int> {
   cases = @cases()
   var units = @unlimited()

@@ -283,6 +283,7 @@ pub spec fn helpings(lots: [Lot], uses: [Use]) -> List<Int> {
     + helpings(after_eating(lots, use.at, use.units), uses[1..])
 }
 
+// Two uses may be for the same meal, as when an item is on the menu and also stands in for another.
 pub spec fn are_by_time(uses: [Use]) -> Bool {
   every i in 0..uses.size {
     every j in 0..i { not uses[i].at.is_before(uses[j].at) }
