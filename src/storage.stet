@@ -78,8 +78,14 @@ fn Unloading.refuses(self, store: StoreId) -> Bool {
   claim result == @should_refuse(store)
 
   put_in = @camp.stores[store].overflow else return false
-  if not @supplies(store) and not @any_delivery_supplies(store) { return @refused.has(store) }
-  whole_litres(@extra(store)) > @camp.stores[put_in].litres
+  was_refused = @refused.has(store)
+  is_too_large = whole_litres(@extra(store)) > @camp.stores[put_in].litres
+
+  // It's the same whether or not it's judged.
+
+  // If judging it would change nothing, there's no need to go through the deliveries.
+  if is_too_large == was_refused { return was_refused }
+  if @supplies(store) or @any_delivery_supplies(store) { is_too_large } else { was_refused }
 }
 
 // The stores that a delivery won't fit, and those that it only fits with their overflow stores.
