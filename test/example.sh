@@ -1,5 +1,5 @@
 #!/bin/sh
-# Runs the built program on the example camp, as README.md does.
+# Runs the built program on the example camps, as README.md does.
 set -e
 example=$(dirname "$0")/../example
 
@@ -38,16 +38,19 @@ echo 'Tinned tomatoes,100,never' >> tinned/stock.csv
 expect_exit 1 tinned
 expect_line out ' 46 tin Tinned tomatoes'
 
+# README.md says that each of the other two is example/ with one sheet changed.
 cp -R "$example" open
 sed -E 's/(Eggs|Lettuce),[0-9]+/\1,?/' "$example/orders.csv" > open/orders.csv
-expect_exit 1 open --order
+diff -r open "$example-order"
+expect_exit 1 "$example-order" --order
 expect_line out 'Maun truck     Fri 5 Mar 2027   Eggs         5   150 egg'
 expect_line out '                                Lettuce          3,200 g'
 expect_line out 'Supply flight  Thu 11 Mar 2027  Lettuce          2,400 g'
 
 cp -R "$example" chest
 printf 'store,litres,overflow\nFreezer,40,Chest freezer\nCold room,120,\nChest freezer,10,\n' > chest/storage.csv
-expect_exit 1 chest
+diff -r chest "$example-overflow"
+expect_exit 1 "$example-overflow"
 expect_line out 'Maun truck  Fri 5 Mar 2027  Freezer             4  Chest freezer'
 if grep -q "won't fit" out; then echo "expected everything to fit in: $(cat out)"; exit 1; fi
 

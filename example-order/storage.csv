@@ -1,0 +1,3 @@
+store,litres
+Freezer,40
+Cold room,120
