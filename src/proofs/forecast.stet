@@ -183,6 +183,7 @@ proof fn supply_until_event(
   claim if not has_missed and missed_at(plan, delay) is some(due) {
     not due.is_before(events[done].at)
   } by {
+    // The miss is still to come, and the events are in order.
     prove any later in events[done..] { later.news is :missed(_) }
   }
 
